@@ -1,0 +1,20 @@
+// The stored data. Its tables are private, so handlers can only reach them through the methods in
+// this module's parts.
+part deliveries, rules
+
+import server/saved_state { Tx }
+import server/store
+
+pub type State { deliveries: store.Table<Text, Delivery> = store.Table() }
+pub State is store.Tables
+
+pub const database = saved_state.Database<State>.new()
+
+pub State is saved_state.Stored {
+  keeps_members = true
+
+  fn rules(before: State, after: State, edit tx: Tx) {
+    State { deliveries: _ } = after  // A new table won't compile until it's listed here.
+    delivery_rules(before, after, edit tx)
+  }
+}
