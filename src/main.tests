@@ -2,21 +2,36 @@
 import server/access_test { Customer }
 import server/request_search
 import server/scenarios
-import ./scenes { join, log_in, with_server }
+import ./scenes { joined, logged_in, open_mill, with_server }
 
 with scenarios
 
+fn with_mill(scene: fn()) {
+  with_server(() => {
+    _ = open_mill()
+    scene()
+  })
+}
+
 // The next two tests find each route by themselves, and start from the requests that this sends.
 fn set_up_grower(name: Str) -> Customer {
-  (grower, spare) = (join(name), log_in(name).client)
-  Customer { people: [grower.client], leavers: [(spare, spare.new_request("POST", "/logout", ""))] }
+  (grower, spare) = (joined(name), logged_in(name).client)
+  (manager, operator) = (logged_in("marta"), logged_in("otto"))
+  expect manager.appoint(grower, "grower").status() == 200
+  Customer {
+    people: [grower.client],
+    staff: [manager.client, operator.client],
+    staff_only: ["/members/*"],
+    refused: [(operator.client, "PUT /members/:id/role")],
+    leavers: [(spare, spare.new_request("POST", "/logout", ""))],
+  }
 }
 
 test "each route keeps growers apart" {
   set_time_limit(5m)
-  access_test.run(with_server, set_up_grower)
+  access_test.run(with_mill, set_up_grower)
 }
 
 test "no sequence of requests breaks a rule" (seed: request_search.Seed) {
-  request_search.run(with_server, seed, set_up_grower)
+  request_search.run(with_mill, seed, set_up_grower)
 }

@@ -1,8 +1,11 @@
 // Steps for the tests that run the real server on a simulated network, disk and clock.
-import server/scenarios { TestClient, anonymous, as_user }
+import json
+import server/scenarios { Reply, TestClient, anonymous, as_user }
 import ./main
 
-pub fn with_server(scene: fn()) { scenarios.run(main.main, scene) }
+pub fn with_server(scene: fn()) {
+  scenarios.run(main.main, settings: ["OWNER_NAME=olga", "OWNER_PASSWORD=olga password"], scene)
+}
 
 pub data Person { id: Text, client: TestClient }
 
@@ -11,5 +14,18 @@ fn enter(path: Str, name: Str) -> Person {
   Person { id: reply.text_at("id"), client: as_user(name).with_login(reply) }
 }
 
-pub fn join(name: Str) -> Person { enter("/join", name) }
-pub fn log_in(name: Str) -> Person { enter("/login", name) }
+pub fn joined(name: Str) -> Person { enter("/join", name) }
+pub fn logged_in(name: Str) -> Person { enter("/login", name) }
+
+pub fn Person.appoint(self, member: Person, role: Str) -> Reply {
+  @client.put("/members/{member.id}/role", json.object().put("role", role).finish())
+}
+
+pub data Mill { owner: Person, manager: Person, operator: Person }
+
+pub fn open_mill() -> Mill {
+  (owner, manager, operator) = (logged_in("olga"), joined("marta"), joined("otto"))
+  expect owner.appoint(manager, "manager").status() == 200
+  expect manager.appoint(operator, "operator").status() == 200
+  Mill { owner, manager, operator }
+}

@@ -1,28 +1,78 @@
-// Joining and signing in. Accounts can't be deleted, since the mill's records refer to them.
+// Joining, signing in and appointing staff. Accounts can't be deleted, since the mill's records
+// refer to them.
+import error
+import json { Json }
+import server/account
 import server/http { Anyone, NoLimit, Request, Response, SignedIn }
-import server/members
+import server/members { Member }
 import server/verbs { Verbs }
+import /src/roles { Manager, Operator, Role }
 import /src/state { database }
+import ./paging { Page, PageSize }
 
 pub fn add_routes(edit router: http.Router<Text>) {
   router.write("POST /logout", log_out)
+  router.read("GET /members", list)
+  router.write("PUT /members/:id/role", set_role)
 
   // These hash a password, so they get a longer time limit.
   router.with(members.slow, group => {
     group.write("POST /join", join)
     group.write("POST /login", log_in)
+    group.write("POST /password", change_password)
   })
 }
 
-// server/members limits the rate of these two itself.
+data MemberReply is Json { id: Text, name: Text, role: Role }
+
+fn reply_for(member: Member) -> MemberReply {
+  MemberReply { id: member.id, name: member.name, role: roles.with_rank(member.role) }
+}
+
+// server/members limits the rate of these two itself, and adds the token to their replies.
 fn join(_: Anyone<NoLimit>, request: Request) -> Response {
-  members.sign_up_by_name(request, database)
+  members.sign_up_and_log_in(request, members.login_in(request, "name"), database, (_, member) => {
+    http.json_of(201, reply_for(member.to_member()))
+  })
 }
 
 fn log_in(_: Anyone<NoLimit>, request: Request) -> Response {
-  members.log_in_by_name(request, database)
+  members.log_in(request, members.login_in(request, "name"), database, (_, member) => {
+    http.json_of(200, reply_for(member))
+  })
 }
 
 fn log_out(caller: SignedIn<Text>, request: Request) -> Response {
   members.log_out(request, caller, database)
+}
+
+fn change_password(caller: SignedIn<Text>, request: Request) -> Response {
+  current = account.password_in(request, "old_password")
+  members.new_password(
+    request,
+    caller,
+    current,
+    account.password_in(request),
+    database,
+    (_, member) => { http.json_of(200, reply_for(member)) },
+  )
+}
+
+data Wanted is http.Query { from: Text = "", limit: PageSize = 50 }
+
+fn list(_: Operator, wanted: Wanted) -> Page<MemberReply> {
+  page = database.members().list(wanted.from, wanted.limit)
+  Page { items: page.items.map(reply_for), next: page.next }
+}
+
+data NewRole is Json { role: Role }
+
+// server/members refuses unless the caller outranks the member.
+fn set_role(manager: Manager, request: Request, id: Str, new: NewRole) -> Response {
+  error.check(new.role != :owner, "An owner can only be added by the server's settings.")
+  permission = members.as_staff(manager)
+  database.write(request, manager, (_, tx) => {
+    members.set_role(edit tx, id, new.role.rank, permission, database)
+    http.json_of(200, reply_for(tx.members.get(id) else panic("set_role has just found them")))
+  })
 }

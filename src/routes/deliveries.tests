@@ -1,11 +1,11 @@
 import server/scenarios { anonymous, kill, start }
-import /src/scenes { join, with_server }
+import /src/scenes { joined, with_server }
 
 with scenarios
 
 test "a grower asks for a pressing of their own or a share in a pool" {
   with_server(() => {
-    ann = join("ann")
+    ann = joined("ann")
     reply = ann.client.post("/deliveries", `{"pressing":"pooled","note":"Picual, 12 crates"}`)
     expect reply.status() == 201
     expect reply.text_at("grower") == ann.id and reply.text_at("pressing") == "pooled"
@@ -18,7 +18,7 @@ test "a grower asks for a pressing of their own or a share in a pool" {
 
 test "a delivery is saved once for each idempotency key, even across a crash" {
   with_server(() => {
-    ann = join("ann").client.with_header("idempotency-key", "k")
+    ann = joined("ann").client.with_header("idempotency-key", "k")
     id = ann.post("/deliveries", `{"pressing":"own"}`).text_at("id")
     kill()
     start([])
