@@ -1,7 +1,9 @@
 // Tests of the whole server. Those for one group of routes are beside it, in routes/.
+import json
 import server/access_test { Customer }
 import server/request_search
-import server/scenarios
+import server/scenarios { anonymous }
+import server/two_worlds
 import ./scenes { joined, logged_in, open_mill, with_server }
 
 with scenarios
@@ -15,9 +17,13 @@ fn with_mill(scene: fn()) {
 
 // The next two tests find each route by themselves, and start from the requests that this sends.
 fn set_up_grower(name: Str) -> Customer {
-  (grower, spare) = (joined(name), logged_in(name).client)
+  passwords =
+    json.object().put("old_password", "{name} password").put("password", "{name} password")
+  expect joined(name).client.post("/password", passwords.finish()).status() == 200
+  (grower, spare) = (logged_in(name), logged_in(name).client)
   (manager, operator) = (logged_in("marta"), logged_in("otto"))
   expect manager.appoint(grower, "grower").status() == 200
+  _ = grower.deliver("pooled")
   Customer {
     people: [grower.client],
     staff: [manager.client, operator.client],
@@ -34,4 +40,15 @@ test "each route keeps growers apart" {
 
 test "no sequence of requests breaks a rule" (seed: request_search.Seed) {
   request_search.run(with_mill, seed, set_up_grower)
+}
+
+test "no other grower can tell that Ann has delivered" {
+  two_worlds.run(with_server, worlds => {
+    (ann, bo) = (joined("ann").client, joined("bo").client)
+    _ = worlds.secretly(
+      owner: ann,
+      outsiders: [bo, anonymous()],
+      () => ann.post("/deliveries", `{"pressing":"pooled"}`),
+    )
+  })
 }

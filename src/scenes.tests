@@ -29,3 +29,8 @@ pub fn open_mill() -> Mill {
   expect manager.appoint(operator, "operator").status() == 200
   Mill { owner, manager, operator }
 }
+
+// Returns the delivery's id.
+pub fn Person.deliver(self, pressing: Str) -> Text {
+  @client.post("/deliveries", json.object().put("pressing", pressing).finish()).text_at("id")
+}

@@ -1,11 +1,17 @@
 // The stored data. Its tables are private, so handlers can only reach them through the methods in
 // this module's parts.
-part deliveries, rules
+part access, deliveries, rules
 
+import error
+import server/http
 import server/saved_state { Tx }
 import server/store
+import ./roles { Role }
 
-pub type State { deliveries: store.Table<Text, Delivery> = store.Table() }
+pub type State {
+  deliveries: store.Table<Text, Delivery, store.InMemory, DeliveryIndexes> = store.Table(),
+}
+
 pub State is store.Tables
 
 pub const database = saved_state.Database<State>.new()

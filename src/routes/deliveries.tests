@@ -1,5 +1,5 @@
 import server/scenarios { anonymous, kill, start }
-import /src/scenes { joined, with_server }
+import /src/scenes { joined, open_mill, with_server }
 
 with scenarios
 
@@ -23,5 +23,33 @@ test "a delivery is saved once for each idempotency key, even across a crash" {
     kill()
     start([])
     expect ann.post("/deliveries", `{"pressing":"own"}`).text_at("id") == id
+  })
+}
+
+test "growers see only their own deliveries, and staff see everyone's" {
+  with_server(() => {
+    (staff, ann, bo) = (open_mill().operator.client, joined("ann"), joined("bo"))
+    (anns, bos) = (ann.deliver("own"), bo.deliver("pooled"))
+    expect ann.client.get("/deliveries/{anns}").text_at("pressing") == "own"
+    expect ann.client.get("/deliveries/{bos}").status() == 404
+    expect ann.client.get("/deliveries?grower={bo.id}").status() == 403
+
+    listed = ann.client.get("/deliveries")
+    expect listed.int_at("items.size") == 1 and listed.text_at("items.0.id") == anns
+
+    expect staff.get("/deliveries/{bos}").text_at("grower") == bo.id
+    expect staff.get("/deliveries").int_at("items.size") == 2
+    expect staff.get("/deliveries?grower={bo.id}").text_at("items.0.id") == bos
+  })
+}
+
+test "a long list comes in pages, oldest first" {
+  with_server(() => {
+    ann = joined("ann")
+    ids = List.filled_by(3, _ => ann.deliver("pooled"))
+    first = ann.client.get("/deliveries?limit=2")
+    expect first.int_at("items.size") == 2 and first.text_at("items.0.id") == ids[0]
+    last = ann.client.get("/deliveries?limit=2&from={first.text_at("next")}")
+    expect last.text_at("items.0.id") == ids[2] and last.json_at("next") == "null"
   })
 }

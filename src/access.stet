@@ -1,0 +1,60 @@
+// Who may see what. Staff see everything, and a grower sees only their own records. These are the
+// only methods that give a row to a handler.
+part of state
+
+// Who is asking. Only this module can make one, so a handler can't ask as someone else.
+pub check Viewer { id: Text, is_staff: Bool }
+
+pub fn viewer_for(caller: http.SignedIn<Text>) -> Viewer {
+  claim result.id == caller.id and result.is_staff == (caller.role >= 1)
+
+  Viewer { id: caller.id, is_staff: caller.role >= Role.operator.rank }
+}
+
+// Whoever a change is for.
+pub fn writer_for(tx: Tx) -> Viewer {
+  claim result.id == tx.user_id and result.is_staff == (tx.role >= 1)
+
+  Viewer { id: tx.user_id, is_staff: tx.role >= Role.operator.rank }
+}
+
+fn Viewer.sees(self, grower: Str) -> Bool { @is_staff or @id == grower }
+
+// Whose records a list is of: the grower who was asked for, or else the viewer.
+fn Viewer.grower_to_list(self, asked_for: Text?) -> Text {
+  grower = asked_for else @id
+  if not @sees(grower) { fail error.forbidden("You can only see your own records.") }
+  grower
+}
+
+pub data Paging { from: Text, limit: Int }
+
+// ## Deliveries
+
+// Another grower's delivery gets 404, as if it didn't exist.
+pub fn State.delivery(self, viewer: Viewer, id: Str) -> Delivery {
+  claim if succeeds { viewer.is_staff or result.grower == viewer.id }
+
+  delivery = error.found(@deliveries.get(id))
+  if not viewer.sees(delivery.grower) { fail error.not_found() }
+  delivery
+}
+
+// Lists deliveries, oldest first. Staff who name no grower get everyone's.
+pub fn State.list_deliveries(
+  self,
+  viewer: Viewer,
+  grower: Text?,
+  paging: Paging,
+) -> store.Page<(Text, Delivery)> {
+  claim if succeeds and not viewer.is_staff {
+    every item in result.items { item.1.grower == viewer.id }
+  }
+
+  whose = if viewer.is_staff and grower is none { "" } else { viewer.grower_to_list(grower) }
+  @deliveries
+    .all_with_key(it => it.grower, whose)
+    .page(paging.from, paging.limit, (id, delivery) => {
+      if viewer.sees(delivery.grower) { some((id, delivery)) } else { none }
+    })
+}
