@@ -45,6 +45,7 @@ pub fn State.list_deliveries(
   self,
   viewer: Viewer,
   grower: Text?,
+  status: DeliveryStatus?,
   paging: Paging,
 ) -> store.Page<(Text, Delivery)> {
   claim if succeeds and not viewer.is_staff {
@@ -53,7 +54,7 @@ pub fn State.list_deliveries(
 
   whose = if viewer.is_staff and grower is none { "" } else { viewer.grower_to_list(grower) }
   @deliveries
-    .all_with_key(it => it.grower, whose)
+    .all_with_key(it => it.filter, (whose, status?.name else ""))
     .page(paging.from, paging.limit, (id, delivery) => {
       if viewer.sees(delivery.grower) { some((id, delivery)) } else { none }
     })

@@ -4,20 +4,75 @@ part of state
 pub type Pressing = own | pooled
 pub type Note = Text where it.char_count() <= 500
 
-pub data Delivery { grower: Text, pressing: Pressing, note: Note, delivered_at: Moment }
+// What was accepted for pressing, and what was turned away.
+pub data Weights { accepted: LoadKg, rejected: LoadKg }
 
-data DeliveryIndexes { grower: store.Index<Text> }
+pub data Weighing { weights: Weights, recorded: Stamp }
+
+pub data Delivery {
+  grower: Text,
+  pressing: Pressing,
+  note: Note,
+  delivered_at: Moment,
+  weighing: Weighing? = none,
+}
+
+pub type DeliveryStatus = unweighed | rejected | accepted
+
+pub fn Delivery.status(self) -> DeliveryStatus {
+  weighing = @weighing else return :unweighed
+  if weighing.weights.accepted == 0 { :rejected } else { :accepted }
+}
+
+// `filter` has a grower's id and the name of a status. In either place, "" stands for any.
+data DeliveryIndexes { filter: store.Index<(Text, Text)> }
 
 DeliveryIndexes is store.Indexes<Text, Delivery> {
   fn add_keys(edit self, _id: Text, delivery: Delivery) {
-    @grower.add(delivery.grower)
-    @grower.add("")  // This stands for any grower.
+    status = delivery.status().name
+    @filter.add((delivery.grower, status))
+    @filter.add((delivery.grower, ""))
+    @filter.add(("", status))
+    @filter.add(("", ""))
   }
 }
 
+// Anyone can join, so this limits what they can store before staff have seen any fruit of theirs.
+const max_unweighed = 1_000
+
 // Records a delivery by whoever the change is for, and returns its id.
 pub fn State.deliver(edit self, edit tx: Tx, pressing: Pressing, note: Note) -> Text {
+  unweighed = @deliveries.count_by(it => it.filter, (tx.user_id, DeliveryStatus.unweighed.name))
+  if unweighed >= max_unweighed {
+    fail error.conflict(
+      "{max_unweighed} of your deliveries are waiting to be weighed.",
+      code: "too_many_unweighed",
+    )
+  }
+
   id = tx.new_id()
   @deliveries.insert(id, Delivery { grower: tx.user_id, pressing, note, delivered_at: tx.now })
   id
+}
+
+// Takes back a delivery that was entered by mistake.
+pub fn State.withdraw(edit self, tx: Tx, id: Str) {
+  if @delivery(writer_for(tx), id).weighing is not none {
+    fail error.conflict("That delivery has been weighed.", code: "already_weighed")
+  }
+
+  @deliveries.remove(id)
+}
+
+// Only its grower chooses how a delivery is pressed.
+pub fn State.choose_pressing(edit self, tx: Tx, id: Str, pressing: Pressing) {
+  delivery = @delivery(writer_for(tx), id)
+  if delivery.grower != tx.user_id { fail error.forbidden("Only its grower can choose that.") }
+  @deliveries.put(id, Delivery { ..delivery, pressing })
+}
+
+// Records a delivery's weights, in place of any that it had.
+pub fn State.weigh(edit self, tx: Tx, id: Str, weights: Weights) {
+  delivery = error.found(@deliveries.get(id))
+  @deliveries.put(id, Delivery { ..delivery, weighing: Weighing { weights, recorded: stamp(tx) } })
 }

@@ -8,4 +8,16 @@ fn delivery_rules(before: State, after: State, edit tx: Tx) {
   })
 
   tx.guard_rule("a delivery belongs to the grower who brought it", is_own_fruit)
+
+  is_growers_choice = after.deliveries.all_changes(before.deliveries, (_, was, now) => {
+    now is none or now?.pressing == was?.pressing or now?.grower == tx.user_id
+  })
+
+  tx.guard_rule("only its grower chooses how a delivery is pressed", is_growers_choice)
+
+  keeps_weights = after.deliveries.all_changes(before.deliveries, (_, was, now) => {
+    now?.weighing == was?.weighing
+  })
+
+  tx.guard_rule("only staff record a weight", keeps_weights or tx.role >= Role.operator.rank)
 }

@@ -34,3 +34,12 @@ pub fn open_mill() -> Mill {
 pub fn Person.deliver(self, pressing: Str) -> Text {
   @client.post("/deliveries", json.object().put("pressing", pressing).finish()).text_at("id")
 }
+
+pub fn Person.weigh(self, delivery: Str, accepted_kg: Str) -> Reply {
+  @client.put("/deliveries/{delivery}/weight", "\{\"accepted_kg\":{accepted_kg}}")
+}
+
+// Whether the request was refused with 409 and this code.
+pub fn is_conflict(reply: Reply, code: Str) -> Bool {
+  reply.status() == 409 and reply.text_at("error") == code
+}

@@ -7,6 +7,12 @@ import server/http
 import server/saved_state { Tx }
 import server/store
 import ./roles { Role }
+import ./units { LoadKg }
+
+// Who recorded something, and when.
+pub data Stamp { by: Text, at: Moment }
+
+fn stamp(tx: Tx) -> Stamp { Stamp { by: tx.user_id, at: tx.now } }
 
 pub type State {
   deliveries: store.Table<Text, Delivery, store.InMemory, DeliveryIndexes> = store.Table(),

@@ -2,8 +2,13 @@
 // notice if a rule were weakened or removed.
 
 // Returns the name of the first rule that this edit by `user_id` breaks.
-fn broken_rule(before: State, user_id: Str, make_edit: fn(edit State)) -> Text? {
-  var after = copy before, tx = saved_state.fake_tx(user_id, Moment.epoch())
+fn broken_rule(
+  before: State,
+  user_id: Str,
+  role: Role = :grower,
+  make_edit: fn(edit State),
+) -> Text? {
+  var after = copy before, tx = saved_state.fake_tx(user_id, Moment.epoch(), role.rank)
   make_edit(edit after)
   saved_state.run_rules(before, after, edit tx)
   tx.broken_rule.map(broken => "{broken.text()}")
@@ -20,4 +25,32 @@ test "a delivery belongs to the grower who brought it" {
   expect broken_rule(before, "bo", state => state.deliveries.put("d2", fruit_of("bo"))) is none
   expect broken_rule(before, "bo", state => state.deliveries.put("d2", fruit_of("ann"))) == rule
   expect broken_rule(before, "bo", state => state.deliveries.put("d1", fruit_of("bo"))) == rule
+}
+
+const stamped = Stamp { by: "otto", at: Moment.epoch() }
+
+fn weighed_fruit_of(grower: Str, accepted: LoadKg) -> Delivery {
+  weighing = Weighing { weights: Weights { accepted, rejected: 0 }, recorded: stamped }
+  Delivery { ..fruit_of(grower), weighing }
+}
+
+test "the grower chooses the pressing, and staff record the weight" {
+  var before = State {}
+  before.deliveries.put("d1", fruit_of("ann"))
+  (own, weighed) = (Delivery { ..fruit_of("ann"), pressing: :own }, weighed_fruit_of("ann", 5))
+  expect broken_rule(before, "ann", state => state.deliveries.put("d1", own)) is none
+  expect broken_rule(before, "otto", :operator, state => state.deliveries.put("d1", own))
+    == "only its grower chooses how a delivery is pressed"
+  expect broken_rule(before, "otto", :operator, state => state.deliveries.put("d1", weighed))
+    is none
+  expect broken_rule(before, "ann", state => state.deliveries.put("d1", weighed))
+    == "only staff record a weight"
+}
+
+test "a grower has at most 1,000 deliveries waiting to be weighed" {
+  var state = State {}, tx = saved_state.fake_tx("ann", Moment.epoch())
+  ids = List.filled_by(1_000, _ => state.deliver(edit tx, :own, ""))
+  expect state.deliver(edit tx, :own, "") fails error.Error { status: 409, .. }
+  state.weigh(tx, ids[0], Weights { accepted: 1, rejected: 0 })
+  _ = state.deliver(edit tx, :own, "")
 }

@@ -2,26 +2,50 @@
 import json { Json }
 import server/http { Created, Reply, Request, Response, SignedIn }
 import server/verbs { Verbs }
-import /src/state { database, Delivery, Note, Paging, Pressing, viewer_for, writer_for }
+import /src/roles { Operator }
+import /src/state {
+  database, Delivery, DeliveryStatus, Note, Paging, Pressing, Stamp, Weights, viewer_for,
+  writer_for,
+}
+import /src/units { LoadKg }
 import ./paging { Page, PageSize }
 
 pub fn add_routes(edit router: http.Router<Text>) {
   router.write("POST /deliveries", deliver)
   router.read("GET /deliveries", list)
   router.read("GET /deliveries/:id", show)
+  router.write("DELETE /deliveries/:id", withdraw)
+  router.write("PUT /deliveries/:id/pressing", choose_pressing)
+  router.write("PUT /deliveries/:id/weight", weigh)
 }
 
-data DeliveryReply is Json {
+data DeliveryReply {
   id: Text,
   grower: Text,
   pressing: Pressing,
   note: Text,
   delivered_at: Moment,
+  status: DeliveryStatus,
+  accepted_kg: LoadKg?,
+  rejected_kg: LoadKg?,
+  weighed: Stamp?,
 }
 
+DeliveryReply is Json { writes_null = true }
+
 fn reply_for(id: Str, delivery: Delivery) -> DeliveryReply {
-  Delivery { grower, pressing, note, delivered_at } = delivery
-  DeliveryReply { id, grower, pressing, note, delivered_at }
+  Delivery { grower, pressing, note, delivered_at, weighing } = delivery
+  DeliveryReply {
+    id,
+    grower,
+    pressing,
+    note,
+    delivered_at,
+    status: delivery.status(),
+    accepted_kg: weighing?.weights.accepted,
+    rejected_kg: weighing?.weights.rejected,
+    weighed: weighing?.recorded,
+  }
 }
 
 data NewDelivery is Json { pressing: Pressing, note: Note = "" }
@@ -33,16 +57,46 @@ fn deliver(caller: SignedIn<Text>, request: Request, new: NewDelivery) -> Respon
   })
 }
 
-data Wanted is http.Query { grower: Text?, from: Text = "", limit: PageSize = 50 }
+data Wanted is http.Query {
+  grower: Text?,
+  status: DeliveryStatus?,
+  from: Text = "",
+  limit: PageSize = 50,
+}
 
 fn list(caller: SignedIn<Text>, request: Request, wanted: Wanted) -> Page<DeliveryReply> {
   database.read(request, state => {
     paging = Paging { from: wanted.from, limit: wanted.limit }
-    page = state.list_deliveries(viewer_for(caller), wanted.grower, paging)
+    page = state.list_deliveries(viewer_for(caller), wanted.grower, wanted.status, paging)
     Page { items: page.items.map(((id, delivery)) => reply_for(id, delivery)), next: page.next }
   })
 }
 
 fn show(caller: SignedIn<Text>, request: Request, id: Str) -> DeliveryReply {
   database.read(request, state => reply_for(id, state.delivery(viewer_for(caller), id)))
+}
+
+fn withdraw(caller: SignedIn<Text>, request: Request, id: Str) -> Response {
+  database.write(request, caller, (state, tx) => {
+    state.withdraw(tx, id)
+    http.empty(204)
+  })
+}
+
+data Choice is Json { pressing: Pressing }
+
+fn choose_pressing(caller: SignedIn<Text>, request: Request, id: Str, choice: Choice) -> Response {
+  database.write(request, caller, (state, tx) => {
+    state.choose_pressing(tx, id, choice.pressing)
+    http.json_of(200, reply_for(id, state.delivery(writer_for(tx), id)))
+  })
+}
+
+data NewWeights is Json { accepted_kg: LoadKg, rejected_kg: LoadKg = 0 }
+
+fn weigh(operator: Operator, request: Request, id: Str, new: NewWeights) -> Response {
+  database.write(request, operator.caller, (state, tx) => {
+    state.weigh(tx, id, Weights { accepted: new.accepted_kg, rejected: new.rejected_kg })
+    http.json_of(200, reply_for(id, state.delivery(writer_for(tx), id)))
+  })
 }
