@@ -12,11 +12,13 @@ import server/saved_state
 import ./roles { Role }
 import ./routes/accounts
 import ./routes/deliveries
+import ./routes/tariff
 import ./state { database }
 
 fn add_routes(edit router: http.Router<Text>) {
   accounts.add_routes(edit router)
   deliveries.add_routes(edit router)
+  tariff.add_routes(edit router)
   router.health("/healthz", () => true)
 }
 

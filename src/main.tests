@@ -23,13 +23,18 @@ fn set_up_grower(name: Str) -> Customer {
   (grower, spare) = (logged_in(name), logged_in(name).client)
   (manager, operator) = (logged_in("marta"), logged_in("otto"))
   expect manager.appoint(grower, "grower").status() == 200
+  expect manager.set_tariff("2", "15").status() == 200
   _ = grower.deliver("own")
   expect operator.weigh(grower.deliver("pooled"), "3").status() == 200
   Customer {
     people: [grower.client],
     staff: [manager.client, operator.client],
     staff_only: ["/members/*", "/deliveries/:id/weight"],
-    refused: [(operator.client, "PUT /members/:id/role")],
+    refused: [
+      (operator.client, "PUT /members/:id/role"),
+      (operator.client, "PUT /tariff"),
+      (grower.client, "PUT /tariff"),
+    ],
     leavers: [(spare, spare.new_request("POST", "/logout", ""))],
   }
 }

@@ -2,6 +2,11 @@
 // isn't saved. Routes refuse bad requests themselves, so these are for the day that one has a bug.
 part of state
 
+fn tariff_rules(before: State, after: State, edit tx: Tx) {
+  is_manager = tx.role >= Role.manager.rank
+  tx.guard_rule("only a manager sets the fee", after.tariff == before.tariff or is_manager)
+}
+
 fn delivery_rules(before: State, after: State, edit tx: Tx) {
   is_own_fruit = after.deliveries.all_changes(before.deliveries, (_, was, now) => {
     now is none or now?.grower == (was?.grower else tx.user_id)

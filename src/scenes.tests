@@ -39,6 +39,10 @@ pub fn Person.weigh(self, delivery: Str, accepted_kg: Str) -> Reply {
   @client.put("/deliveries/{delivery}/weight", "\{\"accepted_kg\":{accepted_kg}}")
 }
 
+pub fn Person.set_tariff(self, rate: Str, cap: Str) -> Reply {
+  @client.put("/tariff", "\{\"liters_per_100_kg\":{rate},\"cap_percent\":{cap}}")
+}
+
 // Whether the request was refused with 409 and this code.
 pub fn is_conflict(reply: Reply, code: Str) -> Bool {
   reply.status() == 409 and reply.text_at("error") == code

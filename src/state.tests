@@ -54,3 +54,11 @@ test "a grower has at most 1,000 deliveries waiting to be weighed" {
   state.weigh(tx, ids[0], Weights { accepted: 1, rejected: 0 })
   _ = state.deliver(edit tx, :own, "")
 }
+
+const usual = Tariff { liters_per_100_kg: 2, cap_percent: 15 }
+
+test "only a manager sets the fee" {
+  expect broken_rule(State {}, "marta", :manager, state => state.tariff = usual) is none
+  expect broken_rule(State {}, "otto", :operator, state => state.tariff = usual)
+    == "only a manager sets the fee"
+}

@@ -1,0 +1,25 @@
+// The routes for the mill's fee and its cap.
+import error
+import server/http { Request, Response, SignedIn }
+import server/verbs { Verbs }
+import /src/roles { Manager }
+import /src/settlement { Tariff }
+import /src/state { database }
+
+pub fn add_routes(edit router: http.Router<Text>) {
+  router.read("GET /tariff", show)
+
+  // allow(mass-assignment): a manager sets both of a tariff's fields.
+  router.write("PUT /tariff", set)
+}
+
+fn show(_: SignedIn<Text>) -> Tariff {
+  database.state().tariff else fail error.not_found("The fee hasn't been set yet.")
+}
+
+fn set(manager: Manager, request: Request, tariff: Tariff) -> Response {
+  database.write(request, manager, (state, _) => {
+    state.tariff = tariff
+    http.json_of(200, tariff)
+  })
+}
