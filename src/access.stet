@@ -59,3 +59,38 @@ pub fn State.list_deliveries(
       if viewer.sees(delivery.grower) { some((id, delivery)) } else { none }
     })
 }
+
+// ## Batches
+// A batch is about several growers, so only staff see it.
+
+fn Viewer.check_staff(self) {
+  if not @is_staff { fail error.forbidden("Only the mill's staff can see that.") }
+}
+
+pub fn State.batch(self, viewer: Viewer, id: Str) -> Batch {
+  claim if succeeds { viewer.is_staff }
+
+  viewer.check_staff()
+  error.found(@batches.get(id))
+}
+
+// The ids of a batch's deliveries, oldest first.
+pub fn State.deliveries_in(self, viewer: Viewer, batch: Str) -> List<Text> {
+  claim if succeeds { viewer.is_staff }
+
+  viewer.check_staff()
+  @deliveries.all_with_key(it => it.batch, batch).keys()
+}
+
+pub fn State.list_batches(
+  self,
+  viewer: Viewer,
+  status: BatchStatus?,
+  paging: Paging,
+) -> store.Page<(Text, Batch)> {
+  claim if succeeds { viewer.is_staff }
+
+  viewer.check_staff()
+  rows = @batches.all_with_key(it => it.status, status?.name else "")
+  rows.page(paging.from, paging.limit, (id, batch) => some((id, batch)))
+}

@@ -15,17 +15,19 @@ pub data Delivery {
   note: Note,
   delivered_at: Moment,
   weighing: Weighing? = none,
-}
+  batch: Text? = none,
+} where batch is none or (weighing is some(weighed) and weighed.weights.accepted > 0)
 
-pub type DeliveryStatus = unweighed | rejected | accepted
+pub type DeliveryStatus = unweighed | rejected | accepted | batched
 
 pub fn Delivery.status(self) -> DeliveryStatus {
+  if @batch is not none { return :batched }
   weighing = @weighing else return :unweighed
   if weighing.weights.accepted == 0 { :rejected } else { :accepted }
 }
 
 // `filter` has a grower's id and the name of a status. In either place, "" stands for any.
-data DeliveryIndexes { filter: store.Index<(Text, Text)> }
+data DeliveryIndexes { filter: store.Index<(Text, Text)>, batch: store.Index<Text> }
 
 DeliveryIndexes is store.Indexes<Text, Delivery> {
   fn add_keys(edit self, _id: Text, delivery: Delivery) {
@@ -34,6 +36,7 @@ DeliveryIndexes is store.Indexes<Text, Delivery> {
     @filter.add((delivery.grower, ""))
     @filter.add(("", status))
     @filter.add(("", ""))
+    if delivery.batch is some(batch) { @batch.add(batch) }
   }
 }
 
@@ -68,11 +71,19 @@ pub fn State.withdraw(edit self, tx: Tx, id: Str) {
 pub fn State.choose_pressing(edit self, tx: Tx, id: Str, pressing: Pressing) {
   delivery = @delivery(writer_for(tx), id)
   if delivery.grower != tx.user_id { fail error.forbidden("Only its grower can choose that.") }
+  if delivery.batch is not none {
+    fail error.conflict("That delivery is in a batch.", code: "already_batched")
+  }
+
   @deliveries.put(id, Delivery { ..delivery, pressing })
 }
 
 // Records a delivery's weights, in place of any that it had.
 pub fn State.weigh(edit self, tx: Tx, id: Str, weights: Weights) {
   delivery = error.found(@deliveries.get(id))
+  if delivery.batch is not none and weights.accepted == 0 {
+    fail error.conflict("A delivery in a batch can't be all rejected.", code: "already_batched")
+  }
+
   @deliveries.put(id, Delivery { ..delivery, weighing: Weighing { weights, recorded: stamp(tx) } })
 }

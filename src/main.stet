@@ -11,6 +11,7 @@ import server/members
 import server/saved_state
 import ./roles { Role }
 import ./routes/accounts
+import ./routes/batches
 import ./routes/deliveries
 import ./routes/tariff
 import ./state { database }
@@ -19,6 +20,7 @@ fn add_routes(edit router: http.Router<Text>) {
   accounts.add_routes(edit router)
   deliveries.add_routes(edit router)
   tariff.add_routes(edit router)
+  batches.add_routes(edit router)
   router.health("/healthz", () => true)
 }
 

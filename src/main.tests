@@ -4,7 +4,7 @@ import server/access_test { Customer }
 import server/request_search
 import server/scenarios { anonymous }
 import server/two_worlds
-import ./scenes { joined, logged_in, open_mill, with_server }
+import ./scenes { Mill, joined, logged_in, open_mill, with_server }
 
 with scenarios
 
@@ -22,14 +22,16 @@ fn set_up_grower(name: Str) -> Customer {
   expect joined(name).client.post("/password", passwords.finish()).status() == 200
   (grower, spare) = (logged_in(name), logged_in(name).client)
   (manager, operator) = (logged_in("marta"), logged_in("otto"))
+  mill = Mill { owner: logged_in("olga"), manager, operator }
   expect manager.appoint(grower, "grower").status() == 200
   expect manager.set_tariff("2", "15").status() == 200
   _ = grower.deliver("own")
-  expect operator.weigh(grower.deliver("pooled"), "3").status() == 200
+  batch = operator.batch([mill.accept(grower, "3")]).text_at("id")
+  expect operator.record_yield(batch, "2").status() == 200
   Customer {
     people: [grower.client],
     staff: [manager.client, operator.client],
-    staff_only: ["/members/*", "/deliveries/:id/weight"],
+    staff_only: ["/members/*", "/deliveries/:id/weight", "/batches/*"],
     refused: [
       (operator.client, "PUT /members/:id/role"),
       (operator.client, "PUT /tariff"),

@@ -26,3 +26,30 @@ fn delivery_rules(before: State, after: State, edit tx: Tx) {
 
   tx.guard_rule("only staff record a weight", keeps_weights or tx.role >= Role.operator.rank)
 }
+
+fn batch_rules(before: State, after: State, edit tx: Tx) {
+  keeps_batches = after.batches.all_changes(before.batches, (_, _, _) => false)
+  tx.guard_rule("only staff change a batch", keeps_batches or tx.role >= Role.operator.rank)
+
+  // This can be broken from either side.
+  fits = after.deliveries.all_changes(before.deliveries, (_, _, now) => {
+    if now is some(delivery) { after.fits_its_batch(delivery) } else { true }
+  })
+    and after.batches.all_changes(before.batches, (id, _, _) => {
+      after.deliveries
+        .all_with_key(it => it.batch, id)
+        .values()
+        .all(delivery => after.fits_its_batch(delivery))
+    })
+
+  tx.guard_rule("fruit is pressed as its grower asked", fits)
+}
+
+fn State.fits_its_batch(self, delivery: Delivery) -> Bool {
+  id = delivery.batch else return true
+  match @batches.read(id, batch => batch.kind) {
+    some(:pooled) => delivery.pressing == :pooled
+    some(:own(grower)) => delivery.pressing == :own and delivery.grower == grower
+    none => false
+  }
+}

@@ -43,6 +43,21 @@ pub fn Person.set_tariff(self, rate: Str, cap: Str) -> Reply {
   @client.put("/tariff", "\{\"liters_per_100_kg\":{rate},\"cap_percent\":{cap}}")
 }
 
+// Has the grower deliver fruit and the operator weigh it, and returns the delivery's id.
+pub fn Mill.accept(self, grower: Person, kg: Str, pressing: Str = "pooled") -> Text {
+  id = grower.deliver(pressing)
+  expect @operator.weigh(id, kg).status() == 200
+  id
+}
+
+pub fn Person.batch(self, deliveries: [Text]) -> Reply {
+  @client.post("/batches", json.object().put("deliveries", copy deliveries).finish())
+}
+
+pub fn Person.record_yield(self, batch: Str, liters: Str) -> Reply {
+  @client.put("/batches/{batch}/yield", "\{\"liters\":{liters}}")
+}
+
 // Whether the request was refused with 409 and this code.
 pub fn is_conflict(reply: Reply, code: Str) -> Bool {
   reply.status() == 409 and reply.text_at("error") == code

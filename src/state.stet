@@ -1,6 +1,6 @@
 // The stored data. Its tables are private, so handlers can only reach them through the methods in
 // this module's parts.
-part access, deliveries, rules
+part access, batches, deliveries, rules
 
 import error
 import server/http
@@ -8,7 +8,7 @@ import server/saved_state { Tx }
 import server/store
 import ./roles { Role }
 import ./settlement { Tariff }
-import ./units { LoadKg }
+import ./units { LoadKg, Oil, max_loads }
 
 // Who recorded something, and when.
 pub data Stamp { by: Text, at: Moment }
@@ -18,6 +18,7 @@ fn stamp(tx: Tx) -> Stamp { Stamp { by: tx.user_id, at: tx.now } }
 pub type State {
   pub tariff: Tariff? = none,  // for the batches that are settled from now on
   deliveries: store.Table<Text, Delivery, store.InMemory, DeliveryIndexes> = store.Table(),
+  batches: store.Table<Text, Batch, store.InMemory, BatchIndexes> = store.Table(),
 }
 
 pub State is store.Tables
@@ -28,8 +29,10 @@ pub State is saved_state.Stored {
   keeps_members = true
 
   fn rules(before: State, after: State, edit tx: Tx) {
-    State { tariff: _, deliveries: _ } = after  // A new table won't compile until it's listed here.
+    // A new table won't compile until it's listed here.
+    State { tariff: _, deliveries: _, batches: _ } = after
     tariff_rules(before, after, edit tx)
     delivery_rules(before, after, edit tx)
+    batch_rules(before, after, edit tx)
   }
 }

@@ -62,3 +62,32 @@ test "only a manager sets the fee" {
   expect broken_rule(State {}, "otto", :operator, state => state.tariff = usual)
     == "only a manager sets the fee"
 }
+
+// A batch "b" with 600 kg of Ann's, as "d1", and 400 kg of Bo's.
+fn pool_at(stage: Stage) -> State {
+  var state = State { tariff: usual }
+  state.batches.put("b", Batch { kind: :pooled, created: stamped, stage })
+  state.deliveries.put("d1", Delivery { ..weighed_fruit_of("ann", 600), batch: "b" })
+  state.deliveries.put("d2", Delivery { ..weighed_fruit_of("bo", 400), batch: "b" })
+  state
+}
+
+fn State.set_stage(edit self, stage: Stage) {
+  _ = @batches.update("b", batch => { batch.stage = stage })
+}
+
+test "only staff change a batch" {
+  before = pool_at(:loaded)
+  expect broken_rule(before, "otto", :operator, state => state.set_stage(:pressed(1))) is none
+  expect broken_rule(before, "ann", state => state.set_stage(:pressed(1)))
+    == "only staff change a batch"
+}
+
+test "fruit is pressed as its grower asked" {
+  (before, rule) = (pool_at(:loaded), "fruit is pressed as its grower asked")
+  own = Delivery { ..weighed_fruit_of("ann", 600), pressing: :own, batch: "b" }
+  anns = Batch { kind: :own("ann"), created: stamped }
+  expect broken_rule(before, "ann", state => state.deliveries.put("d1", own)) == rule
+  expect broken_rule(before, "otto", :operator, state => state.batches.put("b", anns)) == rule
+  expect broken_rule(before, "otto", :operator, state => state.batches.remove("b")) == rule
+}

@@ -29,12 +29,13 @@ data DeliveryReply {
   accepted_kg: LoadKg?,
   rejected_kg: LoadKg?,
   weighed: Stamp?,
+  batch: Text?,
 }
 
 DeliveryReply is Json { writes_null = true }
 
 fn reply_for(id: Str, delivery: Delivery) -> DeliveryReply {
-  Delivery { grower, pressing, note, delivered_at, weighing } = delivery
+  Delivery { grower, pressing, note, delivered_at, weighing, batch } = delivery
   DeliveryReply {
     id,
     grower,
@@ -45,6 +46,7 @@ fn reply_for(id: Str, delivery: Delivery) -> DeliveryReply {
     accepted_kg: weighing?.weights.accepted,
     rejected_kg: weighing?.weights.rejected,
     weighed: weighing?.recorded,
+    batch,
   }
 }
 

@@ -1,0 +1,90 @@
+// The routes for batches. They're for staff, since a batch shows every grower's fruit.
+import format
+import json { Json }
+import server/http { Created, Reply, Request, Response }
+import server/verbs { Verbs }
+import /src/roles { Operator }
+import /src/state {
+  Batch, BatchStatus, database, DeliveryIds, Paging, Pressing, Stamp, State, Viewer, viewer_for,
+  writer_for,
+}
+import /src/units { Oil }
+import ./paging { Page, PageSize }
+
+pub fn add_routes(edit router: http.Router<Text>) {
+  router.write("POST /batches", create)
+  router.read("GET /batches", list)
+  router.read("GET /batches/:id", show)
+  router.write("DELETE /batches/:id", remove)
+  router.write("PUT /batches/:id/yield", record_yield)
+}
+
+data Summary {
+  id: Text,
+  pressing: Pressing,
+  status: BatchStatus,
+  created: Stamp,
+  yield_liters: Oil?,
+}
+
+Summary is Json { writes_null = true }
+
+fn summary_of(id: Str, batch: Batch) -> Summary {
+  Summary {
+    id,
+    pressing: batch.kind.pressing(),
+    status: batch.status(),
+    created: batch.created,
+    yield_liters: batch.pressed(),
+  }
+}
+
+data BatchReply { summary: format.Flat<Summary>, deliveries: List<Text> }
+BatchReply is Json { writes_null = true }
+
+fn reply_for(state: State, viewer: Viewer, id: Str) -> BatchReply {
+  batch = state.batch(viewer, id)
+  BatchReply {
+    summary: format.Flat(summary_of(id, batch)),
+    deliveries: state.deliveries_in(viewer, id),
+  }
+}
+
+data NewBatch is Json { deliveries: DeliveryIds }
+
+fn create(operator: Operator, request: Request, new: NewBatch) -> Response {
+  database.write(request, operator.caller, (state, tx) => {
+    id = state.create_batch(edit tx, new.deliveries)
+    Created(reply_for(state, writer_for(tx), id)).respond()
+  })
+}
+
+data Wanted is http.Query { status: BatchStatus?, from: Text = "", limit: PageSize = 50 }
+
+fn list(operator: Operator, request: Request, wanted: Wanted) -> Page<Summary> {
+  database.read(request, state => {
+    paging = Paging { from: wanted.from, limit: wanted.limit }
+    page = state.list_batches(viewer_for(operator.caller), wanted.status, paging)
+    Page { items: page.items.map(((id, batch)) => summary_of(id, batch)), next: page.next }
+  })
+}
+
+fn show(operator: Operator, request: Request, id: Str) -> BatchReply {
+  database.read(request, state => reply_for(state, viewer_for(operator.caller), id))
+}
+
+fn remove(operator: Operator, request: Request, id: Str) -> Response {
+  database.write(request, operator.caller, (state, _) => {
+    state.remove_batch(id)
+    http.empty(204)
+  })
+}
+
+data NewYield is Json { liters: Oil }
+
+fn record_yield(operator: Operator, request: Request, id: Str, new: NewYield) -> Response {
+  database.write(request, operator.caller, (state, tx) => {
+    state.record_yield(id, new.liters)
+    http.json_of(200, reply_for(state, writer_for(tx), id))
+  })
+}

@@ -1,0 +1,67 @@
+import tasks
+import server/scenarios
+import /src/scenes { is_conflict, joined, open_mill, with_server }
+
+with scenarios
+
+test "an operator batches weighed deliveries and records the yield" {
+  with_server(() => {
+    (mill, ann, bo) = (open_mill(), joined("ann"), joined("bo"))
+    (otto, fruit) = (mill.operator, [mill.accept(ann, "600"), mill.accept(bo, "400")])
+    expect ann.batch(fruit).status() == 403
+    created = otto.batch(fruit)
+    expect created.status() == 201 and created.text_at("status") == "loaded"
+    expect created.text_at("pressing") == "pooled" and created.int_at("deliveries.size") == 2
+
+    id = created.text_at("id")
+    expect ann.client.get("/deliveries/{fruit[0]}").text_at("batch") == id
+    expect ann.client.get("/batches/{id}").status() == 403
+    expect otto.record_yield(id, "-1").status() == 400
+    expect otto.record_yield(id, "1800").text_at("status") == "pressed"
+    expect otto.record_yield(id, "180").json_at("yield_liters") == "180.000"
+    expect otto.client.get("/batches?status=pressed").text_at("items.0.id") == id
+    expect otto.client.get("/batches?status=loaded").int_at("items.size") == 0
+  })
+}
+
+test "fruit for a pressing of one's own is never mixed" {
+  with_server(() => {
+    (mill, ann, bo) = (open_mill(), joined("ann"), joined("bo"))
+    (own, more) = (mill.accept(ann, "1", "own"), mill.accept(ann, "2", "own"))
+    for other in [mill.accept(ann, "1"), mill.accept(bo, "1"), mill.accept(bo, "1", "own")] {
+      expect is_conflict(mill.operator.batch([own, other]), "mixed_pressing")
+      expect is_conflict(mill.operator.batch([other, own]), "mixed_pressing")
+    }
+
+    expect mill.operator.batch([own, more]).text_at("pressing") == "own"
+    changed = ann.client.put("/deliveries/{own}/pressing", `{"pressing":"pooled"}`)
+    expect is_conflict(changed, "already_batched")
+  })
+}
+
+test "a batch takes only accepted fruit that's in no other batch" {
+  with_server(() => {
+    (mill, ann) = (open_mill(), joined("ann"))
+    (otto, good) = (mill.operator, mill.accept(ann, "5"))
+    expect is_conflict(otto.batch([good, ann.deliver("pooled")]), "unweighed")
+    expect is_conflict(otto.batch([good, mill.accept(ann, "0")]), "rejected")
+    expect otto.batch([good, good]).status() == 400 and otto.batch([]).status() == 400
+    expect otto.batch([good, "nothing"]).status() == 404
+
+    id = otto.batch([good]).text_at("id")
+    expect is_conflict(otto.batch([good]), "already_batched")
+    expect is_conflict(otto.weigh(good, "0"), "already_batched")
+    expect otto.weigh(good, "6").text_at("status") == "batched"
+    expect otto.client.delete("/batches/{id}").status() == 204
+    expect otto.batch([good]).status() == 201
+  })
+}
+
+test "when two operators batch the same fruit at once, only one succeeds" {
+  with_server(() => {
+    mill = open_mill()
+    (staff, fruit) = ([mill.operator, mill.manager], mill.accept(joined("ann"), "5"))
+    statuses = simulate(only: [], () => tasks.map_index(2, i => staff[i].batch([fruit]).status()))
+    expect statuses.sorted() == [201, 409]
+  })
+}
