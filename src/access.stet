@@ -94,3 +94,41 @@ pub fn State.list_batches(
   rows = @batches.all_with_key(it => it.status, status?.name else "")
   rows.page(paging.from, paging.limit, (id, batch) => some((id, batch)))
 }
+
+// ## Balances
+
+// One grower's part of a settled batch. It leaves out the batch's yield and weight, from which
+// they could work out what the others brought.
+pub data Balance {
+  grower: Text,
+  batch: Text,
+  pressing: Pressing,
+  status: BatchStatus,
+  tariff: Tariff,
+  share: Share,
+}
+
+pub fn State.list_balances(
+  self,
+  viewer: Viewer,
+  grower: Text?,
+  paging: Paging,
+) -> store.Page<Balance> {
+  claim if succeeds and not viewer.is_staff {
+    every balance in result.items { balance.grower == viewer.id }
+  }
+
+  whose = viewer.grower_to_list(grower)
+  rows = @batches.all_with_key(it => it.grower, whose)
+  rows.page(paging.from, paging.limit, (id, batch) => {
+    settled = try batch.settlement()
+    Balance {
+      grower: whose,
+      batch: id,
+      pressing: batch.kind.pressing(),
+      status: batch.status(),
+      tariff: settled.tariff,
+      share: try settled.shares.get(whose),
+    }
+  })
+}

@@ -15,15 +15,16 @@ pub fn Kind.pressing(self) -> Pressing {
   if self is :pooled { :pooled } else { :own }
 }
 
-pub type Stage = loaded | pressed(Oil)
+pub type Stage = loaded | pressed(Oil) | settled(Settlement)
 pub data Batch { kind: Kind, created: Stamp, stage: Stage = :loaded }
 
-pub type BatchStatus = loaded | pressed
+pub type BatchStatus = loaded | pressed | settled
 
 pub fn Batch.status(self) -> BatchStatus {
   match @stage {
     :loaded => :loaded
     :pressed(_) => :pressed
+    :settled(_) => :settled
   }
 }
 
@@ -31,16 +32,27 @@ pub fn Batch.pressed(self) -> Oil? {
   match @stage {
     :loaded => none
     :pressed(oil) => oil
+    :settled(settled) => settled.pressed
   }
 }
 
-// `status` has the name of one, and "" stands for any.
-data BatchIndexes { status: store.Index<Text> }
+pub fn Batch.settlement(self) -> read Settlement? {
+  match @stage {
+    :loaded | :pressed(_) => none
+    :settled(settled) => settled
+  }
+}
+
+// `status` has the name of one, and "" stands for any. `grower` has each grower with a share.
+data BatchIndexes { status: store.Index<Text>, grower: store.Index<Text> }
 
 BatchIndexes is store.Indexes<Text, Batch> {
   fn add_keys(edit self, _id: Text, batch: Batch) {
     @status.add(batch.status().name)
     @status.add("")
+    if batch.settlement() is some(settled) {
+      for grower, _ in settled.shares { @grower.add(grower) }
+    }
   }
 }
 
@@ -86,15 +98,43 @@ fn State.unload(edit self, batch: Str) {
   }
 }
 
+fn State.unsettled_batch(self, id: Str) -> Batch {
+  batch = error.found(@batches.get(id))
+  if batch.settlement() is not none {
+    fail error.conflict("That batch has been settled.", code: "already_settled")
+  }
+
+  batch
+}
+
 // Removes a batch that was entered by mistake, which frees its deliveries.
 pub fn State.remove_batch(edit self, id: Str) {
-  _ = error.found(@batches.get(id))
+  _ = @unsettled_batch(id)
   @unload(id)
   @batches.remove(id)
 }
 
 // Records a batch's yield, in place of any that it had.
 pub fn State.record_yield(edit self, id: Str, pressed: Oil) {
-  batch = error.found(@batches.get(id))
+  batch = @unsettled_batch(id)
   @batches.put(id, Batch { ..batch, stage: :pressed(pressed) })
+}
+
+// Divides a batch's oil under the tariff that's in force.
+pub fn State.settle(edit self, id: Str) {
+  batch = @unsettled_batch(id)
+  pressed = batch.pressed() else fail error.conflict("Record the yield first.", code: "no_yield")
+  tariff = @tariff else fail error.conflict("Set the fee first.", code: "no_tariff")
+  @batches.put(id, Batch {
+    ..batch,
+    stage: :settled(settlement.divide(@loads(id), pressed, tariff)),
+  })
+}
+
+// These are in the order of their delivery, which is what breaks a tie in the rounding.
+fn State.loads(self, batch: Str) -> List<Load> {
+  @deliveries.all_with_key(it => it.batch, batch).values().map(delivery => {
+    weighing = delivery.weighing else panic("a delivery in a batch has been weighed")
+    Load { grower: delivery.grower, weight: weighing.weights.accepted }
+  })
 }

@@ -81,6 +81,7 @@ pub fn State.choose_pressing(edit self, tx: Tx, id: Str, pressing: Pressing) {
 // Records a delivery's weights, in place of any that it had.
 pub fn State.weigh(edit self, tx: Tx, id: Str, weights: Weights) {
   delivery = error.found(@deliveries.get(id))
+  if delivery.batch is some(batch) { _ = @unsettled_batch(batch) }
   if delivery.batch is not none and weights.accepted == 0 {
     fail error.conflict("A delivery in a batch can't be all rejected.", code: "already_batched")
   }

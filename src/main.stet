@@ -11,6 +11,7 @@ import server/members
 import server/saved_state
 import ./roles { Role }
 import ./routes/accounts
+import ./routes/balances
 import ./routes/batches
 import ./routes/deliveries
 import ./routes/tariff
@@ -21,6 +22,7 @@ fn add_routes(edit router: http.Router<Text>) {
   deliveries.add_routes(edit router)
   tariff.add_routes(edit router)
   batches.add_routes(edit router)
+  balances.add_routes(edit router)
   router.health("/healthz", () => true)
 }
 

@@ -24,10 +24,8 @@ fn set_up_grower(name: Str) -> Customer {
   (manager, operator) = (logged_in("marta"), logged_in("otto"))
   mill = Mill { owner: logged_in("olga"), manager, operator }
   expect manager.appoint(grower, "grower").status() == 200
-  expect manager.set_tariff("2", "15").status() == 200
   _ = grower.deliver("own")
-  batch = operator.batch([mill.accept(grower, "3")]).text_at("id")
-  expect operator.record_yield(batch, "2").status() == 200
+  _ = mill.settled([mill.accept(grower, "3"), mill.accept(grower, "2")], "2")
   Customer {
     people: [grower.client],
     staff: [manager.client, operator.client],
@@ -36,6 +34,7 @@ fn set_up_grower(name: Str) -> Customer {
       (operator.client, "PUT /members/:id/role"),
       (operator.client, "PUT /tariff"),
       (grower.client, "PUT /tariff"),
+      (operator.client, "POST /batches/:id/settle"),
     ],
     leavers: [(spare, spare.new_request("POST", "/logout", ""))],
   }

@@ -53,3 +53,45 @@ fn State.fits_its_batch(self, delivery: Delivery) -> Bool {
     none => false
   }
 }
+
+fn settlement_rules(before: State, after: State, edit tx: Tx) {
+  keeps_settlements = after.batches.all_changes(before.batches, (_, was, now) => {
+    was?.settlement() == now?.settlement()
+  })
+
+  tx.guard_rule("only a manager settles a batch", keeps_settlements or tx.role >= Role.manager.rank)
+
+  follows_weights = touched_batches(before, after).all(id => after.shares_follow_weights(id))
+  tx.guard_rule("shares go by the weights that were accepted", follows_weights)
+}
+
+// The batches that a change edits, or any of whose deliveries it edits.
+fn touched_batches(before: State, after: State) -> Set<Text> {
+  var ids = Set<Text>()
+  _ = after.batches.all_changes(before.batches, (id, _, _) => {
+    ids.add(id)
+    true
+  })
+
+  _ = after.deliveries.all_changes(before.deliveries, (_, was, now) => {
+    if was?.batch is some(id) { ids.add(id) }
+    if now?.batch is some(id) { ids.add(id) }
+    true
+  })
+
+  ids
+}
+
+// This adds up the weights again by itself, so that a slip in `State.loads` would show.
+fn State.shares_follow_weights(self, id: Str) -> Bool {
+  batch = @batches.get(id) else return true
+  settled = batch.settlement() else return true
+  var grams = Map<Text, Int>()
+  for delivery in @deliveries.all_with_key(it => it.batch, id).values() {
+    weighing = delivery.weighing else return false
+    grams.get_or_insert(delivery.grower, 0) += weighing.weights.accepted.units
+  }
+
+  grams.size == settled.shares.size
+    and settled.shares.all((grower, share) => grams.get(grower) == share.weight.units)
+}

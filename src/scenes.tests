@@ -58,6 +58,18 @@ pub fn Person.record_yield(self, batch: Str, liters: Str) -> Reply {
   @client.put("/batches/{batch}/yield", "\{\"liters\":{liters}}")
 }
 
+pub fn Person.settle(self, batch: Str) -> Reply { @client.post("/batches/{batch}/settle", "") }
+
+// Presses these deliveries and settles them at 2 liters for each 100 kg, with a cap of 15%. Returns
+// the batch's id.
+pub fn Mill.settled(self, deliveries: [Text], liters: Str) -> Text {
+  id = @operator.batch(deliveries).text_at("id")
+  expect @operator.record_yield(id, liters).status() == 200
+  expect @manager.set_tariff("2", "15").status() == 200
+  expect @manager.settle(id).status() == 200
+  id
+}
+
 // Whether the request was refused with 409 and this code.
 pub fn is_conflict(reply: Reply, code: Str) -> Bool {
   reply.status() == 409 and reply.text_at("error") == code

@@ -7,7 +7,7 @@ import server/http
 import server/saved_state { Tx }
 import server/store
 import ./roles { Role }
-import ./settlement { Tariff }
+import ./settlement { Load, Settlement, Share, Tariff }
 import ./units { LoadKg, Oil, max_loads }
 
 // Who recorded something, and when.
@@ -34,5 +34,6 @@ pub State is saved_state.Stored {
     tariff_rules(before, after, edit tx)
     delivery_rules(before, after, edit tx)
     batch_rules(before, after, edit tx)
+    settlement_rules(before, after, edit tx)
   }
 }

@@ -91,3 +91,30 @@ test "fruit is pressed as its grower asked" {
   expect broken_rule(before, "otto", :operator, state => state.batches.put("b", anns)) == rule
   expect broken_rule(before, "otto", :operator, state => state.batches.remove("b")) == rule
 }
+
+// Of 180 liters, this gives Ann 96 and Bo 64.
+fn divided(pressed: Oil) -> Settlement {
+  settlement.divide(
+    [Load { grower: "ann", weight: 600 }, Load { grower: "bo", weight: 400 }],
+    pressed,
+    usual,
+  )
+}
+
+test "only a manager settles a batch" {
+  before = pool_at(:pressed(180))
+  expect broken_rule(before, "marta", :manager, state => state.settle("b")) is none
+  expect broken_rule(before, "otto", :operator, state => state.settle("b"))
+    == "only a manager settles a batch"
+}
+
+test "shares go by the weights that were accepted" {
+  (before, rule) = (pool_at(:settled(divided(180))), "shares go by the weights that were accepted")
+  lighter = Delivery { ..weighed_fruit_of("ann", 599), batch: "b" }
+  only_anns = settlement.divide([Load { grower: "ann", weight: 600 }], 180, usual)
+  expect broken_rule(before, "marta", :manager, state => state.deliveries.put("d1", lighter))
+    == rule
+  expect broken_rule(before, "marta", :manager, state => state.unload("b")) == rule
+  expect broken_rule(before, "marta", :manager, state => state.set_stage(:settled(only_anns)))
+    == rule
+}

@@ -3,12 +3,13 @@ import format
 import json { Json }
 import server/http { Created, Reply, Request, Response }
 import server/verbs { Verbs }
-import /src/roles { Operator }
+import /src/roles { Manager, Operator }
+import /src/settlement { Settlement, Tariff }
 import /src/state {
   Batch, BatchStatus, database, DeliveryIds, Paging, Pressing, Stamp, State, Viewer, viewer_for,
   writer_for,
 }
-import /src/units { Oil }
+import /src/units { BatchKg, Oil }
 import ./paging { Page, PageSize }
 
 pub fn add_routes(edit router: http.Router<Text>) {
@@ -17,6 +18,7 @@ pub fn add_routes(edit router: http.Router<Text>) {
   router.read("GET /batches/:id", show)
   router.write("DELETE /batches/:id", remove)
   router.write("PUT /batches/:id/yield", record_yield)
+  router.write("POST /batches/:id/settle", settle)
 }
 
 data Summary {
@@ -39,7 +41,34 @@ fn summary_of(id: Str, batch: Batch) -> Summary {
   }
 }
 
-data BatchReply { summary: format.Flat<Summary>, deliveries: List<Text> }
+data ShareReply { grower: Text, accepted_kg: BatchKg, entitled_liters: Oil }
+
+data SettlementReply {
+  accepted_kg: BatchKg,
+  yield_liters: Oil,
+  tariff: Tariff,
+  fee_liters: Oil,
+  shares: List<ShareReply>,
+}
+
+fn settlement_reply(settled: Settlement) -> SettlementReply {
+  SettlementReply {
+    accepted_kg: settled.weight,
+    yield_liters: settled.pressed,
+    tariff: settled.tariff,
+    fee_liters: settled.fee,
+    shares: settled.shares.map((grower, share) => {
+      ShareReply { grower, accepted_kg: share.weight, entitled_liters: share.oil }
+    }),
+  }
+}
+
+data BatchReply {
+  summary: format.Flat<Summary>,
+  deliveries: List<Text>,
+  settlement: SettlementReply?,
+}
+
 BatchReply is Json { writes_null = true }
 
 fn reply_for(state: State, viewer: Viewer, id: Str) -> BatchReply {
@@ -47,6 +76,7 @@ fn reply_for(state: State, viewer: Viewer, id: Str) -> BatchReply {
   BatchReply {
     summary: format.Flat(summary_of(id, batch)),
     deliveries: state.deliveries_in(viewer, id),
+    settlement: batch.settlement().map(settlement_reply),
   }
 }
 
@@ -85,6 +115,13 @@ data NewYield is Json { liters: Oil }
 fn record_yield(operator: Operator, request: Request, id: Str, new: NewYield) -> Response {
   database.write(request, operator.caller, (state, tx) => {
     state.record_yield(id, new.liters)
+    http.json_of(200, reply_for(state, writer_for(tx), id))
+  })
+}
+
+fn settle(manager: Manager, request: Request, id: Str) -> Response {
+  database.write(request, manager, (state, tx) => {
+    state.settle(id)
     http.json_of(200, reply_for(state, writer_for(tx), id))
   })
 }

@@ -65,3 +65,47 @@ test "when two operators batch the same fruit at once, only one succeeds" {
     expect statuses.sorted() == [201, 409]
   })
 }
+
+test "a manager settles a batch once it has a yield and the fee is set" {
+  with_server(() => {
+    (mill, ann, bo) = (open_mill(), joined("ann"), joined("bo"))
+    fruit = [mill.accept(ann, "250"), mill.accept(bo, "400"), mill.accept(ann, "350")]
+    id = mill.operator.batch(fruit).text_at("id")
+    expect is_conflict(mill.manager.settle(id), "no_yield")
+    expect mill.operator.record_yield(id, "180").status() == 200
+    expect is_conflict(mill.manager.settle(id), "no_tariff")
+    expect mill.manager.set_tariff("2", "15").status() == 200
+    expect mill.operator.settle(id).status() == 403
+
+    settled = mill.manager.settle(id)
+    expect settled.text_at("status") == "settled"
+    expect settled.json_at("settlement.fee_liters") == "20.000"
+    expect settled.text_at("settlement.shares.0.grower") == ann.id
+    expect settled.json_at("settlement.shares.0.entitled_liters") == "96.000"
+    expect settled.json_at("settlement.shares.1.entitled_liters") == "64.000"
+  })
+}
+
+test "a settled batch keeps its weights, its yield and its fee" {
+  with_server(() => {
+    mill = open_mill()
+    (otto, fruit) = (mill.operator, mill.accept(joined("ann"), "1000", "own"))
+    id = mill.settled([fruit], "100")
+    expect is_conflict(otto.weigh(fruit, "900"), "already_settled")
+    expect is_conflict(otto.record_yield(id, "90"), "already_settled")
+    expect is_conflict(otto.client.delete("/batches/{id}"), "already_settled")
+    expect mill.manager.set_tariff("9", "90").status() == 200
+    expect is_conflict(mill.manager.settle(id), "already_settled")
+    expect otto.client.get("/batches/{id}").json_at("settlement.fee_liters") == "15.000"
+  })
+}
+
+test "a tie goes to whoever delivered first, in whatever order the batch lists them" {
+  with_server(() => {
+    (mill, ann, bo) = (open_mill(), joined("ann"), joined("bo"))
+    (first, second) = (mill.accept(bo, "1"), mill.accept(ann, "1"))
+    _ = mill.settled(each([first, second], [second, first]), "0.001")
+    expect bo.client.get("/balances").json_at("items.0.entitled_liters") == "0.001"
+    expect ann.client.get("/balances").json_at("items.0.entitled_liters") == "0.000"
+  })
+}

@@ -1,0 +1,41 @@
+// The route for what a grower gets from each batch.
+import json { Json }
+import server/http { Request, SignedIn }
+import server/verbs { Verbs }
+import /src/settlement { Tariff }
+import /src/state { Balance, BatchStatus, database, Paging, Pressing, viewer_for }
+import /src/units { BatchKg, Oil }
+import ./paging { Page, PageSize }
+
+pub fn add_routes(edit router: http.Router<Text>) { router.read("GET /balances", list) }
+
+data BalanceReply is Json {
+  batch: Text,
+  pressing: Pressing,
+  status: BatchStatus,
+  tariff: Tariff,
+  accepted_kg: BatchKg,
+  entitled_liters: Oil,
+}
+
+fn reply_for(balance: Balance) -> BalanceReply {
+  Balance { batch, pressing, status, tariff, share, .. } = balance
+  BalanceReply {
+    batch,
+    pressing,
+    status,
+    tariff,
+    accepted_kg: share.weight,
+    entitled_liters: share.oil,
+  }
+}
+
+data Wanted is http.Query { grower: Text?, from: Text = "", limit: PageSize = 50 }
+
+fn list(caller: SignedIn<Text>, request: Request, wanted: Wanted) -> Page<BalanceReply> {
+  database.read(request, state => {
+    paging = Paging { from: wanted.from, limit: wanted.limit }
+    page = state.list_balances(viewer_for(caller), wanted.grower, paging)
+    Page { items: page.items.map(reply_for), next: page.next }
+  })
+}
