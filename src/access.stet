@@ -106,6 +106,7 @@ pub data Balance {
   status: BatchStatus,
   tariff: Tariff,
   share: Share,
+  drawn: Oil,
 }
 
 pub fn State.list_balances(
@@ -129,6 +130,54 @@ pub fn State.list_balances(
       status: batch.status(),
       tariff: settled.tariff,
       share: try settled.shares.get(whose),
+      drawn: @drawn_by(id, whose),
     }
+  })
+}
+
+// ## Draws
+
+// How much of a batch a grower has collected.
+pub fn State.drawn_from(self, viewer: Viewer, batch: Str, grower: Str) -> Oil {
+  claim if succeeds { viewer.is_staff }
+
+  viewer.check_staff()
+  @drawn_by(batch, grower)
+}
+
+pub fn State.find_draw(self, viewer: Viewer, slip: Str) -> Draw {
+  claim if succeeds { viewer.is_staff }
+
+  viewer.check_staff()
+  error.found(@draws.get(slip))
+}
+
+pub fn State.list_batch_draws(
+  self,
+  viewer: Viewer,
+  batch: Str,
+  paging: Paging,
+) -> store.Page<(Text, Draw)> {
+  claim if succeeds { viewer.is_staff }
+
+  _ = @batch(viewer, batch)
+  rows = @draws.all_by(it => it.batch).under(batch)
+  rows.page(paging.from, paging.limit, (slip, draw) => some((slip, draw)))
+}
+
+pub fn State.list_draws(
+  self,
+  viewer: Viewer,
+  grower: Text?,
+  paging: Paging,
+) -> store.Page<(Text, Draw)> {
+  claim if succeeds and not viewer.is_staff {
+    every item in result.items { item.1.collection.grower == viewer.id }
+  }
+
+  whose = viewer.grower_to_list(grower)
+  rows = @draws.all_by(it => it.grower).under(whose)
+  rows.page(paging.from, paging.limit, (slip, draw) => {
+    if viewer.sees(draw.collection.grower) { some((slip, draw)) } else { none }
   })
 }

@@ -14,6 +14,7 @@ import ./routes/accounts
 import ./routes/balances
 import ./routes/batches
 import ./routes/deliveries
+import ./routes/draws
 import ./routes/tariff
 import ./state { database }
 
@@ -23,6 +24,7 @@ fn add_routes(edit router: http.Router<Text>) {
   tariff.add_routes(edit router)
   batches.add_routes(edit router)
   balances.add_routes(edit router)
+  draws.add_routes(edit router)
   router.health("/healthz", () => true)
 }
 

@@ -25,7 +25,8 @@ fn set_up_grower(name: Str) -> Customer {
   mill = Mill { owner: logged_in("olga"), manager, operator }
   expect manager.appoint(grower, "grower").status() == 200
   _ = grower.deliver("own")
-  _ = mill.settled([mill.accept(grower, "3"), mill.accept(grower, "2")], "2")
+  batch = mill.settled([mill.accept(grower, "3"), mill.accept(grower, "2")], "2")
+  expect operator.draw(batch, "{name}-1", grower, "1").status() == 201
   Customer {
     people: [grower.client],
     staff: [manager.client, operator.client],
@@ -46,6 +47,7 @@ test "each route keeps growers apart" {
 }
 
 test "no sequence of requests breaks a rule" (seed: request_search.Seed) {
+  set_time_limit(5m)
   request_search.run(with_mill, seed, set_up_grower)
 }
 

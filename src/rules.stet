@@ -95,3 +95,34 @@ fn State.shares_follow_weights(self, id: Str) -> Bool {
   grams.size == settled.shares.size
     and settled.shares.all((grower, share) => grams.get(grower) == share.weight.units)
 }
+
+fn draw_rules(before: State, after: State, edit tx: Tx) {
+  is_only_added = after.draws.all_changes(before.draws, (_, was, _) => {
+    was is none and tx.role >= Role.operator.rank
+  })
+
+  tx.guard_rule("only staff record a draw, and it stays on record", is_only_added)
+
+  adds_up = after.draws.totals_match(
+    before.draws,
+    key: draw => (draw.collection.batch, draw.collection.grower),
+    amount: draw => draw.collection.oil.units,
+    totals: after.drawn,
+    totals_before: before.drawn,
+    total: oil => oil.units,
+  )
+  tx.guard_rule("what a grower has drawn is the sum of their draws", adds_up)
+
+  // This can be broken by drawing more, or by lowering a share.
+  is_covered = after.drawn.all_changes(before.drawn, ((batch, grower), _, now) => {
+    (now else 0) <= after.entitled(batch, grower)
+  })
+    and after.batches.all_changes(before.batches, (id, _, now) => {
+      after.drawn.all()
+        .under(id)
+        .to_list()
+        .all((((_, grower), oil)) => oil <= (now?.settlement()?.oil_for(grower) else 0))
+    })
+
+  tx.guard_rule("nobody draws more than their share", is_covered)
+}

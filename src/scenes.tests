@@ -70,6 +70,21 @@ pub fn Mill.settled(self, deliveries: [Text], liters: Str) -> Text {
   id
 }
 
+// Returns the mill, Ann, Bo and a settled batch, in which Ann is owed 96 liters and Bo 64.
+pub fn settled_pool() -> (Mill, Person, Person, Text) {
+  (mill, ann, bo) = (open_mill(), joined("ann"), joined("bo"))
+  id = mill.settled([mill.accept(ann, "600"), mill.accept(bo, "400")], "180")
+  (mill, ann, bo, id)
+}
+
+pub fn Person.draw(self, batch: Str, slip: Str, grower: Person, liters: Str) -> Reply {
+  body = "\{\"slip\":\"{slip}\",\"grower\":\"{grower.id}\",\"liters\":{liters}}"
+  @client.post("/batches/{batch}/draws", body)
+}
+
+// What they're owed from their first batch.
+pub fn Person.owed(self) -> Text { @client.get("/balances").json_at("items.0.owed_liters") }
+
 // Whether the request was refused with 409 and this code.
 pub fn is_conflict(reply: Reply, code: Str) -> Bool {
   reply.status() == 409 and reply.text_at("error") == code

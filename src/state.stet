@@ -1,6 +1,6 @@
 // The stored data. Its tables are private, so handlers can only reach them through the methods in
 // this module's parts.
-part access, batches, deliveries, rules
+part access, batches, deliveries, draws, rules
 
 import error
 import server/http
@@ -19,6 +19,8 @@ pub type State {
   pub tariff: Tariff? = none,  // for the batches that are settled from now on
   deliveries: store.Table<Text, Delivery, store.InMemory, DeliveryIndexes> = store.Table(),
   batches: store.Table<Text, Batch, store.InMemory, BatchIndexes> = store.Table(),
+  draws: store.Table<Text, Draw, store.InMemory, DrawIndexes> = store.Table(),  // by slip
+  drawn: store.Table<(Text, Text), Oil> = store.Table(),  // the draws' totals, by batch and grower
 }
 
 pub State is store.Tables
@@ -30,10 +32,11 @@ pub State is saved_state.Stored {
 
   fn rules(before: State, after: State, edit tx: Tx) {
     // A new table won't compile until it's listed here.
-    State { tariff: _, deliveries: _, batches: _ } = after
+    State { tariff: _, deliveries: _, batches: _, draws: _, drawn: _ } = after
     tariff_rules(before, after, edit tx)
     delivery_rules(before, after, edit tx)
     batch_rules(before, after, edit tx)
     settlement_rules(before, after, edit tx)
+    draw_rules(before, after, edit tx)
   }
 }

@@ -118,3 +118,50 @@ test "shares go by the weights that were accepted" {
   expect broken_rule(before, "marta", :manager, state => state.set_stage(:settled(only_anns)))
     == rule
 }
+
+fn draw_of(oil: Oil) -> Draw {
+  Draw { collection: Collection { batch: "b", grower: "ann", oil }, recorded: stamped }
+}
+
+// Saves one draw for Ann, and her total, with none of the checks in `State.draw`.
+fn State.force_draw(edit self, oil: Oil, total: Oil) {
+  @draws.put("s1", draw_of(oil))
+  @drawn.put(("b", "ann"), total)
+}
+
+fn pool_with_draw(oil: Oil) -> State {
+  var state = pool_at(:settled(divided(180)))
+  state.force_draw(oil, oil)
+  state
+}
+
+test "only staff record a draw, and it stays on record" {
+  (before, rule) =
+    (pool_at(:settled(divided(180))), "only staff record a draw, and it stays on record")
+  expect broken_rule(before, "otto", :operator, state => state.force_draw(5, 5)) is none
+  expect broken_rule(before, "ann", state => state.force_draw(5, 5)) == rule
+  expect broken_rule(pool_with_draw(5), "marta", :manager, state => state.force_draw(4, 4)) == rule
+  expect broken_rule(pool_with_draw(5), "marta", :manager, state => state.draws.remove("s1"))
+    == rule
+}
+
+test "what a grower has drawn is the sum of their draws" {
+  expect broken_rule(
+    pool_at(:settled(divided(180))),
+    "otto",
+    :operator,
+    state => state.force_draw(5, 4),
+  ) == "what a grower has drawn is the sum of their draws"
+}
+
+test "nobody draws more than their share" {
+  (before, rule) = (pool_at(:settled(divided(180))), "nobody draws more than their share")
+  expect broken_rule(before, "otto", :operator, state => state.force_draw(96, 96)) is none
+  expect broken_rule(before, "otto", :operator, state => state.force_draw(96.001, 96.001)) == rule
+  expect broken_rule(
+    pool_with_draw(96),
+    "marta",
+    :manager,
+    state => state.set_stage(:settled(divided(179))),
+  ) == rule
+}

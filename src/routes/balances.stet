@@ -16,10 +16,12 @@ data BalanceReply is Json {
   tariff: Tariff,
   accepted_kg: BatchKg,
   entitled_liters: Oil,
+  drawn_liters: Oil,
+  owed_liters: Oil,
 }
 
 fn reply_for(balance: Balance) -> BalanceReply {
-  Balance { batch, pressing, status, tariff, share, .. } = balance
+  Balance { batch, pressing, status, tariff, share, drawn, .. } = balance
   BalanceReply {
     batch,
     pressing,
@@ -27,6 +29,8 @@ fn reply_for(balance: Balance) -> BalanceReply {
     tariff,
     accepted_kg: share.weight,
     entitled_liters: share.oil,
+    drawn_liters: drawn,
+    owed_liters: share.oil - drawn,
   }
 }
 

@@ -41,7 +41,7 @@ fn summary_of(id: Str, batch: Batch) -> Summary {
   }
 }
 
-data ShareReply { grower: Text, accepted_kg: BatchKg, entitled_liters: Oil }
+data ShareReply { grower: Text, accepted_kg: BatchKg, entitled_liters: Oil, drawn_liters: Oil }
 
 data SettlementReply {
   accepted_kg: BatchKg,
@@ -51,14 +51,15 @@ data SettlementReply {
   shares: List<ShareReply>,
 }
 
-fn settlement_reply(settled: Settlement) -> SettlementReply {
+fn settlement_reply(state: State, viewer: Viewer, id: Str, settled: Settlement) -> SettlementReply {
   SettlementReply {
     accepted_kg: settled.weight,
     yield_liters: settled.pressed,
     tariff: settled.tariff,
     fee_liters: settled.fee,
     shares: settled.shares.map((grower, share) => {
-      ShareReply { grower, accepted_kg: share.weight, entitled_liters: share.oil }
+      drawn_liters = state.drawn_from(viewer, id, grower)
+      ShareReply { grower, accepted_kg: share.weight, entitled_liters: share.oil, drawn_liters }
     }),
   }
 }
@@ -76,7 +77,7 @@ fn reply_for(state: State, viewer: Viewer, id: Str) -> BatchReply {
   BatchReply {
     summary: format.Flat(summary_of(id, batch)),
     deliveries: state.deliveries_in(viewer, id),
-    settlement: batch.settlement().map(settlement_reply),
+    settlement: batch.settlement().map(settled => settlement_reply(state, viewer, id, settled)),
   }
 }
 

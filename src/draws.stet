@@ -1,0 +1,75 @@
+// The oil that growers collect.
+part of state
+
+const slip_characters = ascii_set_where(c => c is 'a'..='z' | 'A'..='Z' | '0'..='9' | '-' | '_')
+
+// The reference that an operator gives a collection, such as the number on its paper slip. It's the
+// draw's key, so a request that's sent again can't count twice, however much later it comes.
+pub type Slip = Text
+  where 1 <= it.size <= 64 and it.skip(0, slip_characters) == it.size,
+    "must be 1 to 64 letters, digits, - or _"
+
+pub data Collection { batch: Text, grower: Text, oil: Oil } where oil > 0
+pub data Draw { collection: Collection, recorded: Stamp }
+
+data DrawIndexes { grower: store.Index<(Text, Moment)>, batch: store.Index<(Text, Moment)> }
+
+DrawIndexes is store.Indexes<Text, Draw> {
+  fn add_keys(edit self, _slip: Text, draw: Draw) {
+    @grower.add((draw.collection.grower, draw.recorded.at))
+    @batch.add((draw.collection.batch, draw.recorded.at))
+  }
+}
+
+// A grower's share of a batch, which is nothing until it's settled.
+fn State.entitled(self, batch: Str, grower: Str) -> Oil {
+  // The rules and the code both call this, so only this claim would notice a mistake in it.
+  claim if @batches.row(batch)?.stage is some(:settled(settled)) {
+    result == settled.oil_for(grower)
+  } else {
+    result == 0
+  }
+
+  found = @batches.get(batch) else return 0
+  found.settlement()?.oil_for(grower) else 0
+}
+
+fn State.drawn_by(self, batch: Str, grower: Str) -> Oil {
+  claim result == (@drawn.row((batch, grower)) else 0)
+
+  @drawn.get((batch, grower)) else 0
+}
+
+pub type DrawOutcome = recorded | repeated
+
+pub fn State.draw(edit self, tx: Tx, slip: Slip, collection: Collection) -> DrawOutcome {
+  // A slip that has been used changes nothing.
+  claim if (old @draws).has(slip) { identical(self, old self) }
+
+  // Under a new slip, a grower can collect anything up to what they're owed, and no more.
+  claim if not (old @draws).has(slip) {
+    succeeds
+      == ((old self).drawn_by(collection.batch, collection.grower) + collection.oil
+        <= (old self).entitled(collection.batch, collection.grower))
+  }
+
+  if @draws.get(slip) is some(earlier) {
+    if earlier.collection == collection { return :repeated }
+    fail error.conflict("That slip was for another collection.", code: "slip_reused")
+  }
+
+  Collection { batch, grower, oil } = collection
+  if error.found(@batches.get(batch)).settlement() is none {
+    fail error.conflict("That batch hasn't been settled.", code: "not_settled")
+  }
+
+  drawn = @drawn_by(batch, grower)
+  owed = @entitled(batch, grower) - drawn
+  if oil > owed {
+    fail error.conflict("They're owed {owed} liters of that batch.", code: "overdraw")
+  }
+
+  @draws.insert(slip, Draw { collection, recorded: stamp(tx) })
+  @drawn.put((batch, grower), drawn + oil)
+  :recorded
+}

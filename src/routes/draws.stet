@@ -1,0 +1,59 @@
+// The routes for the oil that growers collect.
+import json { Json }
+import server/http { Request, Response, SignedIn }
+import server/verbs { Verbs }
+import /src/roles { Operator }
+import /src/state { Collection, database, Draw, Paging, Slip, Stamp, viewer_for, writer_for }
+import /src/units { Oil }
+import ./paging { Page, PageSize }
+
+pub fn add_routes(edit router: http.Router<Text>) {
+  router.write("POST /batches/:id/draws", record)
+  router.read("GET /batches/:id/draws", list_for_batch)
+  router.read("GET /draws", list_for_grower)
+}
+
+data DrawReply { slip: Text, batch: Text, grower: Text, liters: Oil, recorded: Stamp }
+DrawReply is Json { writes_null = true }
+
+fn reply_for(slip: Str, draw: Draw) -> DrawReply {
+  Collection { batch, grower, oil } = draw.collection
+  DrawReply { slip, batch, grower, liters: oil, recorded: draw.recorded }
+}
+
+type SomeOil = Oil where it > 0, "must be more than 0"
+data NewDraw is Json { slip: Slip, grower: Text, liters: SomeOil }
+
+fn record(operator: Operator, request: Request, id: Str, new: NewDraw) -> Response {
+  database.write(request, operator.caller, (state, tx) => {
+    outcome =
+      state.draw(tx, new.slip, Collection { batch: id, grower: new.grower, oil: new.liters })
+    reply = reply_for(new.slip, state.find_draw(writer_for(tx), new.slip))
+    http.json_of(if outcome == :recorded { 201 } else { 200 }, reply)
+  })
+}
+
+data WantedOfBatch is http.Query { from: Text = "", limit: PageSize = 50 }
+
+fn list_for_batch(
+  operator: Operator,
+  request: Request,
+  id: Str,
+  wanted: WantedOfBatch,
+) -> Page<DrawReply> {
+  database.read(request, state => {
+    paging = Paging { from: wanted.from, limit: wanted.limit }
+    page = state.list_batch_draws(viewer_for(operator.caller), id, paging)
+    Page { items: page.items.map(((slip, draw)) => reply_for(slip, draw)), next: page.next }
+  })
+}
+
+data Wanted is http.Query { grower: Text?, from: Text = "", limit: PageSize = 50 }
+
+fn list_for_grower(caller: SignedIn<Text>, request: Request, wanted: Wanted) -> Page<DrawReply> {
+  database.read(request, state => {
+    paging = Paging { from: wanted.from, limit: wanted.limit }
+    page = state.list_draws(viewer_for(caller), wanted.grower, paging)
+    Page { items: page.items.map(((slip, draw)) => reply_for(slip, draw)), next: page.next }
+  })
+}

@@ -1,0 +1,95 @@
+import tasks
+import server/scenarios { day, kill, start, wait }
+import /src/scenes { is_conflict, joined, settled_pool, with_server }
+
+with scenarios
+
+test "a grower collects in parts, up to their share and not a milliliter more" {
+  with_server(() => {
+    (mill, ann, bo, id) = settled_pool()
+    otto = mill.operator
+    expect ann.draw(id, "s1", ann, "50").status() == 403
+    expect otto.draw(id, "s1", ann, "50").status() == 201
+    expect is_conflict(otto.draw(id, "s2", ann, "46.001"), "overdraw")
+    expect ann.owed() == "46.000" and bo.owed() == "64.000"
+    expect otto.draw(id, "s2", ann, "46").status() == 201
+    expect is_conflict(otto.draw(id, "s3", ann, "0.001"), "overdraw")
+    expect ann.client.get("/balances").json_at("items.0.drawn_liters") == "96.000"
+    expect otto.client.get("/batches/{id}").json_at("settlement.shares.0.drawn_liters") == "96.000"
+  })
+}
+
+test "a draw needs a settled batch, a share in it, an amount and a slip" {
+  with_server(() => {
+    (mill, ann, _, id) = settled_pool()
+    otto = mill.operator
+    unsettled = otto.batch([mill.accept(ann, "5")]).text_at("id")
+    expect is_conflict(otto.draw(unsettled, "s1", ann, "1"), "not_settled")
+    expect is_conflict(otto.draw(id, "s1", joined("cy"), "1"), "overdraw")
+    expect otto.draw("nothing", "s1", ann, "1").status() == 404
+    for liters in ["0", "-1", "0.0001"] { expect otto.draw(id, "s1", ann, liters).status() == 400 }
+    for slip in ["", "s1 ", "a/b"] { expect otto.draw(id, slip, ann, "1").status() == 400 }
+  })
+}
+
+test "a slip counts once, whoever sends it again and however much later" {
+  with_server(() => {
+    (mill, ann, bo, id) = settled_pool()
+    first = mill.operator.draw(id, "s1", ann, "10")
+    kill()
+    start([])
+    wait(day * 3)
+    again = mill.manager.draw(id, "s1", ann, "10")
+    expect again.status() == 200 and again.body == first.body
+    expect is_conflict(mill.operator.draw(id, "s1", ann, "11"), "slip_reused")
+    expect is_conflict(mill.operator.draw(id, "s1", bo, "10"), "slip_reused")
+    expect ann.owed() == "86.000"
+  })
+}
+
+test "simultaneous draws never add up to more than is owed" {
+  with_server(() => {
+    (mill, ann, _, id) = settled_pool()
+    staff = [mill.operator, mill.manager, mill.owner]
+    statuses = simulate(
+      only: [],
+      () => tasks.map_index(3, i => staff[i].draw(id, "s{i}", ann, "40").status()),
+    )
+    expect statuses.sorted() == [201, 201, 409] and ann.owed() == "16.000"
+  })
+}
+
+test "whatever fails, an acknowledged draw is kept and a retry doesn't count twice" {
+  set_time_limit(5m)
+  with_server(() => {
+    (mill, ann, _, id) = settled_pool()
+    slips = ["first", "first", "second"]
+    replies = simulate(() => tasks.map_index(3, i => mill.operator.draw(id, slips[i], ann, "10")))
+    saved = ann.client.get("/draws")
+    for i, reply in replies {
+      if reply.end is :status(200 | 201) { expect saved.contains(slips[i]) }
+    }
+
+    for slip in slips {
+      expect mill.operator.draw(id, slip, ann, "10").status() is 200 | 201
+    }
+
+    expect ann.owed() == "76.000"
+  })
+}
+
+test "growers see only their own draws" {
+  with_server(() => {
+    (mill, ann, bo, id) = settled_pool()
+    staff = mill.operator.client
+    expect mill.operator.draw(id, "z", ann, "1").status() == 201
+    wait(1s)
+    expect mill.operator.draw(id, "a", bo, "2").status() == 201
+    anns = ann.client.get("/draws")
+    expect anns.int_at("items.size") == 1 and anns.text_at("items.0.slip") == "z"
+    expect ann.client.get("/draws?grower={bo.id}").status() == 403
+    expect ann.client.get("/batches/{id}/draws").status() == 403
+    expect staff.get("/draws?grower={bo.id}").text_at("items.0.slip") == "a"
+    expect staff.get("/batches/{id}/draws").text_at("items.1.slip") == "a"
+  })
+}
