@@ -15,16 +15,17 @@ pub fn Kind.pressing(self) -> Pressing {
   if self is :pooled { :pooled } else { :own }
 }
 
-pub type Stage = loaded | pressed(Oil) | settled(Settlement)
+pub type Stage = loaded | pressed(Oil) | settled(Settlement) | closed(Settlement)
 pub data Batch { kind: Kind, created: Stamp, stage: Stage = :loaded }
 
-pub type BatchStatus = loaded | pressed | settled
+pub type BatchStatus = loaded | pressed | settled | closed
 
 pub fn Batch.status(self) -> BatchStatus {
   match @stage {
     :loaded => :loaded
     :pressed(_) => :pressed
     :settled(_) => :settled
+    :closed(_) => :closed
   }
 }
 
@@ -32,14 +33,14 @@ pub fn Batch.pressed(self) -> Oil? {
   match @stage {
     :loaded => none
     :pressed(oil) => oil
-    :settled(settled) => settled.pressed
+    :settled(settled) | :closed(settled) => settled.pressed
   }
 }
 
 pub fn Batch.settlement(self) -> read Settlement? {
   match @stage {
     :loaded | :pressed(_) => none
-    :settled(settled) => settled
+    :settled(settled) | :closed(settled) => settled
   }
 }
 
@@ -107,6 +108,16 @@ fn State.unsettled_batch(self, id: Str) -> Batch {
   batch
 }
 
+// The settlement of a batch that's settled, and not yet closed.
+fn State.open_settlement(self, id: Str) -> Settlement {
+  match error.found(@batches.get(id)).stage {
+    :loaded | :pressed(_) =>
+      fail error.conflict("That batch hasn't been settled.", code: "not_settled")
+    :settled(settled) => settled
+    :closed(_) => fail error.conflict("That batch is closed.", code: "closed")
+  }
+}
+
 // Removes a batch that was entered by mistake, which frees its deliveries.
 pub fn State.remove_batch(edit self, id: Str) {
   _ = @unsettled_batch(id)
@@ -137,4 +148,19 @@ fn State.loads(self, batch: Str) -> List<Load> {
     weighing = delivery.weighing else panic("a delivery in a batch has been weighed")
     Load { grower: delivery.grower, weight: weighing.weights.accepted }
   })
+}
+
+pub fn State.close(edit self, id: Str) {
+  claim succeeds
+    == ((old @batches).row(id)?.stage is some(:settled(settled))
+      and every grower, share in settled.shares { (old self).drawn_by(id, grower) == share.oil })
+
+  settled = @open_settlement(id)
+  for grower, share in settled.shares {
+    if @drawn_by(id, grower) != share.oil {
+      fail error.conflict("Some of that batch's oil hasn't been collected.", code: "oil_owed")
+    }
+  }
+
+  _ = @batches.update(id, batch => { batch.stage = :closed(settled) })
 }

@@ -21,19 +21,6 @@ DrawIndexes is store.Indexes<Text, Draw> {
   }
 }
 
-// A grower's share of a batch, which is nothing until it's settled.
-fn State.entitled(self, batch: Str, grower: Str) -> Oil {
-  // The rules and the code both call this, so only this claim would notice a mistake in it.
-  claim if @batches.row(batch)?.stage is some(:settled(settled)) {
-    result == settled.oil_for(grower)
-  } else {
-    result == 0
-  }
-
-  found = @batches.get(batch) else return 0
-  found.settlement()?.oil_for(grower) else 0
-}
-
 fn State.drawn_by(self, batch: Str, grower: Str) -> Oil {
   claim result == (@drawn.row((batch, grower)) else 0)
 
@@ -49,8 +36,9 @@ pub fn State.draw(edit self, tx: Tx, slip: Slip, collection: Collection) -> Draw
   // Under a new slip, a grower can collect anything up to what they're owed, and no more.
   claim if not (old @draws).has(slip) {
     succeeds
-      == ((old self).drawn_by(collection.batch, collection.grower) + collection.oil
-        <= (old self).entitled(collection.batch, collection.grower))
+      == ((old @batches).row(collection.batch)?.stage is some(:settled(settled))
+        and (old self).drawn_by(collection.batch, collection.grower) + collection.oil
+          <= settled.oil_for(collection.grower))
   }
 
   if @draws.get(slip) is some(earlier) {
@@ -59,12 +47,9 @@ pub fn State.draw(edit self, tx: Tx, slip: Slip, collection: Collection) -> Draw
   }
 
   Collection { batch, grower, oil } = collection
-  if error.found(@batches.get(batch)).settlement() is none {
-    fail error.conflict("That batch hasn't been settled.", code: "not_settled")
-  }
-
+  settled = @open_settlement(batch)
   drawn = @drawn_by(batch, grower)
-  owed = @entitled(batch, grower) - drawn
+  owed = settled.oil_for(grower) - drawn
   if oil > owed {
     fail error.conflict("They're owed {owed} liters of that batch.", code: "overdraw")
   }

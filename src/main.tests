@@ -27,6 +27,7 @@ fn set_up_grower(name: Str) -> Customer {
   _ = grower.deliver("own")
   batch = mill.settled([mill.accept(grower, "3"), mill.accept(grower, "2")], "2")
   expect operator.draw(batch, "{name}-1", grower, "1").status() == 201
+  expect manager.close(mill.settled([mill.accept(grower, "1")], "0")).status() == 200
   Customer {
     people: [grower.client],
     staff: [manager.client, operator.client],
@@ -36,6 +37,7 @@ fn set_up_grower(name: Str) -> Customer {
       (operator.client, "PUT /tariff"),
       (grower.client, "PUT /tariff"),
       (operator.client, "POST /batches/:id/settle"),
+      (operator.client, "POST /batches/:id/close"),
     ],
     leavers: [(spare, spare.new_request("POST", "/logout", ""))],
   }

@@ -126,3 +126,25 @@ fn draw_rules(before: State, after: State, edit tx: Tx) {
 
   tx.guard_rule("nobody draws more than their share", is_covered)
 }
+
+// A grower's share of a batch, which is nothing until it's settled.
+fn State.entitled(self, batch: Str, grower: Str) -> Oil {
+  found = @batches.get(batch) else return 0
+  found.settlement()?.oil_for(grower) else 0
+}
+
+fn closing_rules(before: State, after: State, edit tx: Tx) {
+  closes_when_collected = after.batches.all_changes(before.batches, (id, _, now) => {
+    some(:closed(settled)) = now?.stage else return true
+    tx.role >= Role.manager.rank
+      and settled.shares.all((grower, share) => after.drawn_by(id, grower) == share.oil)
+  })
+
+  tx.guard_rule("a manager closes a batch, once every share has been drawn", closes_when_collected)
+
+  is_final = touched_batches(before, after).all(id => not before.is_closed(id))
+    and after.drawn.all_changes(before.drawn, ((id, _), _, _) => not before.is_closed(id))
+  tx.guard_rule("a closed batch never changes", is_final)
+}
+
+fn State.is_closed(self, id: Str) -> Bool { @batches.read(id, batch => batch.status()) == :closed }

@@ -82,6 +82,8 @@ pub fn Person.draw(self, batch: Str, slip: Str, grower: Person, liters: Str) -> 
   @client.post("/batches/{batch}/draws", body)
 }
 
+pub fn Person.close(self, batch: Str) -> Reply { @client.post("/batches/{batch}/close", "") }
+
 // What they're owed from their first batch.
 pub fn Person.owed(self) -> Text { @client.get("/balances").json_at("items.0.owed_liters") }
 

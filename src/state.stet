@@ -38,5 +38,6 @@ pub State is saved_state.Stored {
     batch_rules(before, after, edit tx)
     settlement_rules(before, after, edit tx)
     draw_rules(before, after, edit tx)
+    closing_rules(before, after, edit tx)
   }
 }

@@ -165,3 +165,28 @@ test "nobody draws more than their share" {
     state => state.set_stage(:settled(divided(179))),
   ) == rule
 }
+
+fn collected_pool(stage: Stage) -> State {
+  var state = pool_at(stage)
+  state.drawn.put(("b", "ann"), 96)
+  state.drawn.put(("b", "bo"), 64)
+  state
+}
+
+test "a manager closes a batch, once every share has been drawn" {
+  rule = "a manager closes a batch, once every share has been drawn"
+  (before, closed) = (collected_pool(:settled(divided(180))), Stage.closed(divided(180)))
+  expect broken_rule(before, "marta", :manager, state => state.set_stage(closed)) is none
+  expect broken_rule(before, "otto", :operator, state => state.set_stage(closed)) == rule
+  expect broken_rule(pool_with_draw(96), "marta", :manager, state => state.set_stage(closed))
+    == rule
+}
+
+test "a closed batch never changes" {
+  (before, rule) = (collected_pool(:closed(divided(180))), "a closed batch never changes")
+  annotated = Delivery { ..weighed_fruit_of("ann", 600), batch: "b", note: "late" }
+  expect broken_rule(before, "marta", :manager, state => state.set_stage(:settled(divided(180))))
+    == rule
+  expect broken_rule(before, "marta", :manager, state => state.deliveries.put("d1", annotated))
+    == rule
+}

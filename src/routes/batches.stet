@@ -19,6 +19,7 @@ pub fn add_routes(edit router: http.Router<Text>) {
   router.write("DELETE /batches/:id", remove)
   router.write("PUT /batches/:id/yield", record_yield)
   router.write("POST /batches/:id/settle", settle)
+  router.write("POST /batches/:id/close", close)
 }
 
 data Summary {
@@ -123,6 +124,13 @@ fn record_yield(operator: Operator, request: Request, id: Str, new: NewYield) ->
 fn settle(manager: Manager, request: Request, id: Str) -> Response {
   database.write(request, manager, (state, tx) => {
     state.settle(id)
+    http.json_of(200, reply_for(state, writer_for(tx), id))
+  })
+}
+
+fn close(manager: Manager, request: Request, id: Str) -> Response {
+  database.write(request, manager, (state, tx) => {
+    state.close(id)
     http.json_of(200, reply_for(state, writer_for(tx), id))
   })
 }

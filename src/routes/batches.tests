@@ -1,6 +1,6 @@
 import tasks
 import server/scenarios
-import /src/scenes { is_conflict, joined, open_mill, with_server }
+import /src/scenes { is_conflict, joined, open_mill, settled_pool, with_server }
 
 with scenarios
 
@@ -107,5 +107,34 @@ test "a tie goes to whoever delivered first, in whatever order the batch lists t
     _ = mill.settled(each([first, second], [second, first]), "0.001")
     expect bo.client.get("/balances").json_at("items.0.entitled_liters") == "0.001"
     expect ann.client.get("/balances").json_at("items.0.entitled_liters") == "0.000"
+  })
+}
+
+test "a batch closes only when every grower has drawn all of their share" {
+  with_server(() => {
+    (mill, ann, bo, id) = settled_pool()
+    (otto, marta) = (mill.operator, mill.manager)
+    expect otto.draw(id, "s1", ann, "96").status() == 201
+    expect is_conflict(marta.close(id), "oil_owed")
+    expect otto.draw(id, "s2", bo, "63.999").status() == 201
+    expect is_conflict(marta.close(id), "oil_owed")
+    expect otto.draw(id, "s3", bo, "0.001").status() == 201
+    expect otto.close(id).status() == 403
+    expect marta.close(id).text_at("status") == "closed"
+
+    expect is_conflict(marta.close(id), "closed")
+    expect is_conflict(otto.draw(id, "s4", bo, "1"), "closed")
+    expect is_conflict(otto.record_yield(id, "200"), "already_settled")
+    expect otto.draw(id, "s3", bo, "0.001").status() == 200  // A late repeat is still recognized.
+    expect bo.client.get("/balances").text_at("items.0.status") == "closed"
+  })
+}
+
+test "a batch that gave no oil closes with no draws, but only once it's settled" {
+  with_server(() => {
+    (mill, ann) = (open_mill(), joined("ann"))
+    unsettled = mill.operator.batch([mill.accept(ann, "5")]).text_at("id")
+    expect is_conflict(mill.manager.close(unsettled), "not_settled")
+    expect mill.manager.close(mill.settled([mill.accept(ann, "5")], "0")).status() == 200
   })
 }
