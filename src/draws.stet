@@ -10,7 +10,7 @@ pub type Slip = Text
     "must be 1 to 64 letters, digits, - or _"
 
 pub data Collection { batch: Text, grower: Text, oil: Oil } where oil > 0
-pub data Draw { collection: Collection, recorded: Stamp }
+pub data Draw { collection: Collection, recorded: Stamp, voided: Voiding? = none }
 
 data DrawIndexes { grower: store.Index<(Text, Moment)>, batch: store.Index<(Text, Moment)> }
 
@@ -42,6 +42,7 @@ pub fn State.draw(edit self, tx: Tx, slip: Slip, collection: Collection) -> Draw
   }
 
   if @draws.get(slip) is some(earlier) {
+    if earlier.voided is not none { fail error.conflict("That draw was voided.", code: "voided") }
     if earlier.collection == collection { return :repeated }
     fail error.conflict("That slip was for another collection.", code: "slip_reused")
   }

@@ -13,6 +13,7 @@ import ./roles { Role }
 import ./routes/accounts
 import ./routes/balances
 import ./routes/batches
+import ./routes/corrections
 import ./routes/deliveries
 import ./routes/draws
 import ./routes/tariff
@@ -25,6 +26,7 @@ fn add_routes(edit router: http.Router<Text>) {
   batches.add_routes(edit router)
   balances.add_routes(edit router)
   draws.add_routes(edit router)
+  corrections.add_routes(edit router)
   router.health("/healthz", () => true)
 }
 
@@ -38,7 +40,7 @@ pub fn main() {
   port = settings.port("PORT") else 8080
   http_config = http.Config {
     max_body: 65_536,
-    logged_params: ["id"],
+    logged_params: ["id", "slip"],
     staff_role: Role.manager.rank,
   }
 

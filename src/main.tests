@@ -27,17 +27,20 @@ fn set_up_grower(name: Str) -> Customer {
   _ = grower.deliver("own")
   batch = mill.settled([mill.accept(grower, "3"), mill.accept(grower, "2")], "2")
   expect operator.draw(batch, "{name}-1", grower, "1").status() == 201
+  expect operator.draw(batch, "{name}-2", grower, "0.5").status() == 201
+  expect manager.void("{name}-2").status() == 200
   expect manager.close(mill.settled([mill.accept(grower, "1")], "0")).status() == 200
   Customer {
     people: [grower.client],
     staff: [manager.client, operator.client],
-    staff_only: ["/members/*", "/deliveries/:id/weight", "/batches/*"],
+    staff_only: ["/members/*", "/deliveries/:id/weight", "/batches/*", "/draws/:slip/void"],
     refused: [
       (operator.client, "PUT /members/:id/role"),
       (operator.client, "PUT /tariff"),
       (grower.client, "PUT /tariff"),
       (operator.client, "POST /batches/:id/settle"),
       (operator.client, "POST /batches/:id/close"),
+      (operator.client, "POST /draws/:slip/void"),
     ],
     leavers: [(spare, spare.new_request("POST", "/logout", ""))],
   }

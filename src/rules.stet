@@ -97,16 +97,19 @@ fn State.shares_follow_weights(self, id: Str) -> Bool {
 }
 
 fn draw_rules(before: State, after: State, edit tx: Tx) {
-  is_only_added = after.draws.all_changes(before.draws, (_, was, _) => {
-    was is none and tx.role >= Role.operator.rank
+  stays_on_record = after.draws.all_changes(before.draws, (_, was, now) => {
+    earlier = was else return tx.role >= Role.operator.rank
+
+    // The one edit that's allowed is a manager's voiding.
+    tx.role >= Role.manager.rank and now is some(draw) and Draw { ..draw, voided: none } == earlier
   })
 
-  tx.guard_rule("only staff record a draw, and it stays on record", is_only_added)
+  tx.guard_rule("only staff record a draw, and it stays on record", stays_on_record)
 
   adds_up = after.draws.totals_match(
     before.draws,
     key: draw => (draw.collection.batch, draw.collection.grower),
-    amount: draw => draw.collection.oil.units,
+    amount: draw => if draw.voided is none { draw.collection.oil.units } else { 0 },
     totals: after.drawn,
     totals_before: before.drawn,
     total: oil => oil.units,

@@ -82,6 +82,10 @@ pub fn Person.draw(self, batch: Str, slip: Str, grower: Person, liters: Str) -> 
   @client.post("/batches/{batch}/draws", body)
 }
 
+pub fn Person.void(self, slip: Str) -> Reply {
+  @client.post("/draws/{slip}/void", `{"reason":"a typing mistake"}`)
+}
+
 pub fn Person.close(self, batch: Str) -> Reply { @client.post("/batches/{batch}/close", "") }
 
 // What they're owed from their first batch.

@@ -190,3 +190,14 @@ test "a closed batch never changes" {
   expect broken_rule(before, "marta", :manager, state => state.deliveries.put("d1", annotated))
     == rule
 }
+
+test "only a manager voids a draw, and that can't be undone" {
+  (before, tx) = (pool_with_draw(5), saved_state.fake_tx("marta", Moment.epoch()))
+  rule = "only staff record a draw, and it stays on record"
+  expect broken_rule(before, "marta", :manager, state => state.void_draw(tx, "s1", "why")) is none
+  expect broken_rule(before, "otto", :operator, state => state.void_draw(tx, "s1", "why")) == rule
+
+  var voided = copy before
+  voided.void_draw(tx, "s1", "why")
+  expect broken_rule(voided, "marta", :manager, state => state.force_draw(5, 5)) == rule
+}

@@ -3,7 +3,9 @@ import json { Json }
 import server/http { Request, Response, SignedIn }
 import server/verbs { Verbs }
 import /src/roles { Operator }
-import /src/state { Collection, database, Draw, Paging, Slip, Stamp, viewer_for, writer_for }
+import /src/state {
+  Collection, database, Draw, Paging, Slip, Stamp, viewer_for, Voiding, writer_for,
+}
 import /src/units { Oil }
 import ./paging { Page, PageSize }
 
@@ -13,12 +15,20 @@ pub fn add_routes(edit router: http.Router<Text>) {
   router.read("GET /draws", list_for_grower)
 }
 
-data DrawReply { slip: Text, batch: Text, grower: Text, liters: Oil, recorded: Stamp }
-DrawReply is Json { writes_null = true }
+pub data DrawReply {
+  slip: Text,
+  batch: Text,
+  grower: Text,
+  liters: Oil,
+  recorded: Stamp,
+  voided: Voiding?,
+}
 
-fn reply_for(slip: Str, draw: Draw) -> DrawReply {
+pub DrawReply is Json { writes_null = true }
+
+pub fn reply_for(slip: Str, draw: Draw) -> DrawReply {
   Collection { batch, grower, oil } = draw.collection
-  DrawReply { slip, batch, grower, liters: oil, recorded: draw.recorded }
+  DrawReply { slip, batch, grower, liters: oil, recorded: draw.recorded, voided: draw.voided }
 }
 
 type SomeOil = Oil where it > 0, "must be more than 0"
