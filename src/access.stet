@@ -95,6 +95,20 @@ pub fn State.list_batches(
   rows.page(paging.from, paging.limit, (id, batch) => some((id, batch)))
 }
 
+pub fn State.list_corrections(
+  self,
+  viewer: Viewer,
+  batch: Str,
+  paging: Paging,
+) -> store.Page<Correction> {
+  claim if succeeds { viewer.is_staff }
+
+  _ = @batch(viewer, batch)
+  @corrections.all()
+    .under(batch)
+    .page(paging.from, paging.limit, (_, correction) => some(correction))
+}
+
 // ## Balances
 
 // One grower's part of a settled batch. It leaves out the batch's yield and weight, from which

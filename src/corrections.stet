@@ -15,3 +15,50 @@ pub fn State.void_draw(edit self, tx: Tx, slip: Str, reason: Reason) {
   @draws.put(slip, Draw { ..draw, voided: Voiding { reason, recorded: stamp(tx) } })
   @drawn.put((batch, grower), @drawn_by(batch, grower) - oil)
 }
+
+// What to change in a settled batch. Whatever is left out stays as it was.
+pub data Changes {
+  deliveries: DeliveryIds? = none,
+  weights: List<(Text, Weights)> = [],  // by delivery
+  pressed: Oil? = none,
+  tariff: Tariff? = none,
+}
+
+pub data Correction { reason: Reason, recorded: Stamp, replaced: Settlement }
+
+// Settles a batch again with these changes. It's one step, so that draws can stay where they are,
+// and it's refused if anyone has already drawn more than their new share.
+pub fn State.correct(edit self, edit tx: Tx, id: Str, changes: Changes, reason: Reason) {
+  replaced = @open_settlement(id)
+  var batch = error.found(@batches.get(id))
+  if changes.deliveries is some(deliveries) {
+    @unload(id)
+    batch.kind = @load(id, deliveries)
+  }
+
+  for (delivery_id, weights) in changes.weights {
+    delivery = error.found(@deliveries.get(delivery_id))
+    if delivery.batch != id {
+      fail error.conflict(
+        "A weight is for a delivery that isn't in the batch.",
+        code: "not_in_batch",
+      )
+    }
+
+    @save_weights(tx, delivery_id, delivery, weights)
+  }
+
+  pressed = changes.pressed else replaced.pressed
+  corrected = settlement.divide(@loads(id), pressed, changes.tariff else replaced.tariff)
+  for grower, _ in replaced.shares {
+    if @drawn_by(id, grower) > corrected.oil_for(grower) {
+      fail error.conflict(
+        "A grower has already drawn more than that would give them.",
+        code: "overdraw",
+      )
+    }
+  }
+
+  @batches.put(id, Batch { ..batch, stage: :settled(corrected) })
+  @corrections.insert((id, tx.new_id()), Correction { reason, recorded: stamp(tx), replaced })
+}

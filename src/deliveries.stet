@@ -82,6 +82,10 @@ pub fn State.choose_pressing(edit self, tx: Tx, id: Str, pressing: Pressing) {
 pub fn State.weigh(edit self, tx: Tx, id: Str, weights: Weights) {
   delivery = error.found(@deliveries.get(id))
   if delivery.batch is some(batch) { _ = @unsettled_batch(batch) }
+  @save_weights(tx, id, delivery, weights)
+}
+
+fn State.save_weights(edit self, tx: Tx, id: Str, delivery: Delivery, weights: Weights) {
   if delivery.batch is not none and weights.accepted == 0 {
     fail error.conflict("A delivery in a batch can't be all rejected.", code: "already_batched")
   }

@@ -29,6 +29,7 @@ fn set_up_grower(name: Str) -> Customer {
   expect operator.draw(batch, "{name}-1", grower, "1").status() == 201
   expect operator.draw(batch, "{name}-2", grower, "0.5").status() == 201
   expect manager.void("{name}-2").status() == 200
+  expect manager.correct(batch, `"yield_liters":3`).status() == 201
   expect manager.close(mill.settled([mill.accept(grower, "1")], "0")).status() == 200
   Customer {
     people: [grower.client],
@@ -40,6 +41,7 @@ fn set_up_grower(name: Str) -> Customer {
       (grower.client, "PUT /tariff"),
       (operator.client, "POST /batches/:id/settle"),
       (operator.client, "POST /batches/:id/close"),
+      (operator.client, "POST /batches/:id/corrections"),
       (operator.client, "POST /draws/:slip/void"),
     ],
     leavers: [(spare, spare.new_request("POST", "/logout", ""))],

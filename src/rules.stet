@@ -151,3 +151,13 @@ fn closing_rules(before: State, after: State, edit tx: Tx) {
 }
 
 fn State.is_closed(self, id: Str) -> Bool { @batches.read(id, batch => batch.status()) == :closed }
+
+fn correction_rules(before: State, after: State, edit tx: Tx) {
+  is_recorded = after.batches.all_changes(before.batches, (id, was, now) => {
+    was?.settlement() is none
+      or was?.settlement() == now?.settlement()
+      or after.corrections.count_under(id) > before.corrections.count_under(id)
+  }) and after.corrections.all_old_rows(before.corrections, _ => false)
+
+  tx.guard_rule("a settlement that's replaced stays on record", is_recorded)
+}

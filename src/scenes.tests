@@ -86,6 +86,11 @@ pub fn Person.void(self, slip: Str) -> Reply {
   @client.post("/draws/{slip}/void", `{"reason":"a typing mistake"}`)
 }
 
+// `changes` is JSON for the members that follow the reason.
+pub fn Person.correct(self, batch: Str, changes: Str) -> Reply {
+  @client.post("/batches/{batch}/corrections", "\{\"reason\":\"a misreading\",{changes}}")
+}
+
 pub fn Person.close(self, batch: Str) -> Reply { @client.post("/batches/{batch}/close", "") }
 
 // What they're owed from their first batch.

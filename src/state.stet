@@ -21,6 +21,7 @@ pub type State {
   batches: store.Table<Text, Batch, store.InMemory, BatchIndexes> = store.Table(),
   draws: store.Table<Text, Draw, store.InMemory, DrawIndexes> = store.Table(),  // by slip
   drawn: store.Table<(Text, Text), Oil> = store.Table(),  // the draws' totals, by batch and grower
+  corrections: store.Table<(Text, Text), Correction> = store.Table(),  // by batch and id
 }
 
 pub State is store.Tables
@@ -32,12 +33,13 @@ pub State is saved_state.Stored {
 
   fn rules(before: State, after: State, edit tx: Tx) {
     // A new table won't compile until it's listed here.
-    State { tariff: _, deliveries: _, batches: _, draws: _, drawn: _ } = after
+    State { tariff: _, deliveries: _, batches: _, draws: _, drawn: _, corrections: _ } = after
     tariff_rules(before, after, edit tx)
     delivery_rules(before, after, edit tx)
     batch_rules(before, after, edit tx)
     settlement_rules(before, after, edit tx)
     draw_rules(before, after, edit tx)
     closing_rules(before, after, edit tx)
+    correction_rules(before, after, edit tx)
   }
 }

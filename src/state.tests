@@ -201,3 +201,13 @@ test "only a manager voids a draw, and that can't be undone" {
   voided.void_draw(tx, "s1", "why")
   expect broken_rule(voided, "marta", :manager, state => state.force_draw(5, 5)) == rule
 }
+
+test "a settlement that's replaced stays on record" {
+  (before, rule) = (pool_at(:settled(divided(180))), "a settlement that's replaced stays on record")
+  expect broken_rule(before, "marta", :manager, state => state.set_stage(:settled(divided(170))))
+    == rule
+
+  var corrected = copy before, tx = saved_state.fake_tx("marta", Moment.epoch())
+  corrected.correct(edit tx, "b", Changes { pressed: 170 }, "why")
+  expect broken_rule(corrected, "marta", :manager, state => state.corrections.clear()) == rule
+}

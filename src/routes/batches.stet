@@ -1,4 +1,5 @@
 // The routes for batches. They're for staff, since a batch shows every grower's fruit.
+import error
 import format
 import json { Json }
 import server/http { Created, Reply, Request, Response }
@@ -22,7 +23,7 @@ pub fn add_routes(edit router: http.Router<Text>) {
   router.write("POST /batches/:id/close", close)
 }
 
-data Summary {
+pub data Summary {
   id: Text,
   pressing: Pressing,
   status: BatchStatus,
@@ -42,9 +43,9 @@ fn summary_of(id: Str, batch: Batch) -> Summary {
   }
 }
 
-data ShareReply { grower: Text, accepted_kg: BatchKg, entitled_liters: Oil, drawn_liters: Oil }
+pub data ShareReply { grower: Text, accepted_kg: BatchKg, entitled_liters: Oil, drawn_liters: Oil? }
 
-data SettlementReply {
+pub data SettlementReply {
   accepted_kg: BatchKg,
   yield_liters: Oil,
   tariff: Tariff,
@@ -52,33 +53,42 @@ data SettlementReply {
   shares: List<ShareReply>,
 }
 
-fn settlement_reply(state: State, viewer: Viewer, id: Str, settled: Settlement) -> SettlementReply {
+pub fn settlement_reply(
+  settled: Settlement,
+  drawn_by: fn(Str) -> Oil? fails error.Error,
+) -> SettlementReply {
   SettlementReply {
     accepted_kg: settled.weight,
     yield_liters: settled.pressed,
     tariff: settled.tariff,
     fee_liters: settled.fee,
     shares: settled.shares.map((grower, share) => {
-      drawn_liters = state.drawn_from(viewer, id, grower)
-      ShareReply { grower, accepted_kg: share.weight, entitled_liters: share.oil, drawn_liters }
+      ShareReply {
+        grower,
+        accepted_kg: share.weight,
+        entitled_liters: share.oil,
+        drawn_liters: drawn_by(grower),
+      }
     }),
   }
 }
 
-data BatchReply {
+pub data BatchReply {
   summary: format.Flat<Summary>,
   deliveries: List<Text>,
   settlement: SettlementReply?,
 }
 
-BatchReply is Json { writes_null = true }
+pub BatchReply is Json { writes_null = true }
 
-fn reply_for(state: State, viewer: Viewer, id: Str) -> BatchReply {
+pub fn reply_for(state: State, viewer: Viewer, id: Str) -> BatchReply {
   batch = state.batch(viewer, id)
   BatchReply {
     summary: format.Flat(summary_of(id, batch)),
     deliveries: state.deliveries_in(viewer, id),
-    settlement: batch.settlement().map(settled => settlement_reply(state, viewer, id, settled)),
+    settlement: batch.settlement().map(settled => {
+      settlement_reply(settled, grower => state.drawn_from(viewer, id, grower))
+    }),
   }
 }
 

@@ -1,12 +1,29 @@
 // The routes by which a manager corrects a settled batch.
+import error
 import json { Json }
-import server/http { Request, Response }
+import server/http { Created, Reply, Request, Response }
 import server/verbs { Verbs }
-import /src/roles { Manager }
-import /src/state { database, Reason, writer_for }
+import /src/roles { Manager, Operator }
+import /src/settlement { Tariff }
+import /src/state {
+  Changes, Correction, database, DeliveryIds, Paging, Reason, Stamp, viewer_for, Weights,
+  writer_for,
+}
+import /src/units { LoadKg, Oil, max_loads }
+import ./batches { SettlementReply }
 import ./draws
+import ./paging { Page, PageSize }
 
-pub fn add_routes(edit router: http.Router<Text>) { router.write("POST /draws/:slip/void", void) }
+pub fn add_routes(edit router: http.Router<Text>) {
+  router.write("POST /draws/:slip/void", void)
+  router.read("GET /batches/:id/corrections", list)
+
+  // This has room for a new weight for each delivery of the largest batch.
+  router.with(http.Options { max_body: 512 << 10 }, group => {
+    // allow(mass-assignment): a manager sets both of a tariff's fields.
+    group.write("POST /batches/:id/corrections", correct)
+  })
+}
 
 data NewVoiding is Json { reason: Reason }
 
@@ -14,5 +31,52 @@ fn void(manager: Manager, request: Request, slip: Str, new: NewVoiding) -> Respo
   database.write(request, manager, (state, tx) => {
     state.void_draw(tx, slip, new.reason)
     http.json_of(200, draws.reply_for(slip, state.find_draw(writer_for(tx), slip)))
+  })
+}
+
+data NewWeights { delivery: Text, accepted_kg: LoadKg, rejected_kg: LoadKg = 0 }
+type WeightList = List<NewWeights> where it.size <= max_loads
+
+data NewCorrection is Json {
+  reason: Reason,
+  deliveries: DeliveryIds?,
+  weights: WeightList = [],
+  yield_liters: Oil?,
+  tariff: Tariff?,
+}
+
+fn correct(manager: Manager, request: Request, id: Str, new: NewCorrection) -> Response {
+  weights = new.weights.map(
+    sent => (copy sent.delivery, Weights { accepted: sent.accepted_kg, rejected: sent.rejected_kg })
+  )
+  error.check(Map.of_pairs(weights).size == weights.size, "A delivery has two weights.")
+  changes = Changes {
+    deliveries: new.deliveries,
+    weights,
+    pressed: new.yield_liters,
+    tariff: new.tariff,
+  }
+
+  error.check(changes != Changes {}, "Say what to change.")
+  database.write(request, manager, (state, tx) => {
+    state.correct(edit tx, id, changes, new.reason)
+    Created(batches.reply_for(state, writer_for(tx), id)).respond()
+  })
+}
+
+data CorrectionReply is Json { reason: Text, recorded: Stamp, replaced: SettlementReply }
+
+fn reply_for(correction: Correction) -> CorrectionReply {
+  Correction { reason, recorded, replaced } = correction
+  CorrectionReply { reason, recorded, replaced: batches.settlement_reply(replaced, _ => none) }
+}
+
+data Wanted is http.Query { from: Text = "", limit: PageSize = 50 }
+
+fn list(operator: Operator, request: Request, id: Str, wanted: Wanted) -> Page<CorrectionReply> {
+  database.read(request, state => {
+    paging = Paging { from: wanted.from, limit: wanted.limit }
+    page = state.list_corrections(viewer_for(operator.caller), id, paging)
+    Page { items: page.items.map(reply_for), next: page.next }
   })
 }
