@@ -1,0 +1,121 @@
+#!/usr/bin/env python3
+"""Takes the largest batch through the built server: 1,000 growers with 100 tonnes each.
+
+They're settled, corrected, drawn with every request sent twice at once, and closed. The server is
+killed along the way.
+"""
+import http.client
+import json
+import os
+import subprocess
+import time
+from collections import Counter
+from concurrent.futures import ThreadPoolExecutor
+from decimal import Decimal
+
+GROWERS = 1000
+OWNER = {"name": "olga", "password": "a long password"}
+slowest = Counter()
+
+
+def start():
+    env = dict(os.environ, OWNER_NAME=OWNER["name"], OWNER_PASSWORD=OWNER["password"])
+    server = subprocess.Popen([os.environ["PROGRAM"]], env=env, stdout=subprocess.PIPE)
+    assert server.stdout.readline(), "the server didn't start"
+    return server
+
+
+def send(method, path, token=None, body=None, source="127.0.0.1"):
+    port = int(os.environ["PORT"])
+    connection = http.client.HTTPConnection("127.0.0.1", port, 60, (source, 0))
+    headers = {"content-type": "application/json"}
+    if token:
+        headers["authorization"] = f"Bearer {token}"
+    began = time.monotonic()
+    connection.request(method, path, None if body is None else json.dumps(body), headers)
+    reply = connection.getresponse()
+    text = reply.read()
+    connection.close()
+    route = method + " " + "/".join(part for part in path.split("/") if len(part) < 24)
+    slowest[route] = max(slowest[route], time.monotonic() - began)
+    return reply.status, json.loads(text, parse_float=Decimal)
+
+
+def call(*args, **options):
+    status, reply = send(*args, **options)
+    assert status in (200, 201), (args[:2], status, reply)
+    return reply
+
+
+def bring_fruit(number, owner):
+    # One address may only make 600 accounts in an hour.
+    login = {"name": f"grower{number}", "password": "a long password"}
+    grower = call("POST", "/join", body=login, source=f"127.0.0.{1 + number % 2}")
+    new = {"pressing": "pooled", "note": "\N{OLIVE}" * 500}
+    delivery = call("POST", "/deliveries", grower["token"], new)["id"]
+    call("PUT", f"/deliveries/{delivery}/weight", owner, {"accepted_kg": 100000})
+    return grower, delivery
+
+
+def check_total(settlement):
+    assert len(settlement["shares"]) == GROWERS
+    shared = sum(share["entitled_liters"] for share in settlement["shares"])
+    assert shared + settlement["fee_liters"] == settlement["yield_liters"]
+
+
+def settle(owner, deliveries):
+    too_many = {"deliveries": deliveries + ["one more"]}
+    assert send("POST", "/batches", owner, too_many)[0] == 400
+    batch = "/batches/" + call("POST", "/batches", owner, {"deliveries": deliveries})["id"]
+    call("PUT", f"{batch}/yield", owner, {"liters": 100000000})
+    call("PUT", "/tariff", owner, {"liters_per_100_kg": 100, "cap_percent": 33.33})
+    check_total(call("POST", f"{batch}/settle", owner)["settlement"])
+
+    weights = [
+        {"delivery": delivery, "accepted_kg": 100000 - at, "rejected_kg": 99999.999}
+        for at, delivery in enumerate(deliveries)
+    ]
+    correction = {"reason": "x" * 500, "deliveries": deliveries, "weights": weights}
+    settlement = call("POST", f"{batch}/corrections", owner, correction)["settlement"]
+    check_total(settlement)
+    assert len(call("GET", f"{batch}/corrections", owner)["items"]) == 1
+    return batch, settlement["shares"]
+
+
+def draw_everything(pool, owner, batch, shares):
+    # Each share is asked for under two slips, and each slip is sent twice.
+    draws = [
+        {"slip": f"{slip}{at}", "grower": share["grower"], "liters": float(share["entitled_liters"])}
+        for at, share in enumerate(shares)
+        for slip in "abab"
+    ]
+    statuses = pool.map(lambda draw: send("POST", f"{batch}/draws", owner, draw)[0], draws)
+    assert Counter(statuses) == {201: GROWERS, 200: GROWERS, 409: 2 * GROWERS}
+
+
+def main():
+    server = start()
+    try:
+        with ThreadPoolExecutor(4) as pool:
+            owner = call("POST", "/login", body=OWNER)["token"]
+            brought = list(pool.map(lambda number: bring_fruit(number, owner), range(GROWERS)))
+            batch, shares = settle(owner, [delivery for _, delivery in brought])
+            draw_everything(pool, owner, batch, shares)
+
+        server.kill()
+        server.wait()
+        server = start()
+        for path in ["/deliveries", "/members", f"{batch}/draws"]:
+            assert len(call("GET", f"{path}?limit=200", owner)["items"]) == 200
+        assert call("POST", f"{batch}/close", owner)["status"] == "closed"
+        [balance] = call("GET", "/balances", brought[0][0]["token"])["items"]
+        assert balance["drawn_liters"] > 0 and balance["owed_liters"] == 0
+    finally:
+        server.kill()
+        server.wait()
+
+    for route, seconds in slowest.most_common(8):
+        print(f"{seconds * 1000:5.0f} ms at most for {route}")
+
+
+main()
