@@ -41,6 +41,11 @@ pub fn State.draw(edit self, tx: Tx, slip: Slip, collection: Collection) -> Draw
           <= settled.oil_for(collection.grower))
   }
 
+  // What's saved is what was asked for.
+  claim if succeeds {
+    @draws.row(slip) is some(saved) and saved.collection == collection and saved.voided is none
+  }
+
   if @draws.get(slip) is some(earlier) {
     if earlier.voided is not none { fail error.conflict("That draw was voided.", code: "voided") }
     if earlier.collection == collection { return :repeated }

@@ -97,14 +97,19 @@ fn State.shares_follow_weights(self, id: Str) -> Bool {
 }
 
 fn draw_rules(before: State, after: State, edit tx: Tx) {
-  stays_on_record = after.draws.all_changes(before.draws, (_, was, now) => {
-    earlier = was else return tx.role >= Role.operator.rank
-
-    // The one edit that's allowed is a manager's voiding.
-    tx.role >= Role.manager.rank and now is some(draw) and Draw { ..draw, voided: none } == earlier
+  is_by_staff = after.draws.all_changes(before.draws, (_, was, _) => {
+    tx.role >= if was is none { Role.operator.rank } else { Role.manager.rank }
   })
 
-  tx.guard_rule("only staff record a draw, and it stays on record", stays_on_record)
+  tx.guard_rule("staff record a draw, and only a manager voids one", is_by_staff)
+
+  // Voiding is the one edit that's allowed, so a slip that has been used stays used.
+  stays_on_record = after.draws.all_changes(before.draws, (_, was, now) => {
+    was is none or (now is some(draw) and Draw { ..draw, voided: none } == was)
+  })
+
+  kept_on_record = tx.keeps_rule("a draw stays on record", stays_on_record)
+  proved require kept_on_record
 
   adds_up = after.draws.totals_match(
     before.draws,
@@ -114,7 +119,8 @@ fn draw_rules(before: State, after: State, edit tx: Tx) {
     totals_before: before.drawn,
     total: oil => oil.units,
   )
-  tx.guard_rule("what a grower has drawn is the sum of their draws", adds_up)
+  kept_adds_up = tx.keeps_rule("what a grower has drawn is the sum of their draws", adds_up)
+  proved require kept_adds_up
 
   // This can be broken by drawing more, or by lowering a share.
   is_covered = after.drawn.all_changes(before.drawn, ((batch, grower), _, now) => {
@@ -161,3 +167,17 @@ fn correction_rules(before: State, after: State, edit tx: Tx) {
 
   tx.guard_rule("a settlement that's replaced stays on record", is_recorded)
 }
+
+// Nobody has drawn more than their share of any batch, or less than their share of a closed one.
+spec fn State.is_reconciled(self) -> Bool {
+  every batch: Text, grower: Text {
+    drawn = @drawn.row((batch, grower)) else 0
+    match @batches.row(batch)?.stage {
+      some(:settled(settled)) => drawn <= settled.oil_for(grower)
+      some(:closed(settled)) => drawn == settled.oil_for(grower)
+      none | some(:loaded | :pressed(_)) => drawn == 0
+    }
+  }
+}
+
+pub proof fn new_state_is_reconciled() { claim State {}.is_reconciled() }

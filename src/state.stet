@@ -41,5 +41,11 @@ pub State is saved_state.Stored {
     draw_rules(before, after, edit tx)
     closing_rules(before, after, edit tx)
     correction_rules(before, after, edit tx)
+
+    // A new store is reconciled, and this proves that no route can change that. Only the tests that
+    // break a rule on purpose skip it.
+    if not tx.skips_proof {
+      proved require if before.is_reconciled() { after.is_reconciled() }
+    }
   }
 }

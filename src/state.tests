@@ -135,14 +135,17 @@ fn pool_with_draw(oil: Oil) -> State {
   state
 }
 
-test "only staff record a draw, and it stays on record" {
-  (before, rule) =
-    (pool_at(:settled(divided(180))), "only staff record a draw, and it stays on record")
+test "only staff record a draw" {
+  before = pool_at(:settled(divided(180)))
   expect broken_rule(before, "otto", :operator, state => state.force_draw(5, 5)) is none
-  expect broken_rule(before, "ann", state => state.force_draw(5, 5)) == rule
-  expect broken_rule(pool_with_draw(5), "marta", :manager, state => state.force_draw(4, 4)) == rule
-  expect broken_rule(pool_with_draw(5), "marta", :manager, state => state.draws.remove("s1"))
-    == rule
+  expect broken_rule(before, "ann", state => state.force_draw(5, 5))
+    == "staff record a draw, and only a manager voids one"
+}
+
+test "a draw stays on record" {
+  (before, rule) = (pool_with_draw(5), "a draw stays on record")
+  expect broken_rule(before, "marta", :manager, state => state.force_draw(4, 4)) == rule
+  expect broken_rule(before, "marta", :manager, state => state.draws.remove("s1")) == rule
 }
 
 test "what a grower has drawn is the sum of their draws" {
@@ -193,13 +196,14 @@ test "a closed batch never changes" {
 
 test "only a manager voids a draw, and that can't be undone" {
   (before, tx) = (pool_with_draw(5), saved_state.fake_tx("marta", Moment.epoch()))
-  rule = "only staff record a draw, and it stays on record"
+  rule = "staff record a draw, and only a manager voids one"
   expect broken_rule(before, "marta", :manager, state => state.void_draw(tx, "s1", "why")) is none
   expect broken_rule(before, "otto", :operator, state => state.void_draw(tx, "s1", "why")) == rule
 
   var voided = copy before
   voided.void_draw(tx, "s1", "why")
-  expect broken_rule(voided, "marta", :manager, state => state.force_draw(5, 5)) == rule
+  expect broken_rule(voided, "marta", :manager, state => state.force_draw(5, 5))
+    == "a draw stays on record"
 }
 
 test "a settlement that's replaced stays on record" {
