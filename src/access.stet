@@ -111,8 +111,10 @@ pub fn State.list_corrections(
 
 // ## Balances
 
-// One grower's part of a settled batch. It leaves out the batch's yield and weight, from which
-// they could work out what the others brought.
+pub data Totals { pressed: Oil, fee: Oil }
+
+// One grower's part of a settled batch. It leaves out a pool's totals, from which they could work
+// out what the others brought.
 pub data Balance {
   grower: Text,
   batch: Text,
@@ -121,6 +123,7 @@ pub data Balance {
   tariff: Tariff,
   share: Share,
   drawn: Oil,
+  totals: Totals?,
 }
 
 pub fn State.list_balances(
@@ -130,13 +133,16 @@ pub fn State.list_balances(
   paging: Paging,
 ) -> store.Page<Balance> {
   claim if succeeds and not viewer.is_staff {
-    every balance in result.items { balance.grower == viewer.id }
+    every balance in result.items {
+      balance.grower == viewer.id and (balance.totals is none or balance.pressing == :own)
+    }
   }
 
   whose = viewer.grower_to_list(grower)
   rows = @batches.all_with_key(it => it.grower, whose)
   rows.page(paging.from, paging.limit, (id, batch) => {
     settled = try batch.settlement()
+    totals = Totals { pressed: settled.pressed, fee: settled.fee }
     Balance {
       grower: whose,
       batch: id,
@@ -145,6 +151,7 @@ pub fn State.list_balances(
       tariff: settled.tariff,
       share: try settled.shares.get(whose),
       drawn: @drawn_by(id, whose),
+      totals: if batch.kind == :own(whose) { totals } else { none },
     }
   })
 }

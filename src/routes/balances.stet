@@ -18,10 +18,12 @@ data BalanceReply is Json {
   entitled_liters: Oil,
   drawn_liters: Oil,
   owed_liters: Oil,
+  yield_liters: Oil?,
+  fee_liters: Oil?,
 }
 
 fn reply_for(balance: Balance) -> BalanceReply {
-  Balance { batch, pressing, status, tariff, share, drawn, .. } = balance
+  Balance { batch, pressing, status, tariff, share, drawn, totals, .. } = balance
   BalanceReply {
     batch,
     pressing,
@@ -31,6 +33,8 @@ fn reply_for(balance: Balance) -> BalanceReply {
     entitled_liters: share.oil,
     drawn_liters: drawn,
     owed_liters: share.oil - drawn,
+    yield_liters: totals?.pressed,
+    fee_liters: totals?.fee,
   }
 }
 

@@ -19,3 +19,13 @@ test "growers see only their own share of a pool" {
     expect mill.operator.client.get(bos).json_at("items.0.entitled_liters") == "64.000"
   })
 }
+
+test "a pressing of one's own also shows its yield and its fee" {
+  with_server(() => {
+    (mill, ann) = (open_mill(), joined("ann"))
+    _ = mill.settled([mill.accept(ann, "1000", "own")], "100")
+    balances = ann.client.get("/balances")
+    expect balances.json_at("items.0.yield_liters") == "100.000"
+    expect balances.json_at("items.0.fee_liters") == "15.000" and ann.owed() == "85.000"
+  })
+}
