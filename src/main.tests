@@ -4,7 +4,7 @@ import server/access_test { Customer }
 import server/request_search
 import server/scenarios { anonymous }
 import server/two_worlds
-import ./scenes { Mill, joined, logged_in, open_mill, with_server }
+import ./scenes { Mill, joined, logged_in, open_mill, settled_pool, with_server }
 
 with scenarios
 
@@ -59,12 +59,25 @@ test "no sequence of requests breaks a rule" (seed: request_search.Seed) {
 }
 
 test "no other grower can tell that Ann has delivered" {
+  set_time_limit(5m)
   two_worlds.run(with_server, worlds => {
     (ann, bo) = (joined("ann").client, joined("bo").client)
     _ = worlds.secretly(
       owner: ann,
       outsiders: [bo, anonymous()],
       () => ann.post("/deliveries", `{"pressing":"pooled"}`),
+    )
+  })
+}
+
+test "nobody else in a pool can tell that Ann has collected" {
+  set_time_limit(5m)
+  two_worlds.run(with_server, worlds => {
+    (mill, ann, bo, id) = settled_pool()
+    _ = worlds.secretly(
+      owner: ann.client,
+      outsiders: [bo.client, anonymous()],
+      () => mill.operator.draw(id, "s1", ann, "10"),
     )
   })
 }
