@@ -7,6 +7,13 @@
   no other way to close it, so there's no write-off.
 - **Is the fee one for the mill, or one for each batch?** Taken as one for the mill. A batch keeps
   the fee and the cap that were in force when it was settled.
+- **May a grower see a pool's yield and fee?** Taken as no, since in a small pool those give away what
+  the others brought. They see their own weight and share, and the tariff. So they can't check a
+  pool's arithmetic without asking the mill.
+- **May staff handle their own fruit?** Taken as yes, as at a small mill. Each weighing and draw shows
+  who recorded it.
+- **What if someone forgets their password?** There's no reset, since the service sends no mail. Staff
+  can still look up a grower's balances and record their draws.
 
 ## Rules that must always hold
 1. No oil is lost or made up: the growers' shares plus the fee are exactly what was pressed.
@@ -16,3 +23,20 @@
 5. A batch closes only when every grower has drawn exactly their share, and then it never changes.
 6. My fruit is pressed once, and in the kind of pressing that I asked for.
 7. Other growers can't see my deliveries or my balances.
+
+## Other rules
+- A delivery weighs at most 100,000 kg. A batch has at most 1,000 deliveries, and yields from 0 to
+  100,000,000 liters. A yield isn't checked against the weight.
+- The rate is 0 to 100 liters for each 100 kg, and the cap is 0 to 100%, to two places.
+- An amount with too many decimal places is refused, and never rounded.
+- A grower can have at most 1,000 deliveries waiting to be weighed. Staff can delete those too.
+- A note or a reason has at most 500 characters.
+- New weights replace both of the old ones, so a `rejected_kg` that's left out becomes 0.
+- A delivery with nothing accepted can't be in a batch. To reject one that's in a batch, first remove
+  the batch, or if it's settled, correct its `deliveries`.
+- A correction keeps the batch's own tariff unless it gives another, and doesn't change the mill's.
+- A draw is from one batch, so collecting from two takes two slips.
+- A slip is 1 to 64 ASCII letters, digits, hyphens or underscores, and its case matters. A refused
+  draw doesn't use up its slip. A voided one does, and sending it again gets 409.
+- A manager can change the role of a grower or an operator. Only the owner can dismiss a manager.
+- Accounts can't be deleted.

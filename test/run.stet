@@ -1,5 +1,5 @@
-// Tries the built server, for what a simulation can't show: real sockets and files, speed and
-// memory. It starts in an empty folder, with the program's path in PROGRAM and its address in URL.
+// Checks that the built server starts, takes a delivery and stops cleanly. This runs in an empty
+// folder, with the program's path in PROGRAM and its address in URL.
 import exec
 import json { Json }
 import settings
