@@ -29,6 +29,7 @@ fn delivery_rules(before: State, after: State, edit tx: Tx) {
 
 fn batch_rules(before: State, after: State, edit tx: Tx) {
   keeps_batches = after.batches.all_changes(before.batches, (_, _, _) => false)
+    and after.deliveries.all_changes(before.deliveries, (_, was, now) => was?.batch == now?.batch)
   tx.guard_rule("only staff change a batch", keeps_batches or tx.role >= Role.operator.rank)
 
   // This can be broken from either side.

@@ -81,6 +81,7 @@ test "only staff change a batch" {
   expect broken_rule(before, "otto", :operator, state => state.set_stage(:pressed(1))) is none
   expect broken_rule(before, "ann", state => state.set_stage(:pressed(1)))
     == "only staff change a batch"
+  expect broken_rule(before, "ann", state => state.unload("b")) == "only staff change a batch"
 }
 
 test "fruit is pressed as its grower asked" {
