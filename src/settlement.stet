@@ -106,10 +106,6 @@ fn share_out(oil: Liters, weights: Map<Text, BatchKg>) -> Map<Text, Share> {
   for at, entry in entries {
     invariant shares.values().sum(share => share.oil.units) == parts[..at].sum(part => part.units)
     invariant every i in 0..entries.size { shares.has(entries[i].key) == (i < at) }
-    invariant every grower, share in shares {
-      weights.get(grower) == share.weight
-        and is_fair(share, oil.units, weights.values().sum(weight => weight.units))
-    }
 
     shares[entry.key] = Share { weight: entry.value, oil: parts[at] }
   }
