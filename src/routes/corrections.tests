@@ -61,6 +61,37 @@ test "a corrected fee is still capped" {
   })
 }
 
+test "a corrected tariff is for that batch alone" {
+  with_server(() => {
+    (mill, ann, _, id) = settled_pool()
+    in_force = ann.client.get("/tariff").body
+    waived = `"tariff":{"liters_per_100_kg":0,"cap_percent":0}`
+    expect mill.manager.correct(id, waived).json_at("settlement.fee_liters") == "0.000"
+    expect ann.client.get("/tariff").body == in_force
+
+    next = mill.operator.batch([mill.accept(ann, "100")]).text_at("id")
+    expect mill.operator.record_yield(next, "20").status() == 200
+    expect mill.manager.settle(next).json_at("settlement.fee_liters") == "2.000"
+  })
+}
+
+test "a correction replaces both of a delivery's weights" {
+  with_server(() => {
+    (mill, ann) = (open_mill(), joined("ann"))
+    fruit = mill.accept(ann, "600")
+    (id, path) = (mill.settled([fruit], "100"), "/deliveries/{fruit}")
+    both = "\"weights\":[\{\"delivery\":\"{fruit}\",\"accepted_kg\":550,\"rejected_kg\":50}]"
+    expect mill.manager.correct(id, both).status() == 201
+    corrected = ann.client.get(path)
+    expect corrected.json_at("accepted_kg") == "550.000"
+    expect corrected.json_at("rejected_kg") == "50.000"
+    expect corrected.text_at("weighed.by") == mill.manager.id
+
+    expect mill.manager.correct(id, weights_json([(fruit, 560)])).status() == 201
+    expect ann.client.get(path).json_at("rejected_kg") == "0.000"
+  })
+}
+
 fn weights_json(weights: [(Text, Int)]) -> Text {
   items = weights.map(((id, kg)) => "\{\"delivery\":\"{id}\",\"accepted_kg\":{kg}}")
   "\"weights\":[{items.join(",")}]"
@@ -82,18 +113,59 @@ test "weights that were swapped are put right together" {
   })
 }
 
+fn deliveries_json(ids: [Text]) -> Text { "\"deliveries\":{json.encode(copy ids)}" }
+
 test "the wrong delivery can be replaced, unless its grower has drawn on it" {
   with_server(() => {
     (mill, ann, bo, cy) = (open_mill(), joined("ann"), joined("bo"), joined("cy"))
     (anns, bos, cys) = (mill.accept(ann, "600"), mill.accept(bo, "400"), mill.accept(cy, "400"))
     id = mill.settled([anns, bos], "180")
-    replacement = "\"deliveries\":{json.encode([anns, cys])}"
+    replacement = deliveries_json([anns, cys])
     expect mill.operator.draw(id, "s1", bo, "1").status() == 201
     expect is_conflict(mill.manager.correct(id, replacement), "overdraw")
     expect mill.manager.void("s1").status() == 200
     expect mill.manager.correct(id, replacement).status() == 201
     expect cy.owed() == "64.000" and bo.client.get("/balances").int_at("items.size") == 0
     expect bo.client.get("/deliveries/{bos}").text_at("status") == "accepted"
+  })
+}
+
+test "a batch takes the kind of pressing that its new deliveries asked for" {
+  with_server(() => {
+    (mill, ann, bo) = (open_mill(), joined("ann"), joined("bo"))
+    pool = [mill.accept(ann, "600"), mill.accept(bo, "400")]
+    (anns, bos) = (mill.accept(ann, "500", "own"), mill.accept(bo, "250", "own"))
+    (marta, id) = (mill.manager, mill.settled(pool, "180"))
+    expect is_conflict(marta.correct(id, deliveries_json([anns, pool[0]])), "mixed_pressing")
+    expect marta.correct(id, deliveries_json([anns])).text_at("pressing") == "own"
+    expect ann.client.get("/balances").json_at("items.0.fee_liters") == "10.000"
+    expect marta.correct(id, deliveries_json([bos])).text_at("pressing") == "own"
+    expect bo.client.get("/balances").json_at("items.0.fee_liters") == "5.000"
+
+    // As a pool again, it stops showing its totals.
+    expect marta.correct(id, deliveries_json(pool)).text_at("pressing") == "pooled"
+    expect bo.owed() == "64.000" and not bo.client.get("/balances").body.contains("180.000")
+  })
+}
+
+test "a batch lists only its own corrections, oldest first" {
+  with_server(() => {
+    (mill, ann, _, id) = settled_pool()
+    other = mill.settled([mill.accept(ann, "50")], "9")
+    for (batch, liters) in [(id, 170), (other, 8), (id, 160)] {
+      expect mill.manager.correct(batch, "\"yield_liters\":{liters}").status() == 201
+    }
+
+    for (batch, replaced) in [(id, "180.000 170.000"), (other, "9.000")] {
+      history = mill.operator.client.get("/batches/{batch}/corrections")
+      yields = List.filled_by(history.int_at("items.size"), at => {
+        history.json_at("items.{at}.replaced.yield_liters")
+      })
+
+      expect yields.join(" ") == replaced
+    }
+
+    expect mill.operator.client.get("/batches/nothing/corrections").status() == 404
   })
 }
 

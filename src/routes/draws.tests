@@ -93,3 +93,22 @@ test "growers see only their own draws" {
     expect staff.get("/batches/{id}/draws").text_at("items.1.slip") == "a"
   })
 }
+
+test "a batch lists only its own draws, and each batch has its own balance" {
+  with_server(() => {
+    (mill, ann, _, id) = settled_pool()
+    other = mill.settled([mill.accept(ann, "50")], "9")
+    expect mill.operator.draw(id, "s1", ann, "90").status() == 201
+    expect is_conflict(mill.operator.draw(other, "s2", ann, "8.001"), "overdraw")
+    expect is_conflict(mill.operator.draw(other, "s1", ann, "8"), "slip_reused")
+    expect mill.operator.draw(other, "s2", ann, "8").status() == 201
+    for (batch, slip) in [(id, "s1"), (other, "s2")] {
+      listed = mill.operator.client.get("/batches/{batch}/draws")
+      expect listed.int_at("items.size") == 1 and listed.text_at("items.0.slip") == slip
+    }
+
+    expect mill.operator.client.get("/batches/nothing/draws").status() == 404
+    expect ann.client.get("/draws").int_at("items.size") == 2
+    expect ann.owed() == "6.000"
+  })
+}
