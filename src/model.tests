@@ -1,17 +1,28 @@
-// Runs generated steps on the real server and on a plain ledger, which is written from README.md
-// and calls none of the server's code. The ledger counts in milliliters.
+// Plays generated seasons on the real server and on the plain ledger.
+import random { Rng }
 import server/scenarios { kill, start }
-import ./scenes { joined, open_mill, with_server }
+import ./ledger {
+  Amount, Batch, Correction, Draw, Ledger, Percent, Pressing, Step, Tariff, Weights,
+}
+import ./scenes { with_server }
+import ./season { Season }
 
 with scenarios
 
+fn crash() {
+  kill()
+  start([])
+}
+
+// ## One batch
 // The amounts are tiny, so that steps often round, reach a limit or reuse a slip.
+
 type Grower = Int where 0 <= it <= 1
 type SlipNumber = Int where 0 <= it <= 3
 type Milliliters = Int where 0 <= it <= 60
 type Grams = Int where 1 <= it <= 400
 
-type Step =
+type Action =
   | draw(SlipNumber, Grower, Milliliters)
   | draw_the_rest(SlipNumber, Grower)
   | void(SlipNumber)
@@ -19,92 +30,228 @@ type Step =
   | close
   | crash
 
-type Steps = List<Step> where it.size <= 16
+type Actions = List<Action> where it.size <= 16
 
-data Entry { slip: Int, grower: Int, amount: Int, is_void: Bool = false }
-data Ledger { grams: [Int; 2], pressed: Int, entries: List<Entry> = [], is_closed: Bool = false }
+// Returns the batch's id.
+fn Season.settle_pool(edit self, grams: [Grams; 2], pressed: Milliliters) -> Text {
+  for at in 0..2 {
+    expect @play(:deliver(copy @growers[at].id, :pooled)) == 201
+    (delivery, accepted_kg) = (copy @books.deliveries[at].id, Amount.units(grams[at]))
+    expect @play(:weigh(Weights { delivery, accepted_kg, rejected_kg: 0 })) == 200
+  }
 
-// The fee is 2 liters for each 100 kg, capped at 15%. Of two shares, the largest remainder method
-// rounds the first to the nearest milliliter, and up on a tie.
-fn Ledger.share(self, grower: Int) -> Int {
-  whole = @grams[0] + @grams[1]
-  left = @pressed - min(whole * 2 / 100, @pressed * 15 / 100)
-  first = (2 * left * @grams[0] + whole) / (2 * whole)
-  if grower == 0 { first } else { left - first }
+  expect @play(:load(@books.deliveries.map(delivery => delivery.id))) == 201
+  id = copy @books.batches[0].id
+  expect @play(:record_yield(id, Amount.units(pressed))) == 200
+  expect @play(:set_tariff(Tariff { liters_per_100_kg: 2, cap_percent: 15 })) == 200
+  expect @play(:settle(id)) == 200
+  id
 }
 
-fn Ledger.owed(self, grower: Int) -> Int {
-  standing = @entries.filter(entry => entry.grower == grower and not entry.is_void)
-  @share(grower) - standing.sum(entry => entry.amount)
-}
-
-// These return the status that the server should send.
-fn Ledger.draw(edit self, entry: Entry) -> Int {
-  if entry.amount == 0 { return 400 }
-  if @entries.has(entry) { return 200 }
-  if @entries.any(earlier => earlier.slip == entry.slip) { return 409 }
-  if entry.amount > @owed(entry.grower) { return 409 }
-  @entries.push(entry)
-  201
-}
-
-fn Ledger.void(edit self, slip: Int) -> Int {
-  at = @entries.find_where(entry => entry.slip == slip) else return 404
-  if @is_closed or @entries[at].is_void { return 409 }
-  @entries[at].is_void = true
-  200
-}
-
-fn Ledger.correct_yield(edit self, pressed: Int) -> Int {
-  corrected = Ledger { ..self, pressed }
-  if @is_closed or corrected.owed(0) < 0 or corrected.owed(1) < 0 { return 409 }
-  @pressed = pressed
-  201
-}
-
-fn Ledger.close(edit self) -> Int {
-  if @is_closed or @owed(0) != 0 or @owed(1) != 0 { return 409 }
-  @is_closed = true
-  200
-}
-
-fn thousandths(n: Int) -> Text { "{n / 1000}.{(n % 1000).zero_pad(3)}" }
-
-test "the server agrees with a plain ledger" (
+test "the server agrees with the ledger about one batch" (
   grams: [Grams; 2],
   pressed: Milliliters,
-  steps: Steps,
+  actions: Actions,
 ) {
   set_time_limit(5m)
   with_server(() => {
-    (mill, growers) = (open_mill(), [joined("ann"), joined("bo")])
-    fruit = List.filled_by(2, i => mill.accept(growers[i], thousandths(grams[i])))
-    id = mill.settled(fruit, thousandths(pressed))
-    var ledger = Ledger { grams: [grams[0], grams[1]], pressed }
-    for step in steps {
-      match step {
-        :draw(slip, grower, amount) => {
-          reply = mill.operator.draw(id, "{slip}", growers[grower], thousandths(amount))
-          expect reply.status() == ledger.draw(Entry { slip, grower, amount })
+    var playing = season.begin()
+    (batch, growers) = (playing.settle_pool(grams, pressed), playing.growers.map(one => one.id))
+    for action in actions {
+      match action {
+        :draw(slip, who, amount) => {
+          _ = playing.play(draw_of("{slip}", batch, growers[who], Amount.units(amount)))
         }
-        :draw_the_rest(slip, grower) => {
-          amount = ledger.owed(grower)
-          reply = mill.operator.draw(id, "{slip}", growers[grower], thousandths(amount))
-          expect reply.status() == ledger.draw(Entry { slip, grower, amount })
+        :draw_the_rest(slip, who) => {
+          owed = playing.books.owed(playing.books.batch(batch), growers[who])
+          _ = playing.play(draw_of("{slip}", batch, growers[who], owed))
         }
-        :void(slip) => expect mill.manager.void("{slip}").status() == ledger.void(slip)
-        :correct_yield(amount) => {
-          reply = mill.manager.correct(id, "\"yield_liters\":{thousandths(amount)}")
-          expect reply.status() == ledger.correct_yield(amount)
-        }
-        :close => expect mill.manager.close(id).status() == ledger.close()
-        :crash => {
-          kill()
-          start([])
-        }
+        :void(slip) => _ = playing.play(:void("{slip}"))
+        :correct_yield(amount) =>
+          _ = playing.play(:correct(batch, Correction { yield_liters: Amount.units(amount) }))
+        :close => _ = playing.play(:close(batch))
+        :crash => crash()
       }
 
-      for i, grower in growers { expect grower.owed() == thousandths(ledger.owed(i)) }
+      playing.compare_balances()
     }
   })
+}
+
+fn draw_of(slip: Str, batch: Str, grower: Str, liters: Amount) -> Step {
+  :draw(Draw { slip, batch, grower, liters, voided: none })
+}
+
+// ## A season
+// Steps that were drawn blindly would seldom settle a batch, so these look at the ledger. Most are
+// what the mill would do next, and the rest are likely to be refused.
+
+fn pick<T: Copy + Owned>(edit rng: Rng, usual: [T], others: [T]) -> T? {
+  rng.choice(if usual.is_empty() or rng.chance(0.15) { others } else { usual })
+}
+
+fn some_pressing(edit rng: Rng) -> Pressing {
+  if rng.chance(0.3) { :own } else { :pooled }
+}
+
+fn some_yield(edit rng: Rng) -> Amount { Amount.units(rng.between(0, 90)) }
+
+// Weights are often equal, so that shares tie.
+fn some_weights(edit rng: Rng, delivery: Str) -> Weights {
+  grams = if rng.chance(0.5) { 100 * rng.between(0, 4) } else { rng.between(1, 400) }
+  Weights { delivery, accepted_kg: Amount.units(grams), rejected_kg: Amount.units(rng.below(50)) }
+}
+
+fn some_tariff(edit rng: Rng) -> Tariff {
+  Tariff {
+    liters_per_100_kg: Amount.units(rng.between(0, 6_000)),
+    cap_percent: Percent.units(rng.between(0, 4_000)),
+  }
+}
+
+// Up to three deliveries, which can usually be pressed together in this batch.
+fn some_fruit(edit rng: Rng, books: Ledger, batch: Str) -> List<Text>? {
+  free =
+    books.deliveries.filter(one => one.accepted_kg is not none and (one.batch else batch) == batch)
+  first = try pick(edit rng, free, books.deliveries)
+  alike = free.filter(one => {
+    one.pressing == first.pressing and (one.pressing == :pooled or one.grower == first.grower)
+  })
+
+  var ids: List<Text> = [first.id]
+  for _ in 0..2 {
+    ids.push_unique((try pick(edit rng, alike, books.deliveries)).id)
+  }
+
+  ids
+}
+
+fn some_correction(edit rng: Rng, books: Ledger, batch: Str) -> Correction {
+  var correction = Correction {}
+  if rng.chance(0.4) { correction.deliveries = some_fruit(edit rng, books, batch) }
+  if rng.chance(0.4) { correction.yield_liters = some_yield(edit rng) }
+  if rng.chance(0.4) { correction.tariff = some_tariff(edit rng) }
+  fruit = correction.deliveries else books.fruit_in(batch).map(delivery => delivery.id)
+  for delivery in books.deliveries {
+    if rng.chance(if fruit.has(delivery.id) { 0.3 } else { 0.01 }) {
+      correction.weights.push(some_weights(edit rng, delivery.id))
+    }
+  }
+
+  correction
+}
+
+fn some_batch(edit rng: Rng, books: Ledger, status: Str) -> Batch? {
+  pick(edit rng, books.batches.filter(batch => batch.status() == status), books.batches)
+}
+
+fn some_draw(edit rng: Rng, books: Ledger, growers: [Text]) -> Step? {
+  if rng.chance(0.15) and rng.choice(books.draws) is some(earlier) {
+    return draw_of(earlier.slip, earlier.batch, earlier.grower, earlier.liters)
+  }
+
+  batch = try some_batch(edit rng, books, "settled")
+  grower = try pick(edit rng, growers.filter(one => books.owed(batch, one) > 0), growers)
+  owed = books.owed(batch, grower).units
+  milliliters = try rng.choice([owed, owed, owed, owed + 1, rng.between(0, owed)])
+  draw_of("{rng.below(60)}", batch.id, grower, Amount.units(milliliters))
+}
+
+// Returns none if there's nothing yet for the step that it chose to act on.
+fn some_step(edit rng: Rng, books: Ledger, growers: [Text]) -> Step? {
+  unweighed = books.deliveries.filter(one => one.accepted_kg is none).map(one => one.id)
+  delivery = pick(edit rng, unweighed, books.deliveries.map(one => one.id))
+  match rng.below(28) {
+    0..=3 => :deliver(try rng.choice(growers), some_pressing(edit rng))
+    4 => :withdraw(try delivery)
+    5 => :choose(try delivery, some_pressing(edit rng))
+    6..=9 => :weigh(some_weights(edit rng, try delivery))
+    10..=11 => :load(try some_fruit(edit rng, books, ""))
+    12 => :remove((try rng.choice(books.batches)).id)
+    13..=14 => :record_yield((try some_batch(edit rng, books, "loaded")).id, some_yield(edit rng))
+    15 => :set_tariff(some_tariff(edit rng))
+    16..=17 => :settle((try some_batch(edit rng, books, "pressed")).id)
+    18..=22 => some_draw(edit rng, books, growers)
+    23 => :void((try rng.choice(books.draws)).slip)
+    24..=26 => {
+      batch = try some_batch(edit rng, books, "settled")
+      :correct(batch.id, some_correction(edit rng, books, batch.id))
+    }
+    else => :close((try some_batch(edit rng, books, "settled")).id)
+  }
+}
+
+const season_steps = 300
+
+test "the server agrees with the ledger about a whole season" (seed: u64) {
+  set_time_limit(5m)
+  with_server(() => {
+    var playing = season.begin(), rng = random.new(seed)
+    growers = playing.growers.map(grower => grower.id)
+    for at in 0..season_steps {
+      step = some_step(edit rng, playing.books, growers) else continue
+      status = playing.play(step)
+      if status == 201 and step is :correct(_, _) { playing.compare_balances() }
+      if at == season_steps * 2 / 3 { crash() }
+    }
+
+    playing.compare_everything()
+  })
+}
+
+// The test above would still pass if its seasons stopped reaching anything of interest.
+test "generated seasons take each kind of step, and are refused each that can be" {
+  var seen = Set<Text>()
+  for seed in 0..6 {
+    var books = Ledger {}, rng = random.new(seed)
+    for at in 0..season_steps {
+      step = some_step(edit rng, books, ["ann", "bo", "cy"]) else continue
+      status = books.apply(step, "{at}")
+      seen.add("{"{step}".trim_prefix(":").cut('(').0} {status}")
+      if step is :correct(_, correction) and status == 201 {
+        if correction.deliveries is not none { seen.add("new deliveries") }
+        if not correction.weights.is_empty() { seen.add("new weights") }
+        if correction.tariff is not none { seen.add("new tariff") }
+      }
+    }
+
+    anns = books.batches.filter(batch => books.fruit_in(batch.id).any(one => one.grower == "ann"))
+    if Set.of(anns.filter_map(batch => batch.tariff?.cap_percent.units)).size > 1 {
+      seen.add("one grower under two tariffs")
+    }
+  }
+
+  for wanted in [
+    "deliver 201",
+    "withdraw 204",
+    "withdraw 409",
+    "choose 200",
+    "choose 409",
+    "weigh 200",
+    "weigh 409",
+    "load 201",
+    "load 409",
+    "remove 204",
+    "remove 409",
+    "record_yield 200",
+    "record_yield 409",
+    "set_tariff 200",
+    "settle 200",
+    "settle 409",
+    "draw 201",
+    "draw 200",
+    "draw 409",
+    "void 200",
+    "void 409",
+    "correct 201",
+    "correct 409",
+    "close 200",
+    "close 409",
+    "new deliveries",
+    "new weights",
+    "new tariff",
+    "one grower under two tariffs",
+  ] {
+    expect seen.has(wanted)
+  }
 }
