@@ -127,12 +127,29 @@ pub fn State.remove_batch(edit self, id: Str) {
 
 // Records a batch's yield, in place of any that it had.
 pub fn State.record_yield(edit self, id: Str, pressed: Oil) {
+  claim succeeds == ((old @batches).row(id)?.stage is some(:loaded | :pressed(_)))
+  claim if succeeds { @batches.row(id)?.stage is some(:pressed(saved)) and saved == pressed }
+  claim @batches.differs_only_at(old @batches, id)
+
   batch = @unsettled_batch(id)
   @batches.put(id, Batch { ..batch, stage: :pressed(pressed) })
 }
 
 // Divides a batch's oil under the tariff that's in force.
 pub fn State.settle(edit self, id: Str) {
+  claim succeeds == ((old @batches).row(id)?.stage is some(:pressed(_)) and old @tariff is not none)
+
+  // It divides the yield that was recorded, under the manager's fee and cap.
+  claim if succeeds {
+    (old @batches).row(id)?.stage is some(:pressed(recorded))
+      and @batches.row(id)?.stage is some(:settled(settled))
+      and settled.pressed == recorded
+      and settled.tariff == old @tariff
+  }
+
+  claim @batches.differs_only_at(old @batches, id)
+  claim identical(self, State { ..old self, batches: @batches })
+
   batch = @unsettled_batch(id)
   pressed = batch.pressed() else fail error.conflict("Record the yield first.", code: "no_yield")
   tariff = @tariff else fail error.conflict("Set the fee first.", code: "no_tariff")

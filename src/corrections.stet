@@ -29,6 +29,27 @@ pub data Correction { reason: Reason, recorded: Stamp, replaced: Settlement }
 // Settles a batch again with these changes. It's one step, so that draws can stay where they are,
 // and it's refused if anyone has already drawn more than their new share.
 pub fn State.correct(edit self, edit tx: Tx, id: Str, changes: Changes, reason: Reason) {
+  // The yield and the tariff are the manager's new ones, or else the batch's own.
+  claim if succeeds {
+    (old @batches).row(id)?.stage is some(:settled(was))
+      and @batches.row(id)?.stage is some(:settled(now))
+      and now.pressed == (changes.pressed else was.pressed)
+      and now.tariff == (changes.tariff else was.tariff)
+  }
+
+  // It leaves alone the mill's tariff, the draws and every other batch.
+  claim @tariff == old @tariff and identical(@draws, old @draws) and identical(@drawn, old @drawn)
+  claim @batches.differs_only_at(old @batches, id)
+
+  // Each delivery that's given weights gets both of them.
+  claim if succeeds {
+    every at in 0..changes.weights.size {
+      (delivery, weights) = changes.weights[at]
+      @deliveries.row(delivery)?.weighing?.weights == weights
+        or any later in at + 1..changes.weights.size { changes.weights[later].0 == delivery }
+    }
+  }
+
   replaced = @open_settlement(id)
   var batch = error.found(@batches.get(id))
   if changes.deliveries is some(deliveries) {
