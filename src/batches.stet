@@ -61,6 +61,13 @@ pub type DeliveryIds = List<Text> where 1 <= it.size <= max_loads
 
 // Returns the new batch's id.
 pub fn State.create_batch(edit self, edit tx: Tx, deliveries: DeliveryIds) -> Text {
+  // Fruit that's in one batch isn't taken for another.
+  claim if succeeds {
+    every one in deliveries {
+      (old @deliveries).row(one)?.batch is none and @deliveries.row(one)?.batch == result
+    }
+  }
+
   id = tx.new_id()
   kind = @load(id, deliveries)
   @batches.insert(id, Batch { kind, created: stamp(tx) })
@@ -69,6 +76,20 @@ pub fn State.create_batch(edit self, edit tx: Tx, deliveries: DeliveryIds) -> Te
 
 // Puts these deliveries in a batch, and returns the kind of pressing that they all asked for.
 fn State.load(edit self, batch: Str, deliveries: DeliveryIds) -> Kind {
+  // It takes only fruit that was in no batch, and that asked for this kind of pressing.
+  claim if succeeds {
+    every id in deliveries {
+      (old @deliveries).row(id) is some(was)
+        and was.batch is none
+        and was.kind() == result
+        and @deliveries.row(id) == Delivery { ..was, batch }
+    }
+  }
+
+  claim every id: Text {
+    deliveries.has(id) or @deliveries.row(id) == (old @deliveries).row(id)
+  }
+
   error.check(Set.of(deliveries).size == deliveries.size, "A delivery is listed twice.")
   kind = error.found(@deliveries.get(deliveries[0])).kind()
   for at, id in deliveries {
@@ -94,7 +115,25 @@ fn State.load(edit self, batch: Str, deliveries: DeliveryIds) -> Kind {
 }
 
 fn State.unload(edit self, batch: Str) {
-  for id in @deliveries.all_with_key(it => it.batch, batch).keys() {
+  claim every id: Text {
+    if (old @deliveries).row(id) is some(was) and was.batch == batch {
+      @deliveries.row(id) == Delivery { ..was, batch: none }
+    } else {
+      @deliveries.row(id) == (old @deliveries).row(id)
+    }
+  }
+
+  ids = @deliveries.all_with_key(it => it.batch, batch).keys()
+  prove every id: Text { ids.has(id) == (@deliveries.row(id)?.batch == batch) }
+  for done, id in ids {
+    invariant every one: Text {
+      if (old @deliveries).row(one) is some(was) and ids[..done].has(one) {
+        @deliveries.row(one) == Delivery { ..was, batch: none }
+      } else {
+        @deliveries.row(one) == (old @deliveries).row(one)
+      }
+    }
+
     _ = @deliveries.update(id, delivery => { delivery.batch = none })
   }
 }
@@ -128,7 +167,10 @@ pub fn State.remove_batch(edit self, id: Str) {
 // Records a batch's yield, in place of any that it had.
 pub fn State.record_yield(edit self, id: Str, pressed: Oil) {
   claim succeeds == ((old @batches).row(id)?.stage is some(:loaded | :pressed(_)))
-  claim if succeeds { @batches.row(id)?.stage is some(:pressed(saved)) and saved == pressed }
+  claim if succeeds {
+    @batches.row(id)?.stage is some(:pressed(saved)) and saved == pressed
+  }
+
   claim @batches.differs_only_at(old @batches, id)
 
   batch = @unsettled_batch(id)
@@ -147,6 +189,13 @@ pub fn State.settle(edit self, id: Str) {
       and settled.tariff == old @tariff
   }
 
+  // The division is `settlement.divide`'s, by the weights that were accepted.
+  claim if succeeds {
+    @batches.row(id)?.stage is some(:settled(settled))
+      and identical(settled, settlement.divide(@loads(id), settled.pressed, settled.tariff))
+  }
+
+  claim if succeeds { @has_accepted_weights(id) }
   claim @batches.differs_only_at(old @batches, id)
   claim identical(self, State { ..old self, batches: @batches })
 
@@ -161,10 +210,40 @@ pub fn State.settle(edit self, id: Str) {
 
 // These are in the order of their delivery, which is what breaks a tie in the rounding.
 fn State.loads(self, batch: Str) -> List<Load> {
-  @deliveries.all_with_key(it => it.batch, batch).values().map(delivery => {
+  claim every grower: Text {
+    settlement.weight_of(result, grower) == @accepted_from(batch, grower)
+  }
+
+  rows = @deliveries.all_with_key(it => it.batch, batch).to_list()
+  spec in_batch = @deliveries.entries().filter(row => row.1.batch == batch)
+  prove rows.strictly_sorted((a, b) => a.0 < b.0)
+  prove in_batch.strictly_sorted((a, b) => a.0 < b.0)
+  prove every row in rows {
+    identical(@deliveries.row(row.0), some(row.1)) and row.1.batch == batch
+  }
+
+  prove every row in rows { @deliveries.entries().has(row) }
+  prove every row in rows { in_batch.has(row) }
+  prove every row in in_batch { rows.has(row) }
+  proof same_members_sorted(rows, in_batch, (a, b) => a.0 < b.0)
+  rows.map(((_, delivery)) => {
     weighing = delivery.weighing else panic("a delivery in a batch has been weighed")
     Load { grower: delivery.grower, weight: weighing.weights.accepted }
   })
+}
+
+// The grams that were accepted from a grower for a batch, found by looking at every delivery.
+spec fn State.accepted_from(self, batch: Str, grower: Str) -> Int {
+  @deliveries.entries().filter(row => row.1.batch == batch).sum(row => {
+    if row.1.grower == grower { row.1.weighing?.weights.accepted.units else 0 } else { 0 }
+  })
+}
+
+// The batch is settled, and counts for each grower just the fruit of theirs that's in it.
+spec fn State.has_accepted_weights(self, id: Str) -> Bool {
+  @batches.row(id)?.stage is some(:settled(settled)) and every grower: Text {
+    (settled.shares.get(grower)?.weight.units else 0) == @accepted_from(id, grower)
+  }
 }
 
 pub fn State.close(edit self, id: Str) {

@@ -54,7 +54,9 @@ pub fn divide(loads: [Load], pressed: Oil, tariff: Tariff) -> Settlement {
 
   // Everyone who brought fruit has a share, which counts all of their fruit and nobody else's.
   claim every load in loads { result.shares.has(load.grower) }
-  claim every grower, share in result.shares { share.weight.units == weight_of(loads, grower) }
+  claim every grower: Text {
+    (result.shares.get(grower)?.weight.units else 0) == weight_of(loads, grower)
+  }
 
   // Nobody is a whole milliliter above or below their exact proportion.
   claim every _, share in result.shares {
@@ -67,7 +69,7 @@ pub fn divide(loads: [Load], pressed: Oil, tariff: Tariff) -> Settlement {
   Settlement { weight, pressed, tariff, fee, shares: share_out(pressed - fee, weights) }
 }
 
-spec fn weight_of(loads: [Load], grower: Str) -> Int {
+pub spec fn weight_of(loads: [Load], grower: Str) -> Int {
   loads.sum(load => if load.grower == grower { load.weight.units } else { 0 })
 }
 
@@ -80,7 +82,10 @@ spec fn is_fair(share: Share, oil: Int, whole_weight: Int) -> Bool {
 // A grower's loads are added up before any rounding, so splitting a delivery gains them nothing.
 fn weights_by_grower(loads: [Load]) -> Map<Text, BatchKg> {
   claim every load in loads { result.has(load.grower) }
-  claim every grower, weight in result { weight.units == weight_of(loads, grower) }
+  claim every grower: Text {
+    (result.get(grower)?.units else 0) == weight_of(loads, grower)
+  }
+
   claim result.values().sum(weight => weight.units) == loads.sum(load => load.weight.units)
 
   var weights = Map<Text, BatchKg>()
