@@ -5,6 +5,11 @@ part of state
 fn tariff_rules(before: State, after: State, edit tx: Tx) {
   is_manager = tx.role >= Role.manager.rank
   tx.guard_rule("only a manager sets the fee", after.tariff == before.tariff or is_manager)
+
+  // A correction's tariff is for its own batch, so no change does both.
+  is_set_apart = after.tariff == before.tariff or keeps_settlements(before, after)
+  kept_apart = tx.keeps_rule("settling a batch leaves the mill's fee alone", is_set_apart)
+  proved require kept_apart
 }
 
 fn delivery_rules(before: State, after: State, edit tx: Tx) {
@@ -12,19 +17,31 @@ fn delivery_rules(before: State, after: State, edit tx: Tx) {
     now is none or now?.grower == (was?.grower else tx.user_id)
   })
 
-  tx.guard_rule("a delivery belongs to the grower who brought it", is_own_fruit)
+  kept_own_fruit = tx.keeps_rule("a delivery belongs to the grower who brought it", is_own_fruit)
+  proved require kept_own_fruit
 
   is_growers_choice = after.deliveries.all_changes(before.deliveries, (_, was, now) => {
     now is none or now?.pressing == was?.pressing or now?.grower == tx.user_id
   })
 
-  tx.guard_rule("only its grower chooses how a delivery is pressed", is_growers_choice)
+  kept_choice =
+    tx.keeps_rule("only its grower chooses how a delivery is pressed", is_growers_choice)
+  proved require kept_choice
 
   keeps_weights = after.deliveries.all_changes(before.deliveries, (_, was, now) => {
     now?.weighing == was?.weighing
   })
 
   tx.guard_rule("only staff record a weight", keeps_weights or tx.role >= Role.operator.rank)
+
+  is_fair_withdrawal = after.deliveries.all_changes(before.deliveries, (_, was, now) => {
+    now is not none
+      or (was?.weighing is none and (was?.grower == tx.user_id or tx.role >= Role.operator.rank))
+  })
+
+  kept_withdrawal =
+    tx.keeps_rule("its grower or staff withdraw a delivery, until it's weighed", is_fair_withdrawal)
+  proved require kept_withdrawal
 }
 
 fn batch_rules(before: State, after: State, edit tx: Tx) {
@@ -44,6 +61,13 @@ fn batch_rules(before: State, after: State, edit tx: Tx) {
     })
 
   tx.guard_rule("fruit is pressed as its grower asked", fits)
+
+  stays_put = after.deliveries.all_changes(before.deliveries, (_, was, now) => {
+    was?.batch is none or now?.batch is none or was?.batch == now?.batch
+  })
+
+  kept_put = tx.keeps_rule("fruit that's in one batch isn't taken for another", stays_put)
+  proved require kept_put
 }
 
 fn State.fits_its_batch(self, delivery: Delivery) -> Bool {
@@ -56,14 +80,25 @@ fn State.fits_its_batch(self, delivery: Delivery) -> Bool {
 }
 
 fn settlement_rules(before: State, after: State, edit tx: Tx) {
-  keeps_settlements = after.batches.all_changes(before.batches, (_, was, now) => {
-    was?.settlement() == now?.settlement()
+  is_manager = tx.role >= Role.manager.rank
+  tx.guard_rule("only a manager settles a batch", keeps_settlements(before, after) or is_manager)
+
+  is_as_recorded = after.batches.all_changes(before.batches, (_, was, now) => {
+    if was?.settlement() is not none { return true }
+    settled = now?.settlement() else return true
+    was?.stage == :pressed(settled.pressed) and settled.tariff == before.tariff
   })
 
-  tx.guard_rule("only a manager settles a batch", keeps_settlements or tx.role >= Role.manager.rank)
+  kept_as_recorded =
+    tx.keeps_rule("a batch is settled with its yield and the mill's fee", is_as_recorded)
+  proved require kept_as_recorded
 
   follows_weights = touched_batches(before, after).all(id => after.shares_follow_weights(id))
   tx.guard_rule("shares go by the weights that were accepted", follows_weights)
+}
+
+fn keeps_settlements(before: State, after: State) -> Bool {
+  after.batches.all_changes(before.batches, (_, was, now) => was?.settlement() == now?.settlement())
 }
 
 // The batches that a change edits, or any of whose deliveries it edits.
@@ -152,9 +187,21 @@ fn closing_rules(before: State, after: State, edit tx: Tx) {
 
   tx.guard_rule("a manager closes a batch, once every share has been drawn", closes_when_collected)
 
-  is_final = touched_batches(before, after).all(id => not before.is_closed(id))
+  is_final = after.batches.all_changes(before.batches, (id, _, _) => not before.is_closed(id))
+    and after.deliveries.all_changes(before.deliveries, (_, was, now) => {
+      not (was?.batch is some(left) and before.is_closed(left))
+        and not (now?.batch is some(joined) and before.is_closed(joined))
+    })
     and after.drawn.all_changes(before.drawn, ((id, _), _, _) => not before.is_closed(id))
-  tx.guard_rule("a closed batch never changes", is_final)
+    and after.draws.all_changes(before.draws, (_, _, now) => {
+      not (now is some(draw) and before.is_closed(draw.collection.batch))
+    })
+    and after.corrections.all_changes(before.corrections, ((id, _), _, _) => {
+      not before.is_closed(id)
+    })
+
+  kept_final = tx.keeps_rule("a closed batch never changes", is_final)
+  proved require kept_final
 }
 
 fn State.is_closed(self, id: Str) -> Bool { @batches.read(id, batch => batch.status()) == :closed }
@@ -166,7 +213,27 @@ fn correction_rules(before: State, after: State, edit tx: Tx) {
       or after.corrections.count_under(id) > before.corrections.count_under(id)
   }) and after.corrections.all_old_rows(before.corrections, _ => false)
 
-  tx.guard_rule("a settlement that's replaced stays on record", is_recorded)
+  kept_recorded = tx.keeps_rule("a settlement that's replaced stays on record", is_recorded)
+  proved require kept_recorded
+
+  // The settlement may come out the same, as when only a rejected weight changes.
+  is_by_correction = after.deliveries.all_changes(before.deliveries, (_, was, now) => {
+    may_change_fruit(before, after, was?.batch) and may_change_fruit(before, after, now?.batch)
+  })
+
+  tx.guard_rule("only a correction changes a settled batch's fruit", is_by_correction)
+
+  keeps_corrections = after.corrections.all_changes(before.corrections, (_, _, _) => false)
+  tx.guard_rule(
+    "only a manager corrects a batch",
+    keeps_corrections or tx.role >= Role.manager.rank,
+  )
+}
+
+fn may_change_fruit(before: State, after: State, batch: Text?) -> Bool {
+  id = batch else return true
+  before.batches.read(id, found => found.status()) != :settled
+    or after.corrections.count_under(id) > before.corrections.count_under(id)
 }
 
 // Nobody has drawn more than their share of any batch, or less than their share of a closed one.
@@ -182,3 +249,18 @@ spec fn State.is_reconciled(self) -> Bool {
 }
 
 pub proof fn new_state_is_reconciled() { claim State {}.is_reconciled() }
+
+// Each delivery that's in a batch asked for that batch's kind of pressing.
+spec fn State.presses_as_asked(self) -> Bool {
+  every id: Text {
+    if @deliveries.row(id) is some(delivery) and delivery.batch is some(batch) {
+      match @batches.row(batch)?.kind {
+        some(:pooled) => delivery.pressing == :pooled
+        some(:own(grower)) => delivery.pressing == :own and delivery.grower == grower
+        none => false
+      }
+    }
+  }
+}
+
+pub proof fn new_state_presses_as_asked() { claim State {}.presses_as_asked() }

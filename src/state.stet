@@ -46,6 +46,7 @@ pub State is saved_state.Stored {
     // break a rule on purpose skip it.
     if not tx.skips_proof {
       proved require if before.is_reconciled() { after.is_reconciled() }
+      proved require if before.presses_as_asked() { after.presses_as_asked() }
     }
   }
 }

@@ -47,6 +47,17 @@ test "the grower chooses the pressing, and staff record the weight" {
     == "only staff record a weight"
 }
 
+test "its grower or staff withdraw a delivery, until it's weighed" {
+  rule = "its grower or staff withdraw a delivery, until it's weighed"
+  var before = State {}
+  before.deliveries.put("d1", fruit_of("ann"))
+  before.deliveries.put("d2", weighed_fruit_of("ann", 5))
+  expect broken_rule(before, "ann", state => state.deliveries.remove("d1")) is none
+  expect broken_rule(before, "otto", :operator, state => state.deliveries.remove("d1")) is none
+  expect broken_rule(before, "bo", state => state.deliveries.remove("d1")) == rule
+  expect broken_rule(before, "marta", :manager, state => state.deliveries.remove("d2")) == rule
+}
+
 test "a grower has at most 1,000 deliveries waiting to be weighed" {
   var state = State {}, tx = saved_state.fake_tx("ann", Moment.epoch())
   ids = List.filled_by(1_000, _ => state.deliver(edit tx, :own, ""))
@@ -93,12 +104,22 @@ test "fruit is pressed as its grower asked" {
   expect broken_rule(before, "otto", :operator, state => state.batches.remove("b")) == rule
 }
 
+test "fruit that's in one batch isn't taken for another" {
+  var before = pool_at(:loaded)
+  before.batches.put("c", Batch { kind: :pooled, created: stamped })
+  before.deliveries.put("d3", weighed_fruit_of("ann", 600))
+  moved = Delivery { ..weighed_fruit_of("ann", 600), batch: "c" }
+  expect broken_rule(before, "otto", :operator, state => state.deliveries.put("d3", moved)) is none
+  expect broken_rule(before, "otto", :operator, state => state.deliveries.put("d1", moved))
+    == "fruit that's in one batch isn't taken for another"
+}
+
 // Of 180 liters, this gives Ann 96 and Bo 64.
-fn divided(pressed: Oil) -> Settlement {
+fn divided(pressed: Oil, tariff: Tariff = usual) -> Settlement {
   settlement.divide(
     [Load { grower: "ann", weight: 600 }, Load { grower: "bo", weight: 400 }],
     pressed,
-    usual,
+    tariff,
   )
 }
 
@@ -107,6 +128,39 @@ test "only a manager settles a batch" {
   expect broken_rule(before, "marta", :manager, state => state.settle("b")) is none
   expect broken_rule(before, "otto", :operator, state => state.settle("b"))
     == "only a manager settles a batch"
+}
+
+const uncapped = Tariff { liters_per_100_kg: 2, cap_percent: 100 }
+
+test "a batch is settled with its yield and the mill's fee" {
+  rule = "a batch is settled with its yield and the mill's fee"
+  for (stage, settled) in [
+    (Stage.pressed(180), divided(179)),
+    (Stage.pressed(180), divided(180, uncapped)),
+    (Stage.loaded, divided(180)),
+  ] {
+    expect broken_rule(
+      pool_at(stage),
+      "marta",
+      :manager,
+      state => state.set_stage(:settled(settled)),
+    ) == rule
+  }
+}
+
+// Corrects "b", as a manager.
+fn State.correct_pool(edit self, changes: Changes) {
+  var tx = saved_state.fake_tx("marta", Moment.epoch())
+  @correct(edit tx, "b", changes, "why")
+}
+
+test "settling a batch leaves the mill's fee alone" {
+  (before, changes) = (pool_at(:settled(divided(180))), Changes { tariff: uncapped })
+  expect broken_rule(before, "marta", :manager, state => state.correct_pool(changes)) is none
+  expect broken_rule(before, "marta", :manager, state => {
+    state.correct_pool(changes)
+    state.tariff = uncapped
+  }) == "settling a batch leaves the mill's fee alone"
 }
 
 test "shares go by the weights that were accepted" {
@@ -193,6 +247,14 @@ test "a closed batch never changes" {
     == rule
   expect broken_rule(before, "marta", :manager, state => state.deliveries.put("d1", annotated))
     == rule
+
+  record = Correction { reason: "why", recorded: stamped, replaced: divided(180) }
+  expect broken_rule(before, "marta", :manager, state => state.corrections.put(("b", "c1"), record))
+    == rule
+
+  // This draw changes no total.
+  voided = Draw { ..draw_of(5), voided: Voiding { reason: "why", recorded: stamped } }
+  expect broken_rule(before, "marta", :manager, state => state.draws.put("s1", voided)) == rule
 }
 
 test "only a manager voids a draw, and that can't be undone" {
@@ -215,4 +277,26 @@ test "a settlement that's replaced stays on record" {
   var corrected = copy before, tx = saved_state.fake_tx("marta", Moment.epoch())
   corrected.correct(edit tx, "b", Changes { pressed: 170 }, "why")
   expect broken_rule(corrected, "marta", :manager, state => state.corrections.clear()) == rule
+}
+
+test "only a manager's correction changes a settled batch's fruit" {
+  var before = pool_at(:settled(divided(180)))
+  before.deliveries.put("d3", weighed_fruit_of("ann", 600))
+  (weights, tx) =
+    (Weights { accepted: 600, rejected: 9 }, saved_state.fake_tx("otto", Moment.epoch()))
+  changes = Changes { weights: [("d1", weights)] }
+  expect broken_rule(before, "marta", :manager, state => state.correct_pool(changes)) is none
+  expect broken_rule(before, "otto", :operator, state => state.correct_pool(changes))
+    == "only a manager corrects a batch"
+
+  // Neither of these changes a share.
+  rule = "only a correction changes a settled batch's fruit"
+  expect broken_rule(before, "marta", :manager, state => {
+    state.save_weights(tx, "d1", Delivery { ..weighed_fruit_of("ann", 600), batch: "b" }, weights)
+  }) == rule
+
+  expect broken_rule(before, "marta", :manager, state => {
+    state.unload("b")
+    _ = state.load("b", ["d2", "d3"])
+  }) == rule
 }
