@@ -27,13 +27,19 @@ fn Viewer.grower_to_list(self, asked_for: Text?) -> Text {
   grower
 }
 
+spec fn Viewer.may_ask_for(self, grower: Text?) -> Bool {
+  @is_staff or grower is none or grower == @id
+}
+
 pub data Paging { from: Text, limit: Int }
 
 // ## Deliveries
 
 // Another grower's delivery gets 404, as if it didn't exist.
 pub fn State.delivery(self, viewer: Viewer, id: Str) -> Delivery {
-  claim if succeeds { viewer.is_staff or result.grower == viewer.id }
+  claim succeeds
+    == (@deliveries.row(id) is some(stored) and (viewer.is_staff or stored.grower == viewer.id))
+  claim if succeeds { result == @deliveries.row(id) }
 
   delivery = error.found(@deliveries.get(id))
   if not viewer.sees(delivery.grower) { fail error.not_found() }
@@ -48,8 +54,11 @@ pub fn State.list_deliveries(
   status: DeliveryStatus?,
   paging: Paging,
 ) -> store.Page<(Text, Delivery)> {
-  claim if succeeds and not viewer.is_staff {
-    every item in result.items { item.1.grower == viewer.id }
+  claim succeeds == viewer.may_ask_for(grower)
+  claim if succeeds {
+    every (id, delivery) in result.items {
+      delivery == @deliveries.row(id) and (viewer.is_staff or delivery.grower == viewer.id)
+    }
   }
 
   whose = if viewer.is_staff and grower is none { "" } else { viewer.grower_to_list(grower) }
@@ -101,7 +110,14 @@ pub fn State.list_corrections(
   batch: Str,
   paging: Paging,
 ) -> store.Page<Correction> {
-  claim if succeeds { viewer.is_staff }
+  claim succeeds == (viewer.is_staff and @batches.has(batch))
+  claim if succeeds {
+    every correction in result.items {
+      any key: (Text, Text) {
+        key.0 == batch and identical(@corrections.row(key), some(correction))
+      }
+    }
+  }
 
   _ = @batch(viewer, batch)
   @corrections.all()
@@ -132,9 +148,10 @@ pub fn State.list_balances(
   grower: Text?,
   paging: Paging,
 ) -> store.Page<Balance> {
-  claim if succeeds and not viewer.is_staff {
+  claim succeeds == viewer.may_ask_for(grower)
+  claim if succeeds {
     every balance in result.items {
-      balance.grower == viewer.id and (balance.totals is none or balance.pressing == :own)
+      @is_balance_of(balance, if viewer.is_staff { grower else viewer.id } else { viewer.id })
     }
   }
 
@@ -154,6 +171,25 @@ pub fn State.list_balances(
       totals: if batch.kind == :own(whose) { totals } else { none },
     }
   })
+}
+
+// Each figure is the one that's stored for this grower. The totals are there only if the pressing
+// was their own.
+spec fn State.is_balance_of(self, balance: Balance, whose: Str) -> Bool {
+  Balance { grower, batch: id, pressing, status, tariff, share, drawn, totals } = balance
+  @batches.row(id) is some(batch)
+    and batch.stage is :settled(settled) | :closed(settled)
+    and grower == whose
+    and (pressing == :pooled) == (batch.kind == :pooled)
+    and status == (if batch.stage is :closed(_) { :closed } else { :settled })
+    and tariff == settled.tariff
+    and share == settled.shares.get(whose)
+    and drawn == (@drawn.row((id, whose)) else 0)
+    and if batch.kind is :own(owner) and owner == whose {
+      totals?.pressed == settled.pressed and totals?.fee == settled.fee
+    } else {
+      totals is none
+    }
 }
 
 // ## Draws
@@ -179,11 +215,18 @@ pub fn State.list_batch_draws(
   batch: Str,
   paging: Paging,
 ) -> store.Page<(Text, Draw)> {
-  claim if succeeds { viewer.is_staff }
+  claim succeeds == (viewer.is_staff and @batches.has(batch))
+  claim if succeeds {
+    every (slip, draw) in result.items {
+      draw == @draws.row(slip) and draw.collection.batch == batch
+    }
+  }
 
   _ = @batch(viewer, batch)
   rows = @draws.all_by(it => it.batch).under(batch)
-  rows.page(paging.from, paging.limit, (slip, draw) => some((slip, draw)))
+  rows.page(paging.from, paging.limit, (slip, draw) => {
+    if draw.collection.batch == batch { some((slip, draw)) } else { none }
+  })
 }
 
 pub fn State.list_draws(
@@ -192,8 +235,11 @@ pub fn State.list_draws(
   grower: Text?,
   paging: Paging,
 ) -> store.Page<(Text, Draw)> {
-  claim if succeeds and not viewer.is_staff {
-    every item in result.items { item.1.collection.grower == viewer.id }
+  claim succeeds == viewer.may_ask_for(grower)
+  claim if succeeds {
+    every (slip, draw) in result.items {
+      draw == @draws.row(slip) and (viewer.is_staff or draw.collection.grower == viewer.id)
+    }
   }
 
   whose = viewer.grower_to_list(grower)
