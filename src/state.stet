@@ -1,6 +1,6 @@
 // The stored data. Its tables are private, so handlers can only reach them through the methods in
 // this module's parts.
-part access, batches, corrections, deliveries, draws, rules
+part access, batches, corrections, deliveries, draws, privacy, rules
 
 import error
 import server/http
