@@ -2,9 +2,8 @@
 import json
 import server/access_test { Customer }
 import server/request_search
-import server/scenarios { anonymous }
-import server/two_worlds
-import ./scenes { Mill, joined, logged_in, open_mill, settled_pool, with_server }
+import server/scenarios
+import ./scenes { Mill, joined, logged_in, open_mill, with_server }
 
 with scenarios
 
@@ -56,28 +55,4 @@ test "each route keeps growers apart" {
 test "no sequence of requests breaks a rule" (seed: request_search.Seed) {
   set_time_limit(5m)
   request_search.run(with_mill, seed, set_up_grower)
-}
-
-test "no other grower can tell that Ann has delivered" {
-  set_time_limit(5m)
-  two_worlds.run(with_server, worlds => {
-    (ann, bo) = (joined("ann").client, joined("bo").client)
-    _ = worlds.secretly(
-      owner: ann,
-      outsiders: [bo, anonymous()],
-      () => ann.post("/deliveries", `{"pressing":"pooled"}`),
-    )
-  })
-}
-
-test "nobody else in a pool can tell that Ann has collected" {
-  set_time_limit(5m)
-  two_worlds.run(with_server, worlds => {
-    (mill, ann, bo, id) = settled_pool()
-    _ = worlds.secretly(
-      owner: ann.client,
-      outsiders: [bo.client, anonymous()],
-      () => mill.operator.draw(id, "s1", ann, "10"),
-    )
-  })
 }

@@ -91,6 +91,12 @@ pub fn Person.correct(self, batch: Str, changes: Str) -> Reply {
   @client.post("/batches/{batch}/corrections", "\{\"reason\":\"a misreading\",{changes}}")
 }
 
+// A correction's `weights`, from the kilograms that are accepted of each delivery.
+pub fn weights_json(weights: [(Text, Int)]) -> Text {
+  items = weights.map(((id, kg)) => "\{\"delivery\":\"{id}\",\"accepted_kg\":{kg}}")
+  "\"weights\":[{items.join(",")}]"
+}
+
 pub fn Person.close(self, batch: Str) -> Reply { @client.post("/batches/{batch}/close", "") }
 
 // What they're owed from their first batch.

@@ -1,6 +1,6 @@
 import tasks
 import server/scenarios
-import /src/scenes { is_conflict, joined, open_mill, settled_pool, with_server }
+import /src/scenes { is_conflict, joined, open_mill, settled_pool, weights_json, with_server }
 
 with scenarios
 
@@ -90,11 +90,6 @@ test "a correction replaces both of a delivery's weights" {
     expect mill.manager.correct(id, weights_json([(fruit, 560)])).status() == 201
     expect ann.client.get(path).json_at("rejected_kg") == "0.000"
   })
-}
-
-fn weights_json(weights: [(Text, Int)]) -> Text {
-  items = weights.map(((id, kg)) => "\{\"delivery\":\"{id}\",\"accepted_kg\":{kg}}")
-  "\"weights\":[{items.join(",")}]"
 }
 
 test "weights that were swapped are put right together" {
