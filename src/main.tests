@@ -3,7 +3,7 @@ import json
 import server/access_test { Customer }
 import server/request_search
 import server/scenarios
-import ./scenes { Mill, joined, logged_in, open_mill, with_server }
+import ./scenes { Mill, joined, logged_in, open_mill, weights_json, with_server }
 
 with scenarios
 
@@ -24,12 +24,23 @@ fn set_up_grower(name: Str) -> Customer {
   mill = Mill { owner: logged_in("olga"), manager, operator }
   expect manager.appoint(grower, "grower").status() == 200
   _ = grower.deliver("own")
-  batch = mill.settled([mill.accept(grower, "3"), mill.accept(grower, "2")], "2")
-  expect operator.draw(batch, "{name}-1", grower, "1").status() == 201
-  expect operator.draw(batch, "{name}-2", grower, "0.5").status() == 201
+
+  // The operator's part comes first, since the access test can only try a request that works once
+  // as someone whom the set-up is done with.
+  fruit = [mill.accept(grower, "3"), mill.accept(grower, "2")]
+  batch = operator.batch(fruit).text_at("id")
+  dry = operator.batch([mill.accept(grower, "1")]).text_at("id")
+  expect operator.record_yield(batch, "2").status() == 200
+  expect operator.record_yield(dry, "0").status() == 200
+
+  expect manager.set_tariff("2", "15").status() == 200
+  expect manager.settle(batch).status() == 200
+  expect manager.draw(batch, "{name}-1", grower, "1").status() == 201
+  expect manager.draw(batch, "{name}-2", grower, "0.5").status() == 201
   expect manager.void("{name}-2").status() == 200
   expect manager.correct(batch, `"yield_liters":3`).status() == 201
-  expect manager.close(mill.settled([mill.accept(grower, "1")], "0")).status() == 200
+  expect manager.correct(batch, weights_json([(fruit[0], 2), (fruit[1], 4)])).status() == 201
+  expect manager.settle(dry).status() == 200 and manager.close(dry).status() == 200
   Customer {
     people: [grower.client],
     staff: [manager.client, operator.client],

@@ -1,6 +1,5 @@
 // Joining, signing in and appointing staff. Accounts can't be deleted, since the mill's records
 // refer to them.
-import error
 import json { Json }
 import server/account
 import server/http { Anyone, NoLimit, Request, Response, SignedIn }
@@ -65,14 +64,20 @@ fn list(_: Operator, wanted: Wanted) -> Page<MemberReply> {
   Page { items: page.items.map(reply_for), next: page.next }
 }
 
-data NewRole is Json { role: Role }
+// The roles that can be given out. An owner can only be added by the server's settings.
+table Appointment | role: Role {
+  grower          | :grower
+  operator        | :operator
+  manager         | :manager
+}
+
+data NewRole is Json { role: Appointment }
 
 // server/members refuses unless the caller outranks the member.
 fn set_role(manager: Manager, request: Request, id: Str, new: NewRole) -> Response {
-  error.check(new.role != :owner, "An owner can only be added by the server's settings.")
-  permission = members.as_staff(manager)
+  (appointment, permission) = (new.role, members.as_staff(manager))
   database.write(request, manager, (_, tx) => {
-    members.set_role(edit tx, id, new.role.rank, permission, database)
+    members.set_role(edit tx, id, appointment.role.rank, permission, database)
     http.json_of(200, reply_for(tx.members.get(id) else panic("set_role has just found them")))
   })
 }
