@@ -8,6 +8,13 @@ pub data Voiding { reason: Reason, recorded: Stamp }
 
 // Cancels a draw, so that its oil is owed again. Its slip stays used.
 pub fn State.void_draw(edit self, tx: Tx, slip: Str, reason: Reason) {
+  claim succeeds
+    == ((old @draws).row(slip) is some(was)
+      and was.voided is none
+      and @batches.row(was.collection.batch)?.stage is some(:settled(_)))
+  claim if succeeds { @draws.row(slip)?.voided?.reason == reason }
+  claim @draws.differs_only_at(old @draws, slip)
+
   draw = error.found(@draws.get(slip))
   if draw.voided is not none { fail error.conflict("That draw was voided.", code: "voided") }
   Collection { batch, grower, oil } = draw.collection

@@ -80,6 +80,10 @@ pub fn State.choose_pressing(edit self, tx: Tx, id: Str, pressing: Pressing) {
 
 // Records a delivery's weights, in place of any that it had.
 pub fn State.weigh(edit self, tx: Tx, id: Str, weights: Weights) {
+  claim if (old @deliveries).row(id) is some(was) and was.batch is none { succeeds }
+  claim if succeeds { @deliveries.row(id)?.weighing?.weights == weights }
+  claim @deliveries.differs_only_at(old @deliveries, id)
+
   delivery = error.found(@deliveries.get(id))
   if delivery.batch is some(batch) { _ = @unsettled_batch(batch) }
   @save_weights(tx, id, delivery, weights)
