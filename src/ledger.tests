@@ -73,6 +73,12 @@ pub data Ledger {
 
 // ## What follows from the records
 
+pub fn Delivery.status(self) -> Text {
+  if @batch is not none { return "batched" }
+  accepted = @accepted_kg else return "unweighed"
+  if accepted == 0 { "rejected" } else { "accepted" }
+}
+
 pub fn Batch.status(self) -> Text {
   if @is_closed { return "closed" }
   if @tariff is not none { return "settled" }

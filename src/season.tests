@@ -112,6 +112,26 @@ pub fn Season.compare_everything(self) {
   @compare_balances()
   for grower in @growers { @compare_grower(grower) }
   @compare_batches()
+  @compare_filters()
+}
+
+data Listed is Json { id: Text, status: Text }
+
+fn Season.compare_filters(self) {
+  (staff, ann) = (@mill.operator, @growers[0])
+  for status in ["unweighed", "rejected", "accepted", "batched"] {
+    fruit = @books.deliveries.filter(delivery => delivery.status() == status)
+    expect staff.list<Listed>("/deliveries?status={status}")
+      == fruit.map(delivery => Listed { id: delivery.id, status })
+    expect ann.list<Delivery>("/deliveries?status={status}")
+      == fruit.filter(delivery => delivery.grower == ann.id)
+  }
+
+  for status in ["loaded", "pressed", "settled", "closed"] {
+    batches = @books.batches.filter(batch => batch.status() == status)
+    expect staff.list<Listed>("/batches?status={status}")
+      == batches.map(batch => Listed { id: batch.id, status })
+  }
 }
 
 // Draws in the same millisecond can be listed in either order.

@@ -138,3 +138,24 @@ test "a batch that gave no oil closes with no draws, but only once it's settled"
     expect mill.manager.close(mill.settled([mill.accept(ann, "5")], "0")).status() == 200
   })
 }
+
+test "a batch that's settled while its figures change has just those that were accepted" {
+  with_server(() => {
+    (mill, ann) = (open_mill(), joined("ann"))
+    fruit = mill.accept(ann, "1000")
+    id = mill.operator.batch([fruit]).text_at("id")
+    expect mill.operator.record_yield(id, "200").status() == 200
+    expect mill.manager.set_tariff("2", "15").status() == 200
+    replies = simulate(only: [], () => tasks.map_index(3, i => match i {
+      0 => mill.manager.settle(id)
+      1 => mill.operator.weigh(fruit, "500")
+      else => mill.owner.record_yield(id, "300")
+    }))
+
+    expect replies[0].status() == 200
+    expect replies[1..].all(reply => reply.status() == 200 or is_conflict(reply, "already_settled"))
+    fee = if replies[1].status() == 200 { 10 } else { 20 }
+    pressed = if replies[2].status() == 200 { 300 } else { 200 }
+    expect ann.owed() == "{pressed - fee}.000"
+  })
+}

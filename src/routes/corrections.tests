@@ -175,3 +175,21 @@ test "of a draw and a correction that would leave it uncovered, only one goes th
     expect statuses.sorted() == [201, 409]
   })
 }
+
+test "whatever fails, a correction is saved whole or not at all" {
+  set_time_limit(5m)
+  with_server(() => {
+    (mill, ann, bo) = (open_mill(), joined("ann"), joined("bo"))
+    (anns, bos) = (mill.accept(ann, "600"), mill.accept(bo, "400"))
+    id = mill.settled([anns, bos], "180")
+    reply = simulate(() => mill.manager.correct(id, weights_json([(anns, 400), (bos, 600)])))
+
+    weight = ann.client.get("/deliveries/{anns}").json_at("accepted_kg")
+    records = mill.operator.client.get("/batches/{id}/corrections").int_at("items.size")
+    if reply.end is :status(201) or records > 0 {
+      expect records == 1 and weight == "400.000" and bo.owed() == "96.000"
+    } else {
+      expect weight == "600.000" and bo.owed() == "64.000"
+    }
+  })
+}
