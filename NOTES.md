@@ -10,6 +10,8 @@
 - **May a grower see a pool's yield and fee?** Taken as no, since in a small pool those give away what
   the others brought. They see their own weight and share, and the tariff. So they can't check a
   pool's arithmetic without asking the mill.
+- **May a grower see that their pool has closed?** Taken as yes, though it tells them that the others
+  have collected everything. Likewise, a change in their own share shows that the pool was corrected.
 - **May staff handle their own fruit?** Taken as yes, as at a small mill. Each weighing and draw shows
   who recorded it.
 - **What if someone forgets their password?** There's no reset, since the service sends no mail. Staff
@@ -18,7 +20,7 @@
 ## Rules that must always hold
 1. No oil is lost or made up: the growers' shares plus the fee are exactly what was pressed.
 2. My share of a pool follows my accepted weight, and is rounded the same way every time.
-3. The mill never takes more than the cap, however poor the yield.
+3. The mill never takes more than the cap that its manager set, however poor the yield.
 4. Nobody draws more than they're owed, and a repeated request never counts twice.
 5. A batch closes only when every grower has drawn exactly their share, and then it never changes.
 6. My fruit is pressed once, and in the kind of pressing that I asked for.
@@ -35,6 +37,8 @@
 - A delivery with nothing accepted can't be in a batch. To reject one that's in a batch, first remove
   the batch, or if it's settled, correct its `deliveries`.
 - A correction keeps the batch's own tariff unless it gives another, and doesn't change the mill's.
+- A correction that gives `deliveries` also gives the batch their kind of pressing. It can't take
+  fruit from another batch, so moving a delivery between two settled batches takes two corrections.
 - A draw is from one batch, so collecting from two takes two slips.
 - A slip is 1 to 64 ASCII letters, digits, hyphens or underscores, and its case matters. A refused
   draw doesn't use up its slip. A voided one does, and sending it again gets 409.

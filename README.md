@@ -88,26 +88,58 @@ settlements stay on record.
 
 ## What's proved, and what isn't
 
-Proved, given that the store does what its authors say:
+The proofs take it that the store does what its authors say, and are about calls that don't panic.
+
+Proved of every route, including any that's added later:
 - In every settlement, the shares plus the fee are exactly the yield, and the fee is within the cap.
-- For the weights, yield and tariff that it's given, a settlement's fee is the lower of the rate and
-  the cap, rounded down, and each share is less than a milliliter from its exact proportion.
-- No route can leave a grower with more drawn than their share, or a closed batch with any grower's
-  total different from their share. Those totals move by exactly the draws that are recorded or voided.
+- A batch is first settled with its recorded yield, and with the fee and the cap that the mill has
+  set. Settling or correcting a batch never changes the mill's.
+- Nobody is left with more drawn than their share, and in a closed batch each grower's total is
+  exactly their share. Those totals move by exactly the draws that are recorded or voided, and a slip
+  is never freed.
+- A closed batch never changes, and nor do its deliveries, draws or corrections.
+- Fruit is in the kind of pressing that it asks for, and only its grower can change what it asks for.
+  Fruit that's in one batch isn't taken for another.
+- A delivery belongs to the grower who brought it. Only they or staff can withdraw it, and only until
+  it's weighed.
+- A change that replaces a settlement adds a correction, and no correction is edited or removed.
+
+Proved of the functions that today's routes call:
+- Settling and correcting count for each grower just the weight that was accepted from them in that
+  batch. The fee is the lower of the rate and the cap, rounded down, and each share is less than a
+  milliliter from its exact proportion.
+- A correction that succeeds uses the yield and the tariff that it's given, or else the batch's own.
+  It saves both weights of each delivery that it names, takes just the deliveries that it lists, and
+  records the settlement that it replaces. It leaves the draws and other batches' settlements alone.
+- A weighing, a yield and a draw are saved as they're given.
+- Settling succeeds exactly when the batch has a yield and isn't settled, and the fee is set. Closing
+  succeeds exactly when a settled batch's shares have all been drawn.
 - A draw under a new slip succeeds exactly when the batch is settled, not closed, and owes that much.
-  A draw under a used slip changes nothing, and no route can free a slip.
-- Closing succeeds exactly when a settled batch's shares have all been drawn.
-- The functions that fetch deliveries and draws give a grower only their own, and those that fetch
-  batches refuse anyone but staff.
+  A draw under a used slip changes nothing. A void succeeds exactly when the draw exists, isn't
+  voided, and its batch is settled and not closed.
+- A grower is given only their own deliveries, draws and balances. A balance has the share and the
+  drawn total that are stored for that grower, and a yield and a fee only if the pressing was their
+  own. Only staff are given batches, and a batch's lists have only its own draws and corrections.
+- Another grower's delivery makes no difference to what a grower is told on showing, withdrawing or
+  changing any delivery. Whether their lists are refused, and how, depends on nothing that's stored.
+
+Those proofs stop short of HTTP. They don't cover who signed in, how a request's fields are passed to
+those functions, or how a reply is made from their answers. They say what may be in a list, but not
+that nothing is left out, or what its order and its cursor are.
 
 Checked at run time, before any change is saved:
-- A settlement's weights are those of its deliveries, and fruit is pressed as its grower asked.
-- Only staff weigh, batch and record draws. Only a manager sets the fee, settles, voids and closes.
-- A closed batch never changes, and a replaced settlement stays on record.
+- Only staff weigh, batch and record draws. Only a manager sets the fee, settles, corrects, voids and
+  closes.
+- Whichever route made a settlement, its weights are those of its deliveries, and only a correction
+  changes those deliveries afterward.
 
 Only tested:
-- Who gets the spare milliliters, and that a batch is settled with its recorded yield and the tariff
-  in force.
-- That a grower's balances hold only their own figures, and that replies show what's stored.
-- Sign-in, appointing staff, simultaneous requests, and crashes and disk faults during draws.
+- Who gets the spare milliliters, that a valid batch or correction is accepted, that lists are
+  complete, and that requests and replies carry the right figures. For these, generated seasons of
+  three growers, with several batches, tariffs and corrections, are compared with a plain ledger.
+- That no reply to another grower changes when someone delivers, withdraws, is weighed, collects or
+  has a draw voided, when a batch that they aren't in is made, settled or corrected, or when a
+  correction of their pool leaves their own figures as they were. How long a reply takes isn't tested.
+- Sign-in, appointing staff, simultaneous requests, and crashes and disk faults during draws and
+  corrections.
 - The largest batch, of 1,000 growers, through the built server.
