@@ -7,7 +7,8 @@ fn tariff_rules(before: State, after: State, edit tx: Tx) {
   tx.guard_rule("only a manager sets the fee", after.tariff == before.tariff or is_manager)
 
   // A correction's tariff is for its own batch, so no change does both.
-  is_set_apart = after.tariff == before.tariff or keeps_settlements(before, after)
+  is_set_apart = after.tariff == before.tariff
+    or (keeps_settlements(before, after) and keeps_corrections(before, after))
   kept_apart = tx.keeps_rule("settling a batch leaves the mill's fee alone", is_set_apart)
   proved require kept_apart
 }
@@ -223,11 +224,14 @@ fn correction_rules(before: State, after: State, edit tx: Tx) {
 
   tx.guard_rule("only a correction changes a settled batch's fruit", is_by_correction)
 
-  keeps_corrections = after.corrections.all_changes(before.corrections, (_, _, _) => false)
   tx.guard_rule(
     "only a manager corrects a batch",
-    keeps_corrections or tx.role >= Role.manager.rank,
+    keeps_corrections(before, after) or tx.role >= Role.manager.rank,
   )
+}
+
+fn keeps_corrections(before: State, after: State) -> Bool {
+  after.corrections.all_changes(before.corrections, (_, _, _) => false)
 }
 
 fn may_change_fruit(before: State, after: State, batch: Text?) -> Bool {

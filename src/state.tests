@@ -155,7 +155,8 @@ fn State.correct_pool(edit self, changes: Changes) {
 }
 
 test "settling a batch leaves the mill's fee alone" {
-  (before, changes) = (pool_at(:settled(divided(180))), Changes { tariff: uncapped })
+  // The usual tariff leaves the settlement as it was.
+  (before, changes) = (pool_at(:settled(divided(180))), Changes { tariff: each(usual, uncapped) })
   expect broken_rule(before, "marta", :manager, state => state.correct_pool(changes)) is none
   expect broken_rule(before, "marta", :manager, state => {
     state.correct_pool(changes)
