@@ -7,3 +7,5 @@ limits src/main.stet
   // `including` lets an operator link a subfolder to another disk, which they name in MORE_DATA.
   may edit ($DATA or data) including $MORE_DATA
   nobody may use saved_state.Tx.skip_proof
+  // Anyone can join, so a route that's open to growers takes a `Grower`, which limits newcomers.
+  only src/routes/accounts may use http.SignedIn.admit, http.IfSignedIn.admit, http.MaybeStaff.admit
