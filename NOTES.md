@@ -32,6 +32,9 @@
 - The rate is 0 to 100 liters for each 100 kg, and the cap is 0 to 100%, to two places.
 - An amount with too many decimal places is refused, and never rounded.
 - A grower can have at most 1,000 deliveries waiting to be weighed. Staff can delete those too.
+- A grower is a newcomer until some of their fruit has been weighed. The newcomers at one network
+  address can enter, change or withdraw deliveries 5,000 times a day between them, and then get 429.
+  A restart begins that count again.
 - A note or a reason has at most 500 characters.
 - New weights replace both of the old ones, so a `rejected_kg` that's left out becomes 0.
 - A delivery with nothing accepted can't be in a batch. To reject one that's in a batch, first remove

@@ -10,7 +10,8 @@ collects until the batch can be closed.
     OWNER_NAME=olga OWNER_PASSWORD='a long password' tmp/main
 
 It listens on `HOST` and `PORT` (127.0.0.1:8080), and keeps its records in the folder `DATA` (data).
-The two `OWNER_` settings make the first account, which can then appoint the staff.
+The two `OWNER_` settings make the first account, which can then appoint the staff. Behind a proxy,
+set `STET_BEHIND_PROXY` and `HOSTS`, or the limits for one address apply to everyone together.
 
 This takes one delivery all the way through, with the owner doing the staff's part:
 
@@ -140,6 +141,6 @@ Only tested:
 - That no reply to another grower changes when someone delivers, withdraws, is weighed, collects or
   has a draw voided, when a batch that they aren't in is made, settled or corrected, or when a
   correction of their pool leaves their own figures as they were. How long a reply takes isn't tested.
-- Sign-in, appointing staff, simultaneous requests, and crashes and disk faults during draws and
-  corrections.
+- Sign-in, appointing staff, the limit on newcomers, simultaneous requests, and crashes and disk
+  faults during draws and corrections.
 - The largest batch, of 1,000 growers, through the built server.

@@ -40,13 +40,22 @@ DeliveryIndexes is store.Indexes<Text, Delivery> {
   }
 }
 
-// Anyone can join, so this limits what they can store before staff have seen any fruit of theirs.
+// A grower none of whose fruit has been weighed, so the mill may never have met them.
+pub fn State.is_newcomer(self, viewer: Viewer) -> Bool {
+  delivered = @deliveries.count_by(it => it.filter, (viewer.id, ""))
+  not viewer.is_staff and delivered == @unweighed_count(viewer.id)
+}
+
+fn State.unweighed_count(self, grower: Text) -> Int {
+  @deliveries.count_by(it => it.filter, (grower, DeliveryStatus.unweighed.name))
+}
+
+// This limits what one account can store without staff seeing any fruit for it.
 const max_unweighed = 1_000
 
 // Records a delivery by whoever the change is for, and returns its id.
 pub fn State.deliver(edit self, edit tx: Tx, pressing: Pressing, note: Note) -> Text {
-  unweighed = @deliveries.count_by(it => it.filter, (tx.user_id, DeliveryStatus.unweighed.name))
-  if unweighed >= max_unweighed {
+  if @unweighed_count(tx.user_id) >= max_unweighed {
     fail error.conflict(
       "{max_unweighed} of your deliveries are waiting to be weighed.",
       code: "too_many_unweighed",

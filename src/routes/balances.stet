@@ -1,10 +1,11 @@
 // The route for what a grower gets from each batch.
 import json { Json }
-import server/http { Request, SignedIn }
+import server/http { Request }
 import server/verbs { Verbs }
 import /src/settlement { Tariff }
 import /src/state { Balance, BatchStatus, database, Paging, Pressing, viewer_for }
 import /src/units { BatchKg, Oil }
+import ./grower { Grower }
 import ./paging { Page, PageSize }
 
 pub fn add_routes(edit router: http.Router<Text>) { router.read("GET /balances", list) }
@@ -40,10 +41,10 @@ fn reply_for(balance: Balance) -> BalanceReply {
 
 data Wanted is http.Query { grower: Text?, from: Text = "", limit: PageSize = 50 }
 
-fn list(caller: SignedIn<Text>, request: Request, wanted: Wanted) -> Page<BalanceReply> {
+fn list(by: Grower, request: Request, wanted: Wanted) -> Page<BalanceReply> {
   database.read(request, state => {
     paging = Paging { from: wanted.from, limit: wanted.limit }
-    page = state.list_balances(viewer_for(caller), wanted.grower, paging)
+    page = state.list_balances(viewer_for(by.caller), wanted.grower, paging)
     Page { items: page.items.map(reply_for), next: page.next }
   })
 }

@@ -1,6 +1,6 @@
 // The routes for deliveries of fruit.
 import json { Json }
-import server/http { Created, Reply, Request, Response, SignedIn }
+import server/http { Created, Reply, Request, Response }
 import server/verbs { Verbs }
 import /src/roles { Operator }
 import /src/state {
@@ -8,6 +8,7 @@ import /src/state {
   writer_for,
 }
 import /src/units { LoadKg }
+import ./grower { Grower }
 import ./paging { Page, PageSize }
 
 pub fn add_routes(edit router: http.Router<Text>) {
@@ -52,8 +53,8 @@ fn reply_for(id: Str, delivery: Delivery) -> DeliveryReply {
 
 data NewDelivery is Json { pressing: Pressing, note: Note = "" }
 
-fn deliver(caller: SignedIn<Text>, request: Request, new: NewDelivery) -> Response {
-  database.write(request, caller, (state, tx) => {
+fn deliver(by: Grower, request: Request, new: NewDelivery) -> Response {
+  database.write(request, by.caller, (state, tx) => {
     id = state.deliver(edit tx, new.pressing, new.note)
     Created(reply_for(id, state.delivery(writer_for(tx), id))).respond()
   })
@@ -66,20 +67,20 @@ data Wanted is http.Query {
   limit: PageSize = 50,
 }
 
-fn list(caller: SignedIn<Text>, request: Request, wanted: Wanted) -> Page<DeliveryReply> {
+fn list(by: Grower, request: Request, wanted: Wanted) -> Page<DeliveryReply> {
   database.read(request, state => {
     paging = Paging { from: wanted.from, limit: wanted.limit }
-    page = state.list_deliveries(viewer_for(caller), wanted.grower, wanted.status, paging)
+    page = state.list_deliveries(viewer_for(by.caller), wanted.grower, wanted.status, paging)
     Page { items: page.items.map(((id, delivery)) => reply_for(id, delivery)), next: page.next }
   })
 }
 
-fn show(caller: SignedIn<Text>, request: Request, id: Str) -> DeliveryReply {
-  database.read(request, state => reply_for(id, state.delivery(viewer_for(caller), id)))
+fn show(by: Grower, request: Request, id: Str) -> DeliveryReply {
+  database.read(request, state => reply_for(id, state.delivery(viewer_for(by.caller), id)))
 }
 
-fn withdraw(caller: SignedIn<Text>, request: Request, id: Str) -> Response {
-  database.write(request, caller, (state, tx) => {
+fn withdraw(by: Grower, request: Request, id: Str) -> Response {
+  database.write(request, by.caller, (state, tx) => {
     state.withdraw(tx, id)
     http.empty(204)
   })
@@ -87,8 +88,8 @@ fn withdraw(caller: SignedIn<Text>, request: Request, id: Str) -> Response {
 
 data Choice is Json { pressing: Pressing }
 
-fn choose_pressing(caller: SignedIn<Text>, request: Request, id: Str, choice: Choice) -> Response {
-  database.write(request, caller, (state, tx) => {
+fn choose_pressing(by: Grower, request: Request, id: Str, choice: Choice) -> Response {
+  database.write(request, by.caller, (state, tx) => {
     state.choose_pressing(tx, id, choice.pressing)
     http.json_of(200, reply_for(id, state.delivery(writer_for(tx), id)))
   })

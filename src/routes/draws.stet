@@ -1,12 +1,13 @@
 // The routes for the oil that growers collect.
 import json { Json }
-import server/http { Request, Response, SignedIn }
+import server/http { Request, Response }
 import server/verbs { Verbs }
 import /src/roles { Operator }
 import /src/state {
   Collection, database, Draw, Paging, Slip, Stamp, viewer_for, Voiding, writer_for,
 }
 import /src/units { Oil }
+import ./grower { Grower }
 import ./paging { Page, PageSize }
 
 pub fn add_routes(edit router: http.Router<Text>) {
@@ -60,10 +61,10 @@ fn list_for_batch(
 
 data Wanted is http.Query { grower: Text?, from: Text = "", limit: PageSize = 50 }
 
-fn list_for_grower(caller: SignedIn<Text>, request: Request, wanted: Wanted) -> Page<DrawReply> {
+fn list_for_grower(by: Grower, request: Request, wanted: Wanted) -> Page<DrawReply> {
   database.read(request, state => {
     paging = Paging { from: wanted.from, limit: wanted.limit }
-    page = state.list_draws(viewer_for(caller), wanted.grower, paging)
+    page = state.list_draws(viewer_for(by.caller), wanted.grower, paging)
     Page { items: page.items.map(((slip, draw)) => reply_for(slip, draw)), next: page.next }
   })
 }

@@ -1,10 +1,11 @@
 // The routes for the mill's fee and its cap.
 import error
-import server/http { Request, Response, SignedIn }
+import server/http { Request, Response }
 import server/verbs { Verbs }
 import /src/roles { Manager }
 import /src/settlement { Tariff }
 import /src/state { database }
+import ./grower { Grower }
 
 pub fn add_routes(edit router: http.Router<Text>) {
   router.read("GET /tariff", show)
@@ -13,7 +14,7 @@ pub fn add_routes(edit router: http.Router<Text>) {
   router.write("PUT /tariff", set)
 }
 
-fn show(_: SignedIn<Text>) -> Tariff {
+fn show(_: Grower) -> Tariff {
   database.state().tariff else fail error.not_found("The fee hasn't been set yet.")
 }
 
