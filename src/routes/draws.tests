@@ -1,6 +1,6 @@
 import tasks
 import server/scenarios { day, kill, start, wait }
-import /src/scenes { is_conflict, joined, settled_pool, with_server }
+import /src/scenes { Person, is_conflict, joined, settled_pool, with_server }
 
 with scenarios
 
@@ -110,5 +110,24 @@ test "a batch lists only its own draws, and each batch has its own balance" {
     expect mill.operator.client.get("/batches/nothing/draws").status() == 404
     expect ann.client.get("/draws").int_at("items.size") == 2
     expect ann.owed() == "6.000"
+  })
+}
+
+test "a draw that's sent again under its idempotency key doesn't pass for a new one" {
+  with_server(() => {
+    (mill, ann, _, id) = settled_pool()
+    client = mill.operator.client.with_header("idempotency-key", "k")
+    otto = Person { ..mill.operator, client }
+    first = otto.draw(id, "s1", ann, "10")
+    again = otto.draw(id, "s1", ann, "10")
+    expect (first.status(), again.status()) == (201, 200) and again.body == first.body
+
+    // The key still stops a client that makes up a new slip for its retry.
+    expect is_conflict(otto.draw(id, "s2", ann, "10"), "key_reused")
+    expect ann.owed() == "86.000"
+
+    expect mill.manager.void("s1").status() == 200
+    expect is_conflict(otto.draw(id, "s1", ann, "10"), "voided")
+    expect ann.owed() == "96.000"
   })
 }
