@@ -43,12 +43,20 @@ fn Season.send(self, step: Step) -> Reply {
     :record_yield(id, liters) => operator.record_yield(id, "{liters}")
     :set_tariff(tariff) => manager.client.put("/tariff", json.encode(tariff))
     :settle(id) => manager.settle(id)
-    :draw(draw) => operator.draw(draw.batch, draw.slip, @grower(draw.grower), "{draw.liters}")
+    :draw(draw) =>
+      operator.till_for(draw).draw(draw.batch, draw.slip, @grower(draw.grower), "{draw.liters}")
     :void(slip) => manager.void(slip)
     :correct(id, correction) =>
       manager.client.post("/batches/{id}/corrections", json.encode(correction))
     :close(id) => manager.close(id)
   }
+}
+
+// About half of the slips are sent under an idempotency key, which should make no difference.
+fn Person.till_for(self, draw: Draw) -> Person {
+  if draw.slip[draw.slip.size - 1] % 2 == 0 { return self }
+  key = "{draw.slip}-{draw.batch}-{draw.grower}-{draw.liters}"
+  Person { ..self, client: @client.with_header("idempotency-key", key) }
 }
 
 fn choice(pressing: Pressing) -> Text { json.object().put("pressing", pressing.name).finish() }
