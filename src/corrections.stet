@@ -16,7 +16,7 @@ pub fn State.void_draw(edit self, tx: Tx, slip: Str, reason: Reason) {
   claim @draws.differs_only_at(old @draws, slip)
 
   draw = error.found(@draws.get(slip))
-  if draw.voided is not none { fail error.conflict("That draw was voided.", code: "voided") }
+  draw.check_not_voided()
   Collection { batch, grower, oil } = draw.collection
   _ = @open_settlement(batch)
   @draws.put(slip, Draw { ..draw, voided: Voiding { reason, recorded: stamp(tx) } })

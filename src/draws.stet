@@ -12,6 +12,10 @@ pub type Slip = Text
 pub data Collection { batch: Text, grower: Text, oil: Oil } where oil > 0
 pub data Draw { collection: Collection, recorded: Stamp, voided: Voiding? = none }
 
+pub fn Draw.check_not_voided(self) {
+  if @voided is not none { fail error.conflict("That draw was voided.", code: "voided") }
+}
+
 data DrawIndexes { grower: store.Index<(Text, Moment)>, batch: store.Index<(Text, Moment)> }
 
 DrawIndexes is store.Indexes<Text, Draw> {
@@ -47,7 +51,7 @@ pub fn State.draw(edit self, tx: Tx, slip: Slip, collection: Collection) -> Draw
   }
 
   if @draws.get(slip) is some(earlier) {
-    if earlier.voided is not none { fail error.conflict("That draw was voided.", code: "voided") }
+    earlier.check_not_voided()
     if earlier.collection == collection { return :repeated }
     fail error.conflict("That slip was for another collection.", code: "slip_reused")
   }

@@ -36,11 +36,20 @@ type SomeOil = Oil where it > 0, "must be more than 0"
 data NewDraw is Json { slip: Slip, grower: Text, liters: SomeOil }
 
 fn record(operator: Operator, request: Request, id: Str, new: NewDraw) -> Response {
-  database.write(request, operator.caller, (state, tx) => {
+  response = database.write(request, operator.caller, (state, tx) => {
     outcome =
       state.draw(tx, new.slip, Collection { batch: id, grower: new.grower, oil: new.liters })
     reply = reply_for(new.slip, state.find_draw(writer_for(tx), new.slip))
     http.json_of(if outcome == :recorded { 201 } else { 200 }, reply)
+  })
+
+  if not response.is_repeat { return response }
+
+  // An idempotency key's stored reply calls the draw new, and knows nothing of a later void.
+  database.read(request, state => {
+    draw = state.find_draw(viewer_for(operator.caller), new.slip)
+    draw.check_not_voided()
+    http.json_of(200, reply_for(new.slip, draw))
   })
 }
 
