@@ -111,13 +111,15 @@ Proved of the functions that today's routes call:
   milliliter from its exact proportion.
 - A correction that succeeds uses the yield and the tariff that it's given, or else the batch's own.
   It saves both weights of each delivery that it names, takes just the deliveries that it lists, and
-  records the settlement that it replaces. It leaves the draws and other batches' settlements alone.
-- A weighing, a yield and a draw are saved as they're given.
+  records the settlement that it replaces. It leaves alone the draws, every other delivery's weights
+  and other batches' settlements.
+- A choice of pressing, a weighing, a yield and a draw are saved as they're given.
 - Settling succeeds exactly when the batch has a yield and isn't settled, and the fee is set. Closing
-  succeeds exactly when a settled batch's shares have all been drawn.
+  succeeds exactly when a settled batch's shares have all been drawn, and then closes it as it stands.
 - A draw under a new slip succeeds exactly when the batch is settled, not closed, and owes that much.
-  A draw under a used slip changes nothing. A void succeeds exactly when the draw exists, isn't
-  voided, and its batch is settled and not closed.
+  Under a used slip it changes nothing, and succeeds, as a repeat, exactly when it's the same draw and
+  hasn't been voided.
+- A void succeeds exactly when the draw exists, isn't voided, and its batch is settled and not closed.
 - A grower is given only their own deliveries, draws and balances. A balance has the share and the
   drawn total that are stored for that grower, and a yield and a fee only if the pressing was their
   own. Only staff are given batches, and a batch's lists have only its own draws and corrections.

@@ -250,6 +250,11 @@ pub fn State.close(edit self, id: Str) {
   claim succeeds
     == ((old @batches).row(id)?.stage is some(:settled(settled))
       and every grower, share in settled.shares { (old self).drawn_by(id, grower) == share.oil })
+  claim if succeeds {
+    (old @batches).row(id)?.stage is some(:settled(was))
+      and @batches.row(id)?.stage is some(:closed(now))
+      and identical(now, was)
+  }
 
   settled = @open_settlement(id)
   for grower, share in settled.shares {

@@ -47,6 +47,7 @@ pub fn State.correct(edit self, edit tx: Tx, id: Str, changes: Changes, reason: 
   }
 
   claim if succeeds { @has_accepted_weights(id) and @has_weights(changes.weights) }
+  claim if succeeds { @has_other_weighings_of(old self, changes.weights) }
 
   // The batch has just the deliveries that are listed, and the pressing that they asked for.
   claim if succeeds and changes.deliveries is some(listed) {
@@ -101,6 +102,7 @@ pub fn State.correct(edit self, edit tx: Tx, id: Str, changes: Changes, reason: 
 fn State.correct_weights(edit self, tx: Tx, batch: Str, corrected: [(Text, Weights)]) {
   claim if succeeds { @has_weights(corrected) }
   claim @has_same_fruit_as(old self)
+  claim @has_other_weighings_of(old self, corrected)
 
   for (id, weights) in corrected {
     delivery = error.found(@deliveries.get(id))
@@ -121,6 +123,14 @@ spec fn State.has_weights(self, listed: [(Text, Weights)]) -> Bool {
     (id, weights) = listed[at]
     @deliveries.row(id)?.weighing?.weights == weights
       or any later in at + 1..listed.size { listed[later].0 == id }
+  }
+}
+
+// Every delivery that isn't listed has the weighing that it had.
+spec fn State.has_other_weighings_of(self, was: State, listed: [(Text, Weights)]) -> Bool {
+  every id: Text {
+    @deliveries.row(id)?.weighing == was.deliveries.row(id)?.weighing
+      or any one in listed { one.0 == id }
   }
 }
 

@@ -55,6 +55,8 @@ const max_unweighed = 1_000
 
 // Records a delivery by whoever the change is for, and returns its id.
 pub fn State.deliver(edit self, edit tx: Tx, pressing: Pressing, note: Note) -> Text {
+  claim if succeeds { @deliveries.row(result)?.pressing == pressing }
+
   if @unweighed_count(tx.user_id) >= max_unweighed {
     fail error.conflict(
       "{max_unweighed} of your deliveries are waiting to be weighed.",
@@ -78,6 +80,9 @@ pub fn State.withdraw(edit self, tx: Tx, id: Str) {
 
 // Only its grower chooses how a delivery is pressed.
 pub fn State.choose_pressing(edit self, tx: Tx, id: Str, pressing: Pressing) {
+  claim if succeeds { @deliveries.row(id)?.pressing == pressing }
+  claim @deliveries.differs_only_at(old @deliveries, id)
+
   delivery = @delivery(writer_for(tx), id)
   if delivery.grower != tx.user_id { fail error.forbidden("Only its grower can choose that.") }
   if delivery.batch is not none {

@@ -37,6 +37,13 @@ pub fn State.draw(edit self, tx: Tx, slip: Slip, collection: Collection) -> Draw
   // A slip that has been used changes nothing.
   claim if (old @draws).has(slip) { identical(self, old self) }
 
+  // Sending the same draw again succeeds unless it's been voided, and is never called a new one.
+  claim if (old @draws).row(slip) is some(was) {
+    succeeds == (was.collection == collection and was.voided is none)
+  }
+
+  claim if succeeds { (result == :repeated) == (old @draws).has(slip) }
+
   // Under a new slip, a grower can collect anything up to what they're owed, and no more.
   claim if not (old @draws).has(slip) {
     succeeds
