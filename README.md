@@ -85,14 +85,15 @@ mill's records can be retried safely for a day under an `Idempotency-Key` header
 **Corrections.** Until a batch is settled, an operator just enters a weight or a yield again. After
 that, a manager can void a draw or correct the batch, which settles it again in one step. A
 correction is refused if anyone has drawn more than their new share. Voided draws and replaced
-settlements stay on record.
+settlements stay on record. A delivery keeps only its latest weights.
 
 ## What's proved, and what isn't
 
 The proofs take it that the store does what its authors say, and are about calls that don't panic.
 
 Proved of every route, including any that's added later:
-- In every settlement, the shares plus the fee are exactly the yield, and the fee is within the cap.
+- In every settlement, the shares plus the fee are exactly the yield, and the fee is within that
+  batch's cap. A manager's correction can give the batch any other cap.
 - A batch is first settled with its recorded yield, and with the fee and the cap that the mill has
   set. Settling or correcting a batch never changes the mill's.
 - Nobody is left with more drawn than their share, and in a closed batch each grower's total is
@@ -100,7 +101,8 @@ Proved of every route, including any that's added later:
   is never freed.
 - A closed batch never changes, and nor do its deliveries, draws or corrections.
 - Fruit is in the kind of pressing that it asks for, and only its grower can change what it asks for.
-  Fruit that's in one batch isn't taken for another.
+  Fruit that's in one batch isn't taken for another, though staff can free it first, by removing or
+  correcting that batch.
 - A delivery belongs to the grower who brought it. Only they or staff can withdraw it, and only until
   it's weighed.
 - A change that replaces a settlement adds a correction, and no correction is edited or removed.
