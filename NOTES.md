@@ -1,38 +1,10 @@
 # Notes
 
 ## Open questions
-- **Is the mill's fee an entitlement that has to be drawn before a batch closes?** Taken as no. The
-  fee stays at the mill, and a batch closes once every grower has collected their share.
-- **What if a grower never collects?** The batch stays settled and the oil stays owed. SPEC.md allows
-  no other way to close it, so there's no write-off.
-- **Is the fee one for the mill, or one for each batch?** Taken as one for the mill. A batch keeps
-  the fee and the cap that were in force when it was settled.
-- **May a grower see a pool's yield and fee?** Taken as no, since in a small pool those give away what
-  the others brought. They see their own weight and share, and the tariff. So they can't check a
-  pool's arithmetic without asking the mill.
-- **May a grower see that their pool has closed?** Taken as yes, though it tells them that the others
-  have collected everything. Likewise, a change in their own share shows that the pool was corrected.
-- **May staff handle their own fruit?** Taken as yes, as at a small mill. Each weighing and draw shows
-  who recorded it.
-- **What if someone forgets their password?** There's no reset, since the service sends no mail. Staff
-  can still look up a grower's balances and record their draws, but can't enter a delivery for them.
-- **May anyone join?** Taken as yes. A stranger at one address can still add 600 accounts an hour and
-  5,000 deliveries a day, and more from several. Staff can only delete the deliveries, one at a time.
-  The alternative is that staff approve or invite each grower.
-- **Can a settled batch be canceled?** Taken as no, so its last delivery can't be rejected or moved to
-  another batch. A manager can correct its yield to 0 and close it, and the grower can enter the fruit
-  again, but its weight then shows twice.
-- **What if a grower has collected more than a correction would give them?** The correction is
-  refused, so the others' shares stay wrong too, until the oil comes back and the draw is voided. One
-  spare milliliter is enough, even if that grower's weight and the pool's don't change. The
-  alternative is to record a debt.
-- **May a correction raise a batch's fee or cap?** Taken as yes, even above the mill's own tariff and
-  up to the whole yield. The alternative is to let it only lower them.
-- **How far are operators trusted with a yield?** Taken as fully. Until a batch is settled, one can
-  replace its yield or remove it, and the records keep no trace of the old figure or of who entered
-  it. Nor is a yield checked against the weight, so 5,000 liters from 1 kg is accepted.
-- **What if the owner's password is lost or stolen?** Starting with a new `OWNER_NAME` adds another
-  owner, but nobody can dismiss the first. The alternative is that the newer one may.
+- **Should a password that a manager gives have to be changed at the next sign-in?** Taken as no.
+  Until the member changes it, that manager can sign in as them, even after being dismissed, and
+  what they do is recorded as the member's. That includes choosing a pressing, so rule 6 now trusts
+  managers. Only the server's log shows who gave a password.
 
 ## Rules that must always hold
 1. No oil is lost or made up: the growers' shares plus the fee are exactly what was pressed.
@@ -42,8 +14,25 @@
 5. A batch closes only when every grower has drawn exactly their share, and then it never changes.
 6. My fruit is pressed once, and in the kind of pressing that I asked for.
 7. Other growers can't see my deliveries or my balances.
+8. No settling or correction leaves a batch with more liters than accepted kilograms.
+9. Nobody can change the role or the password of someone else whom they don't outrank.
 
 ## Other rules
+- The mill's fee isn't drawn, so a batch closes once every grower has collected their share. There's
+  no write-off: oil that's never collected stays owed.
+- The mill has one tariff. A batch keeps the one that was in force when it was settled.
+- Growers don't see a pool's totals. They may see that it has closed, or that their share has changed.
+- Staff may handle their own fruit. Anyone may join, under the limit on newcomers.
+- A settled batch can't be canceled. A correction can't record a debt, and may raise that batch's fee
+  or cap.
+- A yield that's replaced before settling isn't kept.
+- Recording a yield, settling and correcting get 409 `impossible_yield` if the batch would have more
+  liters than accepted kilograms. Equal is allowed, and rejected weight doesn't count. Any other
+  refusal comes first, such as `overdraw`.
+- A correction is judged with all of its changes made. Weighing again before settling isn't refused
+  for the yield, since settling checks again.
+- A batch that was settled over that limit before there was one can be drawn from and closed. Any
+  correction has to bring it within the limit, even one that doesn't change its figures.
 - A delivery's accepted and rejected weights are each at most 100,000 kg. A batch has 1 to 1,000
   deliveries, and yields from 0 to 100,000,000 liters.
 - The rate is 0 to 100 liters for each 100 kg, and the cap is 0 to 100%, to two places.
@@ -65,5 +54,11 @@
 - The reason for a void is shown to that draw's grower, so it shouldn't name another's figures.
 - Staff who give no `grower` get everyone's deliveries, but only their own balances and draws. An id
   that's nobody's gets an empty list.
-- A manager can change the role of a grower or an operator. Only the owner can dismiss a manager.
+- A manager can change the role or the password of a grower or an operator, and an owner those of a
+  manager too. Nobody outranks themselves, so your own password takes `POST /password`.
+- A password that's given follows the rules for joining, so it can't be that member's name. It ends
+  their old password and all of their tokens at once.
+- An owner outranks every owner who was added earlier, though all show as `owner`. Those who were
+  added before that rule are each other's equals. No request can make anyone an owner.
+- Starting with an `OWNER_NAME` that was used before, or that a member has, changes nothing.
 - Accounts can't be deleted.
