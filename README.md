@@ -78,6 +78,9 @@ weight, or the cap if that's less, rounded down. The rest is divided by each gro
 weight. Each share is rounded down, and the milliliters that are left go one each to the shares that
 lost the most. A tie goes to the grower whose delivery was entered first.
 
+**Yields.** A batch never gives more liters than it has accepted kilograms. A yield, a settling or a
+correction that would leave it with more gets 409 `impossible_yield`, and changes nothing.
+
 **Repeats.** Each draw has a `slip`, a reference that's unique in the whole mill. Sending the same
 draw again gets 200 in place of 201 and changes nothing, however much later. Other writes to the
 mill's records can be retried safely for a day under an `Idempotency-Key` header.

@@ -166,7 +166,9 @@ pub fn State.remove_batch(edit self, id: Str) {
 
 // Records a batch's yield, in place of any that it had.
 pub fn State.record_yield(edit self, id: Str, pressed: Oil) {
-  claim succeeds == ((old @batches).row(id)?.stage is some(:loaded | :pressed(_)))
+  claim succeeds
+    == ((old @batches).row(id)?.stage is some(:loaded | :pressed(_))
+      and pressed.units <= (old self).accepted_for(id))
   claim if succeeds {
     @batches.row(id)?.stage is some(:pressed(saved)) and saved == pressed
   }
@@ -174,12 +176,26 @@ pub fn State.record_yield(edit self, id: Str, pressed: Oil) {
   claim @batches.differs_only_at(old @batches, id)
 
   batch = @unsettled_batch(id)
+  check_yield(pressed, @loads(id).sum(load => Kg(load.weight)))
   @batches.put(id, Batch { ..batch, stage: :pressed(pressed) })
+}
+
+// A batch never gives more liters than it has accepted kilograms.
+fn check_yield(pressed: Oil, accepted: Kg) {
+  if pressed.units > accepted.units {  // milliliters and grams
+    fail error.conflict(
+      "{pressed} liters can't come from {accepted} kg of accepted fruit.",
+      code: "impossible_yield",
+    )
+  }
 }
 
 // Divides a batch's oil under the tariff that's in force.
 pub fn State.settle(edit self, id: Str) {
-  claim succeeds == ((old @batches).row(id)?.stage is some(:pressed(_)) and old @tariff is not none)
+  claim succeeds
+    == ((old @batches).row(id)?.stage is some(:pressed(recorded))
+      and recorded.units <= (old self).accepted_for(id)
+      and old @tariff is not none)
 
   // It divides the yield that was recorded, under the manager's fee and cap.
   claim if succeeds {
@@ -202,10 +218,9 @@ pub fn State.settle(edit self, id: Str) {
   batch = @unsettled_batch(id)
   pressed = batch.pressed() else fail error.conflict("Record the yield first.", code: "no_yield")
   tariff = @tariff else fail error.conflict("Set the fee first.", code: "no_tariff")
-  @batches.put(id, Batch {
-    ..batch,
-    stage: :settled(settlement.divide(@loads(id), pressed, tariff)),
-  })
+  divided = settlement.divide(@loads(id), pressed, tariff)
+  check_yield(pressed, divided.weight)  // The fruit may have been weighed again since.
+  @batches.put(id, Batch { ..batch, stage: :settled(divided) })
 }
 
 // These are in the order of their delivery, which is what breaks a tie in the rounding.
@@ -213,6 +228,8 @@ fn State.loads(self, batch: Str) -> List<Load> {
   claim every grower: Text {
     settlement.weight_of(result, grower) == @accepted_from(batch, grower)
   }
+
+  claim result.sum(load => load.weight.units) == @accepted_for(batch)
 
   rows = @deliveries.all_with_key(it => it.batch, batch).to_list()
   spec in_batch = @deliveries.entries().filter(row => row.1.batch == batch)
@@ -237,6 +254,13 @@ spec fn State.accepted_from(self, batch: Str, grower: Str) -> Int {
   @deliveries.entries().filter(row => row.1.batch == batch).sum(row => {
     if row.1.grower == grower { row.1.weighing?.weights.accepted.units else 0 } else { 0 }
   })
+}
+
+// The same, from all of its growers together.
+spec fn State.accepted_for(self, batch: Str) -> Int {
+  @deliveries.entries()
+    .filter(row => row.1.batch == batch)
+    .sum(row => { row.1.weighing?.weights.accepted.units else 0 })
 }
 
 // The batch is settled, and counts for each grower just the fruit of theirs that's in it.

@@ -34,7 +34,8 @@ pub data Changes {
 pub data Correction { reason: Reason, recorded: Stamp, replaced: Settlement }
 
 // Settles a batch again with these changes. It's one step, so that draws can stay where they are,
-// and it's refused if anyone has already drawn more than their new share.
+// and it's refused if anyone has already drawn more than their new share, or the yield is
+// impossible.
 pub fn State.correct(edit self, edit tx: Tx, id: Str, changes: Changes, reason: Reason) {
   // The yield and the tariff are the manager's new ones, or else the batch's own. The oil is
   // divided as it would be at first, by the weights as they now are.
@@ -44,6 +45,11 @@ pub fn State.correct(edit self, edit tx: Tx, id: Str, changes: Changes, reason: 
       and now.pressed == (changes.pressed else was.pressed)
       and now.tariff == (changes.tariff else was.tariff)
       and identical(now, settlement.divide(@loads(id), now.pressed, now.tariff))
+  }
+
+  // It leaves no more liters than accepted kilograms, even if the batch had more before.
+  claim if succeeds {
+    @batches.row(id)?.stage is some(:settled(now)) and now.pressed.units <= @accepted_for(id)
   }
 
   claim if succeeds { @has_accepted_weights(id) and @has_weights(changes.weights) }
@@ -95,6 +101,7 @@ pub fn State.correct(edit self, edit tx: Tx, id: Str, changes: Changes, reason: 
     }
   }
 
+  check_yield(pressed, corrected.weight)
   @batches.put(id, Batch { ..batch, stage: :settled(corrected) })
   @corrections.insert((id, tx.new_id()), Correction { reason, recorded: stamp(tx), replaced })
 }

@@ -91,6 +91,12 @@ pub fn Ledger.fruit_in(self, batch: Str) -> List<Delivery> {
 
 fn weight_of(fruit: [Delivery]) -> Amount { fruit.sum(delivery => delivery.accepted_kg else 0) }
 
+pub fn Ledger.accepted_kg(self, batch: Str) -> Amount { weight_of(@fruit_in(batch)) }
+
+pub fn Ledger.has_impossible_yield(self, batch: Str) -> Bool {
+  (@batch(batch).pressed else 0) > @accepted_kg(batch)
+}
+
 pub fn Ledger.settlement(self, batch: Batch) -> Settlement? {
   (tariff, pressed, fruit) = (try batch.tariff, try batch.pressed, @fruit_in(batch.id))
   whole = weight_of(fruit)
@@ -196,14 +202,14 @@ fn Ledger.attempt(edit self, step: Step, new_id: Str) -> Int {
     :record_yield(id, liters) => {
       if @is_settled(id) { return 409 }
       @batch(id).pressed = liters
-      200
+      if @has_impossible_yield(id) { 409 } else { 200 }
     }
     :set_tariff(tariff) => {
       @tariff = tariff
       200
     }
     :settle(id) => {
-      if @batch(id).status() != "pressed" { return 409 }
+      if @batch(id).status() != "pressed" or @has_impossible_yield(id) { return 409 }
       tariff = @tariff else return 409
       @batch(id).tariff = tariff
       200
@@ -273,7 +279,7 @@ fn Ledger.correct(edit self, id: Str, correction: Correction) -> Int {
   batch.pressed = correction.yield_liters else replaced.yield_liters
   batch.tariff = correction.tariff else replaced.tariff
   batch.replaced.push(replaced)
-  201
+  if @has_impossible_yield(id) { 409 } else { 201 }
 }
 
 // ## The ledger itself, against figures that were worked out by hand

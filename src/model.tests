@@ -42,7 +42,11 @@ fn Season.settle_pool(edit self, grams: [Grams; 2], pressed: Milliliters) -> Tex
 
   expect @play(:load(@books.deliveries.map(delivery => delivery.id))) == 201
   id = copy @books.batches[0].id
-  expect @play(:record_yield(id, Amount.units(pressed))) == 200
+
+  // An impossible yield is refused, and the pool then gets the most that it can have.
+  most = grams[0] + grams[1]
+  expect @play(:record_yield(id, Amount.units(pressed))) == if pressed <= most { 200 } else { 409 }
+  if pressed > most { expect @play(:record_yield(id, Amount.units(most))) == 200 }
   expect @play(:set_tariff(Tariff { liters_per_100_kg: 2, cap_percent: 15 })) == 200
   expect @play(:settle(id)) == 200
   id
@@ -94,7 +98,11 @@ fn some_pressing(edit rng: Rng) -> Pressing {
   if rng.chance(0.3) { :own } else { :pooled }
 }
 
-fn some_yield(edit rng: Rng) -> Amount { Amount.units(rng.between(0, 90)) }
+// Some are the most that the batch can give, or a milliliter more.
+fn some_yield(edit rng: Rng, books: Ledger, batch: Str) -> Amount {
+  if rng.chance(0.3) { return books.accepted_kg(batch) + Amount.units(rng.below(2)) }
+  Amount.units(rng.between(0, 90))
+}
 
 // Weights are often equal, so that shares tie.
 fn some_weights(edit rng: Rng, delivery: Str) -> Weights {
@@ -129,7 +137,7 @@ fn some_fruit(edit rng: Rng, books: Ledger, batch: Str) -> List<Text>? {
 fn some_correction(edit rng: Rng, books: Ledger, batch: Str) -> Correction {
   var correction = Correction {}
   if rng.chance(0.4) { correction.deliveries = some_fruit(edit rng, books, batch) }
-  if rng.chance(0.4) { correction.yield_liters = some_yield(edit rng) }
+  if rng.chance(0.4) { correction.yield_liters = some_yield(edit rng, books, batch) }
   if rng.chance(0.4) { correction.tariff = some_tariff(edit rng) }
   fruit = correction.deliveries else books.fruit_in(batch).map(delivery => delivery.id)
   for delivery in books.deliveries {
@@ -168,7 +176,10 @@ fn some_step(edit rng: Rng, books: Ledger, growers: [Text]) -> Step? {
     6..=9 => :weigh(some_weights(edit rng, try delivery))
     10..=11 => :load(try some_fruit(edit rng, books, ""))
     12 => :remove((try rng.choice(books.batches)).id)
-    13..=14 => :record_yield((try some_batch(edit rng, books, "loaded")).id, some_yield(edit rng))
+    13..=14 => {
+      batch = try some_batch(edit rng, books, "loaded")
+      :record_yield(batch.id, some_yield(edit rng, books, batch.id))
+    }
     15 => :set_tariff(some_tariff(edit rng))
     16..=17 => :settle((try some_batch(edit rng, books, "pressed")).id)
     18..=22 => some_draw(edit rng, books, growers)
@@ -208,6 +219,11 @@ test "generated seasons take each kind of step, and are refused each that can be
       step = some_step(edit rng, books, ["ann", "bo", "cy"]) else continue
       status = books.apply(step, "{at}")
       seen.add("{"{step}".trim_prefix(":").cut('(').0} {status}")
+      if step is :record_yield(id, liters) and books.batch(id).tariff is none {
+        if liters == books.accepted_kg(id) { seen.add("the most oil {status}") }
+        if liters > books.accepted_kg(id) { seen.add("too much oil {status}") }
+      }
+
       if step is :correct(_, correction) and status == 201 {
         if correction.deliveries is not none { seen.add("new deliveries") }
         if not correction.weights.is_empty() { seen.add("new weights") }
@@ -247,6 +263,8 @@ test "generated seasons take each kind of step, and are refused each that can be
     "correct 409",
     "close 200",
     "close 409",
+    "the most oil 200",
+    "too much oil 409",
     "new deliveries",
     "new weights",
     "new tariff",

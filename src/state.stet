@@ -8,7 +8,7 @@ import server/saved_state { Tx }
 import server/store
 import ./roles { Role }
 import ./settlement { Load, Settlement, Share, Tariff }
-import ./units { LoadKg, Oil, max_loads }
+import ./units { Kg, LoadKg, Oil, max_loads }
 
 // Who recorded something, and when.
 pub data Stamp { by: Text, at: Moment }

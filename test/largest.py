@@ -76,6 +76,8 @@ def settle(owner, deliveries):
         for at, delivery in enumerate(deliveries)
     ]
     correction = {"reason": "x" * 500, "deliveries": deliveries, "weights": weights}
+    assert send("POST", f"{batch}/corrections", owner, correction)[1]["error"] == "impossible_yield"
+    correction["yield_liters"] = sum(weight["accepted_kg"] for weight in weights)
     settlement = call("POST", f"{batch}/corrections", owner, correction)["settlement"]
     check_total(settlement)
     assert len(call("GET", f"{batch}/corrections", owner)["items"]) == 1

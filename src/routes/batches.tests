@@ -17,7 +17,7 @@ test "an operator batches weighed deliveries and records the yield" {
     expect ann.client.get("/deliveries/{fruit[0]}").text_at("batch") == id
     expect ann.client.get("/batches/{id}").status() == 403
     expect otto.record_yield(id, "-1").status() == 400
-    expect otto.record_yield(id, "1800").text_at("status") == "pressed"
+    expect otto.record_yield(id, "800").text_at("status") == "pressed"
     expect otto.record_yield(id, "180").json_at("yield_liters") == "180.000"
     expect otto.client.get("/batches?status=pressed").text_at("items.0.id") == id
     expect otto.client.get("/batches?status=loaded").int_at("items.size") == 0
@@ -157,5 +157,66 @@ test "a batch that's settled while its figures change has just those that were a
     fee = if replies[1].status() == 200 { 10 } else { 20 }
     pressed = if replies[2].status() == 200 { 300 } else { 200 }
     expect ann.owed() == "{pressed - fee}.000"
+  })
+}
+
+test "a yield can't have more liters than the batch has accepted kilograms" {
+  with_server(() => {
+    (mill, ann, bo) = (open_mill(), joined("ann"), joined("bo"))
+    otto = mill.operator
+    id = otto.batch([mill.accept(ann, "600"), mill.accept(bo, "400")]).text_at("id")
+    refused = otto.record_yield(id, "1800")
+    expect is_conflict(refused, "impossible_yield")
+    expect refused.text_at("message")
+      == "1800.000 liters can't come from 1000.000 kg of accepted fruit."
+    expect is_conflict(otto.record_yield(id, "1000.001"), "impossible_yield")
+    expect otto.client.get("/batches/{id}").text_at("status") == "loaded"
+    expect otto.record_yield(id, "1000").status() == 200
+    expect otto.record_yield(id, "180").status() == 200
+
+    expect mill.manager.set_tariff("2", "15").status() == 200
+    expect mill.manager.settle(id).json_at("settlement.fee_liters") == "20.000"
+    expect ann.owed() == "96.000" and bo.owed() == "64.000"
+    expect is_conflict(otto.record_yield(id, "1800"), "already_settled")
+  })
+}
+
+test "settling checks the yield again, against the weights as they now are" {
+  with_server(() => {
+    (mill, ann, bo) = (open_mill(), joined("ann"), joined("bo"))
+    (otto, anns, bos) = (mill.operator, mill.accept(ann, "600"), mill.accept(bo, "400"))
+    id = otto.batch([anns, bos]).text_at("id")
+    expect otto.record_yield(id, "180").status() == 200
+    mostly_rejected = `{"accepted_kg":60,"rejected_kg":540}`
+    expect otto.client.put("/deliveries/{anns}/weight", mostly_rejected).status() == 200
+    expect otto.weigh(bos, "40").status() == 200
+    expect is_conflict(otto.record_yield(id, "101"), "impossible_yield")
+    expect is_conflict(mill.manager.settle(id), "no_tariff")
+    expect mill.manager.set_tariff("2", "15").status() == 200
+    expect is_conflict(mill.manager.settle(id), "impossible_yield")
+    expect otto.client.get("/batches/{id}").text_at("status") == "pressed"
+
+    expect otto.weigh(anns, "600").status() == 200 and otto.weigh(bos, "400").status() == 200
+    expect mill.manager.settle(id).json_at("settlement.fee_liters") == "20.000"
+    expect ann.owed() == "96.000" and bo.owed() == "64.000"
+  })
+}
+
+test "of settling and a weighing that makes the yield impossible, only one goes through" {
+  with_server(() => {
+    mill = open_mill()
+    fruit = mill.accept(joined("ann"), "1000")
+    id = mill.operator.batch([fruit]).text_at("id")
+    expect mill.operator.record_yield(id, "180").status() == 200
+    expect mill.manager.set_tariff("2", "15").status() == 200
+    statuses = simulate(only: [], () => tasks.map_index(2, i => {
+      if i == 0 {
+        mill.manager.settle(id).status()
+      } else {
+        mill.operator.weigh(fruit, "100").status()
+      }
+    }))
+
+    expect statuses.sorted() == [200, 409]
   })
 }

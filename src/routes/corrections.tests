@@ -143,6 +143,40 @@ test "a batch takes the kind of pressing that its new deliveries asked for" {
   })
 }
 
+test "a correction can't leave more liters than accepted kilograms, once all of it is made" {
+  with_server(() => {
+    (mill, ann, bo) = (open_mill(), joined("ann"), joined("bo"))
+    (anns, bos, little) = (mill.accept(ann, "600"), mill.accept(bo, "400"), mill.accept(bo, "179"))
+    (marta, id) = (mill.manager, mill.settled([anns, bos], "180"))
+    (lighter, before) = (weights_json([(anns, 60), (bos, 40)]), marta.client.get("/batches/{id}"))
+    for changes in [`"yield_liters":1800`, lighter, deliveries_json([little])] {
+      expect is_conflict(marta.correct(id, changes), "impossible_yield")
+    }
+
+    expect marta.client.get("/batches/{id}/corrections").int_at("items.size") == 0
+    expect marta.client.get("/batches/{id}").body == before.body
+    expect ann.client.get("/deliveries/{anns}").json_at("accepted_kg") == "600.000"
+
+    corrected = marta.correct(id, "\"yield_liters\":18,{lighter}")
+    expect corrected.status() == 201 and corrected.json_at("settlement.fee_liters") == "2.000"
+    expect ann.owed() == "9.600" and bo.owed() == "6.400"
+
+    // This yield is only possible with the weights that come with it.
+    heavier = weights_json([(anns, 600), (bos, 400)])
+    expect marta.correct(id, "\"yield_liters\":1000,{heavier}").status() == 201
+  })
+}
+
+test "a correction that's both an overdraw and impossible is refused as an overdraw" {
+  with_server(() => {
+    (mill, ann, bo) = (open_mill(), joined("ann"), joined("bo"))
+    (anns, bos) = (mill.accept(ann, "600"), mill.accept(bo, "400"))
+    id = mill.settled([anns, bos], "180")
+    expect mill.operator.draw(id, "s1", ann, "96").status() == 201
+    expect is_conflict(mill.manager.correct(id, weights_json([(anns, 1), (bos, 99)])), "overdraw")
+  })
+}
+
 test "a batch lists only its own corrections, oldest first" {
   with_server(() => {
     (mill, ann, _, id) = settled_pool()
