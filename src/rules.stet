@@ -98,6 +98,25 @@ fn settlement_rules(before: State, after: State, edit tx: Tx) {
   tx.guard_rule("shares go by the weights that were accepted", follows_weights)
 }
 
+// This is a rule on changes, and not on `Settlement`, since older batches may be over the limit.
+fn yield_rules(before: State, after: State, edit tx: Tx) {
+  is_possible = after.batches.all_changes(before.batches, (_, was, now) => {
+    was?.settlement() == now?.settlement() or (now is some(batch) and batch.is_possible())
+  })
+    and after.corrections.all_changes(before.corrections, ((id, _), _, _) => {
+      after.batches.get(id) is some(batch) and batch.is_possible()
+    })
+
+  kept_possible =
+    tx.keeps_rule("no settling or correction leaves more liters than kilograms", is_possible)
+  proved require kept_possible
+}
+
+fn Batch.is_possible(self) -> Bool {
+  settled = @settlement() else return true
+  settled.pressed.units <= settled.weight.units
+}
+
 fn keeps_settlements(before: State, after: State) -> Bool {
   after.batches.all_changes(before.batches, (_, was, now) => was?.settlement() == now?.settlement())
 }

@@ -41,6 +41,7 @@ pub State is saved_state.Stored {
     draw_rules(before, after, edit tx)
     closing_rules(before, after, edit tx)
     correction_rules(before, after, edit tx)
+    yield_rules(before, after, edit tx)
 
     // A new store is reconciled, and this proves that no route can change that. Only the tests that
     // break a rule on purpose skip it.

@@ -301,3 +301,25 @@ test "only a manager's correction changes a settled batch's fruit" {
     _ = state.load("b", ["d2", "d3"])
   }) == rule
 }
+
+test "no settling or correction leaves more liters than kilograms" {
+  rule = "no settling or correction leaves more liters than kilograms"
+  for pressed in [Oil(1_000), Oil(1_000.001)] {
+    broken = if pressed > 1_000 { some(rule) } else { none }
+    expect broken_rule(pool_at(:pressed(pressed)), "marta", :manager, state => {
+      state.set_stage(:settled(divided(pressed)))
+    }) == broken
+
+    // One of these corrections leaves the settlement as it was.
+    for replaced in [divided(180), divided(pressed)] {
+      expect broken_rule(pool_at(:settled(replaced)), "marta", :manager, state => {
+        state.set_stage(:settled(divided(pressed)))
+        state.corrections.put(("b", "c1"), Correction {
+          reason: "why",
+          recorded: stamped,
+          replaced,
+        })
+      }) == broken
+    }
+  }
+}

@@ -1,0 +1,101 @@
+#!/usr/bin/env python3
+"""Starts the built server on old_store/, which was written before yields were limited.
+
+Olga and then Oona were added as owners, Marta is a manager and Otto an operator. A pool of 600 kg
+from Ann and 400 kg from Bo was settled with 1,800 liters. Cy's 100 kg has a yield of 180, and isn't
+settled. This isn't a scene, since the store has real password hashes.
+"""
+import http.client
+import json
+import os
+import shutil
+import subprocess
+from contextlib import contextmanager
+from pathlib import Path
+
+IMPOSSIBLE = (409, "impossible_yield")
+
+
+@contextmanager
+def old_mill(folder):
+    shutil.copytree(Path(__file__).parent / "old_store", folder)
+    env = dict(os.environ, DATA=folder)
+    server = subprocess.Popen([os.environ["PROGRAM"]], env=env, stdout=subprocess.PIPE)
+    try:
+        assert server.stdout.readline(), "the server didn't start"
+        yield
+    finally:
+        server.kill()
+        server.wait()
+
+
+class Person:
+    def __init__(self, name):
+        self.headers = {"content-type": "application/json"}
+        session = self.send("POST", "/login", name=name, password=f"{name} password")[1]
+        self.id = session["id"]
+        self.headers["authorization"] = f"Bearer {session['token']}"
+
+    def send(self, method, path, **body):
+        connection = http.client.HTTPConnection("127.0.0.1", int(os.environ["PORT"]), 60)
+        connection.request(method, path, json.dumps(body) if body else None, self.headers)
+        reply = connection.getresponse()
+        answer = reply.status, json.loads(reply.read())
+        connection.close()
+        return answer
+
+    def outcome(self, method, path, **body):
+        """Returns the status, along with the code if it's a refusal."""
+        status, reply = self.send(method, path, **body)
+        return status if status < 400 else (status, reply["error"])
+
+    def items(self, path):
+        return self.send("GET", path)[1]["items"]
+
+    def owed(self):
+        return self.items("/balances")[0]["owed_liters"]
+
+    def batch(self, status):
+        return "/batches/" + self.items(f"/batches?status={status}")[0]["id"]
+
+    def draw(self, batch, slip, grower, liters):
+        return self.outcome("POST", f"{batch}/draws", slip=slip, grower=grower.id, liters=liters)
+
+    def correct(self, batch, liters):
+        return self.outcome("POST", f"{batch}/corrections", reason="a typo", yield_liters=liters)
+
+
+def a_correction_has_to_bring_a_batch_within_the_limit():
+    marta, ann, bo = map(Person, ["marta", "ann", "bo"])
+    pool = marta.batch("settled")
+    assert (ann.owed(), bo.owed()) == (1068, 712)
+    assert marta.draw(pool, "s1", ann, 50) == 201
+    assert marta.correct(pool, 1700) == IMPOSSIBLE
+    assert marta.correct(pool, 1800) == IMPOSSIBLE
+    assert marta.correct(pool, 180) == 201
+    assert (ann.owed(), bo.owed()) == (46, 64)
+
+
+def a_batch_over_the_limit_can_be_drawn_from_and_closed():
+    marta, ann, bo = map(Person, ["marta", "ann", "bo"])
+    pool = marta.batch("settled")
+    assert marta.draw(pool, "s1", ann, 1068) == 201
+    assert marta.draw(pool, "s2", bo, 700) == 201
+    assert marta.outcome("POST", "/draws/s2/void", reason="a typo") == 200
+    assert marta.draw(pool, "s3", bo, 712) == 201
+    assert marta.outcome("POST", f"{pool}/close") == 200
+
+
+def a_yield_over_the_limit_has_to_be_entered_again():
+    marta = Person("marta")
+    batch = marta.batch("pressed")
+    assert marta.outcome("POST", f"{batch}/settle") == IMPOSSIBLE
+    assert marta.outcome("PUT", f"{batch}/yield", liters=18) == 200
+    assert marta.outcome("POST", f"{batch}/settle") == 200
+
+
+with old_mill("corrected"):
+    a_correction_has_to_bring_a_batch_within_the_limit()
+with old_mill("closed"):
+    a_batch_over_the_limit_can_be_drawn_from_and_closed()
+    a_yield_over_the_limit_has_to_be_entered_again()
