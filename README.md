@@ -45,6 +45,7 @@ may. Send the token from `/join` or `/login` as a bearer token. A `?` marks an o
 | `POST /password` | grower | `old_password`, `password` |
 | `GET /members` | operator | |
 | `PUT /members/:id/role` | manager | `role`: grower, operator or manager |
+| `PUT /members/:id/password` | manager | `password` |
 | `GET /tariff` | grower | |
 | `PUT /tariff` | manager | `liters_per_100_kg`, `cap_percent` |
 | `POST /deliveries` | grower | `pressing`: own or pooled, `note?` |
@@ -72,6 +73,10 @@ may. Send the token from `/join` or `/login` as a bearer token. A `?` marks an o
 Growers get only their own records, and staff can ask for anyone's with `?grower=ID`. A list is
 `{items, next}`. It takes `limit` (up to 200), and `from` with the last page's `next`. A refusal is
 `{error, message}`, where `error` is a code such as `overdraw`.
+
+**Accounts.** To change someone's role or password you have to outrank them, or you get 403. A new
+password ends their old one and all of their tokens, and they keep their id, role and records.
+Whoever gave it can sign in as them, so they should then choose their own with `POST /password`.
 
 **Rounding.** Amounts are exact to the gram and the milliliter. The fee is the rate times the accepted
 weight, or the cap if that's less, rounded down. The rest is divided by each grower's total accepted

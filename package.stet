@@ -7,5 +7,7 @@ limits src/main.stet
   // `including` lets an operator link a subfolder to another disk, which they name in MORE_DATA.
   may edit ($DATA or data) including $MORE_DATA
   nobody may use saved_state.Tx.skip_proof
+  // Without this opt-out, server/members lets a caller edit only those whom they outrank.
+  nobody may use members.allowed_by_app
   // Anyone can join, so a route that's open to growers takes a `Grower`, which limits newcomers.
   only src/routes/accounts may use http.SignedIn.admit, http.IfSignedIn.admit, http.MaybeStaff.admit

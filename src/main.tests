@@ -18,9 +18,10 @@ fn with_mill(scene: fn()) {
 fn set_up_grower(name: Str) -> Customer {
   passwords =
     json.object().put("old_password", "{name} password").put("password", "{name} password")
-  expect joined(name).client.post("/password", passwords.finish()).status() == 200
+  (newcomer, manager, operator) = (joined(name), logged_in("marta"), logged_in("otto"))
+  expect newcomer.client.post("/password", passwords.finish()).status() == 200
+  expect manager.give_password(newcomer, "{name} password").status() == 200
   (grower, spare) = (logged_in(name), logged_in(name).client)
-  (manager, operator) = (logged_in("marta"), logged_in("otto"))
   mill = Mill { owner: logged_in("olga"), manager, operator }
   expect manager.appoint(grower, "grower").status() == 200
   _ = grower.deliver("own")
@@ -47,6 +48,7 @@ fn set_up_grower(name: Str) -> Customer {
     staff_only: ["/members/*", "/deliveries/:id/weight", "/batches/*", "/draws/:slip/void"],
     refused: [
       (operator.client, "PUT /members/:id/role"),
+      (operator.client, "PUT /members/:id/password"),
       (operator.client, "PUT /tariff"),
       (grower.client, "PUT /tariff"),
       (operator.client, "POST /batches/:id/settle"),

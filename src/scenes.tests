@@ -21,6 +21,10 @@ pub fn Person.appoint(self, member: Person, role: Str) -> Reply {
   @client.put("/members/{member.id}/role", json.object().put("role", role).finish())
 }
 
+pub fn Person.give_password(self, member: Person, password: Str) -> Reply {
+  @client.put("/members/{member.id}/password", json.object().put("password", password).finish())
+}
+
 pub data Mill { owner: Person, manager: Person, operator: Person }
 
 pub fn open_mill() -> Mill {

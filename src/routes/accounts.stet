@@ -1,6 +1,8 @@
-// Joining, signing in and appointing staff. Accounts can't be deleted, since the mill's records
-// refer to them.
+// Joining, signing in, appointing staff and giving new passwords. Accounts can't be deleted, since
+// the mill's records refer to them.
+import error
 import json { Json }
+import unicode
 import server/account
 import server/http { Anyone, NoLimit, Request, Response, SignedIn }
 import server/members { Member }
@@ -19,6 +21,7 @@ pub fn add_routes(edit router: http.Router<Text>) {
     group.write("POST /join", join)
     group.write("POST /login", log_in)
     group.write("POST /password", change_password)
+    group.write("PUT /members/:id/password", set_password)
   })
 }
 
@@ -79,5 +82,23 @@ fn set_role(manager: Manager, request: Request, id: Str, new: NewRole) -> Respon
   database.write(request, manager, (_, tx) => {
     members.set_role(edit tx, id, appointment.role.rank, permission, database)
     http.json_of(200, reply_for(tx.members.get(id) else panic("set_role has just found them")))
+  })
+}
+
+// As above, the caller has to outrank the member. All of the member's sessions end.
+fn set_password(manager: Manager, request: Request, id: Str) -> Response {
+  password = account.text_if_sent(request, "password")
+    else fail error.bad_request("the password is missing", code: "bad_password")
+  (hash, permission) = (members.hash_password(password, database), members.as_staff(manager))
+  database.write(request, manager, (_, tx) => {
+    members.set_password(edit tx, id, hash, permission, database)
+    member = tx.members.get(id) else panic("set_password has just found them")
+
+    // `hash_password` has checked the other rules for joining, but doesn't know the name.
+    if unicode.name_key(password) == unicode.name_key(member.name) {
+      fail error.bad_request("the password can't be the member's name", code: "bad_password")
+    }
+
+    http.json_of(200, reply_for(member))
   })
 }

@@ -1,5 +1,7 @@
-import server/scenarios { anonymous }
-import /src/scenes { joined, logged_in, open_mill, with_server }
+import json
+import tasks
+import server/scenarios { Reply, anonymous, kill, start }
+import /src/scenes { Person, joined, logged_in, open_mill, settled_pool, with_server }
 
 with scenarios
 
@@ -39,5 +41,108 @@ test "a new password ends the old sessions" {
     expect ann.post("/logout", "").status() == 401
     expect ann.with_login(changed).post("/logout", "").status() == 204
     expect anonymous().post("/login", `{"name":"ann","password":"green olives"}`).status() == 200
+  })
+}
+
+fn enter_with(path: Str, name: Str, password: Str) -> Reply {
+  anonymous().post(path, json.object().put("name", name).put("password", password).finish())
+}
+
+fn log_in_with(name: Str, password: Str) -> Reply { enter_with("/login", name, password) }
+
+fn is_signed_in(person: Person) -> Bool { person.client.get("/balances").status() != 401 }
+
+test "a manager gives a grower a new password, which ends the old one and all of their tokens" {
+  with_server(() => {
+    (mill, ann, bo, _) = settled_pool()
+    (other_phone, balances) = (logged_in("ann"), ann.client.get("/balances").body)
+    given = mill.manager.give_password(ann, "ripe black olives")
+    expect given.status() == 200
+    expect given.body
+      == json.object().put("id", ann.id).put("name", "ann").put("role", "grower").finish()
+
+    for _ in 0..2 {
+      expect not is_signed_in(ann) and not is_signed_in(other_phone)
+      expect is_signed_in(bo) and is_signed_in(mill.manager)
+      expect log_in_with("ann", "ann password").status() == 401
+      session = log_in_with("ann", "ripe black olives")
+      expect session.text_at("id") == ann.id
+      expect ann.client.with_login(session).get("/balances").body == balances
+      kill()
+      start([])
+    }
+  })
+}
+
+test "only a manager or an owner gives a password, to someone whom they outrank" {
+  with_server(() => {
+    (mill, ann, mia) = (open_mill(), joined("ann"), joined("mia"))
+    (marta, password) = (mill.manager, "ripe black olives")
+    expect mill.owner.appoint(mia, "manager").status() == 200
+    expect mill.operator.give_password(ann, password).status() == 403
+    expect ann.give_password(ann, password).status() == 403
+    for member in [mia, mill.owner, marta] {
+      expect marta.give_password(member, password).status() == 403
+    }
+
+    expect mill.owner.give_password(mill.owner, password).status() == 403
+    expect marta.give_password(Person { ..ann, id: "nobody" }, password).status() == 404
+    expect marta.give_password(ann, "abc").status() == 400
+    expect [ann, mia, marta, mill.operator, mill.owner].all(person => is_signed_in(person))
+
+    expect mill.owner.give_password(mia, password).text_at("role") == "manager"
+    expect marta.give_password(mill.operator, password).text_at("role") == "operator"
+  })
+}
+
+test "a password that's refused on joining can't be given either" {
+  with_server(() => {
+    (mill, name) = (open_mill(), "Éléonore")
+    refused = ["", "7 chars", "iloveyou", "olives ".repeat(600), name, " ÉLÉONORE "]
+    for password in refused {
+      expect enter_with("/join", name, password).text_at("error") == "bad_password"
+    }
+
+    session = enter_with("/join", name, "green olives")
+    member = Person { id: session.text_at("id"), client: anonymous().with_login(session) }
+    for password in refused {
+      reply = mill.manager.give_password(member, password)
+      expect reply.status() == 400 and reply.text_at("error") == "bad_password"
+    }
+
+    missing = mill.manager.client.put("/members/{member.id}/password", `{}`)
+    expect missing.status() == 400 and missing.text_at("error") == "bad_password"
+    expect is_signed_in(member) and log_in_with(name, "green olives").status() == 200
+  })
+}
+
+test "a thief who logs in or changes the password at the same time keeps no way in" {
+  with_server(() => {
+    (mill, ann) = (open_mill(), joined("ann"))
+    replies = simulate(only: [], () => tasks.map_index(3, i => match i {
+      0 => mill.manager.give_password(ann, "ripe black olives")
+      1 => log_in_with("ann", "ann password")
+      else =>
+        ann.client.post("/password", `{"old_password":"ann password","password":"stolen olives"}`)
+    }))
+
+    expect replies[0].status() == 200
+    for session in replies[1..].filter(reply => reply.status() == 200) {
+      expect anonymous().with_login(session).get("/balances").status() == 401
+    }
+
+    expect log_in_with("ann", "ripe black olives").status() == 200
+  })
+}
+
+test "whatever fails, a password is replaced along with its tokens or not at all" {
+  set_time_limit(5m)
+  with_server(() => {
+    (mill, ann) = (open_mill(), joined("ann"))
+    reply = simulate(() => mill.manager.give_password(ann, "ripe black olives"))
+    is_replaced = log_in_with("ann", "ripe black olives").status() == 200
+    expect is_replaced or reply.end is not :status(200)
+    expect is_signed_in(ann) == not is_replaced
+    expect log_in_with("ann", "ann password").status() == if is_replaced { 401 } else { 200 }
   })
 }
