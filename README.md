@@ -33,9 +33,22 @@ api $olga POST /batches/$batch/draws '{"slip":"2027-001","grower":"'$grower'","l
 api $olga POST /batches/$batch/close
 ```
 
+## If an owner's password is lost or stolen
+
+A newer owner outranks every older one, so whoever can start the server can take the mill back.
+
+1. Start it again with a new `OWNER_NAME` and `OWNER_PASSWORD`. Nobody can have had that name: one
+   that was used before, or that a member has, changes nothing.
+2. Log in with those, and find the old owner's id in `GET /members`.
+3. Give the old owner a new password, with `PUT /members/:id/password`. That ends all of their
+   tokens, a thief's too. They're still an owner, below the new one.
+4. To dismiss them as well, use `PUT /members/:id/role`. That account can't be an owner again.
+5. After a theft, check the tariff, the recent records and everyone's role, and give a new password
+   to anyone whose password the thief may have set. The server's log shows who sent each change.
+
 ## Routes
 
-Whoever joins is a grower. An operator, a manager and the owner may each do all that the role before
+Whoever joins is a grower. An operator, a manager and an owner may each do all that the role before
 may. Send the token from `/join` or `/login` as a bearer token. A `?` marks an optional field.
 
 | Route | Who | Body or query |

@@ -19,6 +19,9 @@ import ./routes/draws
 import ./routes/tariff
 import ./state { database }
 
+// No request makes anyone an owner.
+claim before members.set_role(_, _, rank, _, _) { rank <= 2 }
+
 fn add_routes(edit router: http.Router<Text>) {
   accounts.add_routes(edit router)
   deliveries.add_routes(edit router)
@@ -47,7 +50,8 @@ pub fn main() {
   // Check the settings first, since opening the data may upgrade it, and that can't be undone.
   http_config.validate(host)
   with saved_state.Store = database.open() {
-    members.add_admin_from_env("OWNER_NAME", "OWNER_PASSWORD", database, role: Role.owner.rank)
+    owner_rank = roles.new_owner_rank(database.members())
+    members.add_admin_from_env("OWNER_NAME", "OWNER_PASSWORD", database, role: owner_rank)
     cores.each(config.core_count(port), _ => {
       http.serve(
         host,

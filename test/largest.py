@@ -2,7 +2,7 @@
 """Takes the largest batch through the built server: 1,000 growers with 100 tonnes each.
 
 They're settled, corrected, drawn with every request sent twice at once, and closed. The server is
-killed along the way.
+killed along the way, and gets new owners.
 """
 import http.client
 import json
@@ -18,8 +18,8 @@ OWNER = {"name": "olga", "password": "a long password"}
 slowest = Counter()
 
 
-def start():
-    env = dict(os.environ, OWNER_NAME=OWNER["name"], OWNER_PASSWORD=OWNER["password"])
+def start(owner_name=OWNER["name"]):
+    env = dict(os.environ, OWNER_NAME=owner_name, OWNER_PASSWORD=OWNER["password"])
     server = subprocess.Popen([os.environ["PROGRAM"]], env=env, stdout=subprocess.PIPE)
     assert server.stdout.readline(), "the server didn't start"
     return server
@@ -106,12 +106,21 @@ def main():
 
         server.kill()
         server.wait()
-        server = start()
+        server = start("oscar")
         for path in ["/deliveries", "/members", f"{batch}/draws"]:
             assert len(call("GET", f"{path}?limit=200", owner)["items"]) == 200
         assert call("POST", f"{batch}/close", owner)["status"] == "closed"
         [balance] = call("GET", "/balances", brought[0][0]["token"])["items"]
         assert balance["drawn_liters"] > 0 and balance["owed_liters"] == 0
+
+        # Oscar joined after all the growers, so his rank isn't on the first page of members.
+        server.kill()
+        server.wait()
+        server = start("otilia")
+        oscar, otilia = (call("POST", "/login", body=dict(OWNER, name=n)) for n in ["oscar", "otilia"])
+        longest = {"password": "olives, " * 512}
+        call("PUT", f"/members/{oscar['id']}/password", otilia["token"], longest)
+        call("POST", "/login", body=dict(longest, name="oscar"))
     finally:
         server.kill()
         server.wait()

@@ -1,5 +1,5 @@
 #!/usr/bin/env python3
-"""Starts the built server on old_store/, which was written before yields were limited.
+"""Starts the built server on old_store/, written before yields were limited or owners ranked.
 
 Olga and then Oona were added as owners, Marta is a manager and Otto an operator. A pool of 600 kg
 from Ann and 400 kg from Bo was settled with 1,800 liters. Cy's 100 kg has a yield of 180, and isn't
@@ -17,9 +17,9 @@ IMPOSSIBLE = (409, "impossible_yield")
 
 
 @contextmanager
-def old_mill(folder):
+def old_mill(folder, **settings):
     shutil.copytree(Path(__file__).parent / "old_store", folder)
-    env = dict(os.environ, DATA=folder)
+    env = dict(os.environ, DATA=folder, **settings)
     server = subprocess.Popen([os.environ["PROGRAM"]], env=env, stdout=subprocess.PIPE)
     try:
         assert server.stdout.readline(), "the server didn't start"
@@ -94,8 +94,20 @@ def a_yield_over_the_limit_has_to_be_entered_again():
     assert marta.outcome("POST", f"{batch}/settle") == 200
 
 
+def a_new_owner_outranks_the_old_ones():
+    olga, oona, oscar = map(Person, ["olga", "oona", "oscar"])
+    for caller, member in [(olga, oona), (oona, olga), (olga, oscar), (oona, oscar)]:
+        assert caller.send("PUT", f"/members/{member.id}/role", role="grower")[0] == 403
+    for member in [olga, oona]:
+        assert oscar.outcome("PUT", f"/members/{member.id}/password", password="ripe olives") == 200
+        assert oscar.outcome("PUT", f"/members/{member.id}/role", role="grower") == 200
+        assert member.send("GET", "/balances")[0] == 401
+
+
 with old_mill("corrected"):
     a_correction_has_to_bring_a_batch_within_the_limit()
 with old_mill("closed"):
     a_batch_over_the_limit_can_be_drawn_from_and_closed()
     a_yield_over_the_limit_has_to_be_entered_again()
+with old_mill("recovered", OWNER_NAME="oscar", OWNER_PASSWORD="oscar password"):
+    a_new_owner_outranks_the_old_ones()
