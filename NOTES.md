@@ -56,8 +56,9 @@
   that's nobody's gets an empty list.
 - A manager can change the role or the password of a grower or an operator, and an owner those of a
   manager too. Nobody outranks themselves, so your own password takes `POST /password`.
-- A password that's given follows the rules for joining, so it can't be that member's name. It ends
-  their old password and all of their tokens at once.
+- A password that's given follows the rules for joining, so it can't be that member's name. Nor can
+  it have a NUL character. It ends their old password and all of their tokens at once. Sending it
+  again under the same `Idempotency-Key` gets 409 `already_done`.
 - An owner outranks every owner who was added earlier, though all show as `owner`. Those who were
   added before that rule are each other's equals. No request can make anyone an owner.
 - Starting with an `OWNER_NAME` that was used before, or that a member has, changes nothing.

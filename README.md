@@ -127,6 +127,9 @@ Proved of every route, including any that's added later:
 - A delivery belongs to the grower who brought it. Only they or staff can withdraw it, and only until
   it's weighed.
 - A change that replaces a settlement adds a correction, and no correction is edited or removed.
+- No settling or correction leaves a settlement with more liters than the kilograms that it records.
+  One from before that limit may have more, until it's corrected.
+- No request gives anyone a role above manager.
 
 Proved of the functions that today's routes call:
 - Settling and correcting count for each grower just the weight that was accepted from them in that
@@ -137,8 +140,11 @@ Proved of the functions that today's routes call:
   records the settlement that it replaces. It leaves alone the draws, every other delivery's weights
   and other batches' settlements.
 - A choice of pressing, a weighing, a yield and a draw are saved as they're given.
-- Settling succeeds exactly when the batch has a yield and isn't settled, and the fee is set. Closing
-  succeeds exactly when a settled batch's shares have all been drawn, and then closes it as it stands.
+- A yield is accepted exactly when the batch isn't settled, and its deliveries have at least that
+  many accepted kilograms. A correction that succeeds leaves the batch within that limit too.
+- Settling succeeds exactly when the batch isn't settled, its yield is within that limit, and the fee
+  is set. Closing succeeds exactly when a settled batch's shares have all been drawn, and then closes
+  it as it stands.
 - A draw under a new slip succeeds exactly when the batch is settled, not closed, and owes that much.
   Under a used slip it changes nothing, and succeeds, as a repeat, exactly when it's the same draw and
   hasn't been voided.
@@ -158,6 +164,8 @@ Checked at run time, before any change is saved:
   closes.
 - Whichever route made a settlement, its weights are those of its deliveries, and only a correction
   changes those deliveries afterward.
+- Whoever changes someone else's role or password outranks them. Stet's library for accounts checks
+  that, and package.stet keeps any route from opting out.
 
 Only tested:
 - Who gets the spare milliliters, that a valid batch or correction is accepted, that lists are
@@ -166,6 +174,9 @@ Only tested:
 - That no reply to another grower changes when someone delivers, withdraws, is weighed, collects or
   has a draw voided, when a batch that they aren't in is made, settled or corrected, or when a
   correction of their pool leaves their own figures as they were. How long a reply takes isn't tested.
-- Sign-in, appointing staff, the limit on newcomers, simultaneous requests, and crashes and disk
-  faults during draws and corrections.
-- The largest batch, of 1,000 growers, through the built server.
+- Sign-in, appointing staff, that a newer owner outranks the older ones, and that a new password
+  follows the rules for joining and ends the old tokens.
+- The limit on newcomers, which refusal comes first, simultaneous requests, and crashes and disk
+  faults during draws, corrections and the giving of a password.
+- The largest batch, of 1,000 growers, and a store from before yields were limited, both through the
+  built server.
