@@ -1,10 +1,8 @@
 # Notes
 
 ## Open questions
-- **Should a password that a manager gives have to be changed at the next sign-in?** Taken as no.
-  Until the member changes it, that manager can sign in as them, even after being dismissed, and
-  what they do is recorded as the member's. That includes choosing a pressing, so rule 6 now trusts
-  managers. Only the server's log shows who gave a password.
+- **May one collection be for more than a draw's 100,000,000 liters?** Taken as yes, since several
+  batches can owe more. So too large an amount gets 409 `overdraw`, where a draw gets 400.
 
 ## Rules that must always hold
 1. No oil is lost or made up: the growers' shares plus the fee are exactly what was pressed.
@@ -13,9 +11,13 @@
 4. Nobody draws more than they're owed, and a repeated request never counts twice.
 5. A batch closes only when every grower has drawn exactly their share, and then it never changes.
 6. My fruit is pressed once, and in the kind of pressing that I asked for.
-7. Other growers can't see my deliveries or my balances.
+7. Other growers can't see my deliveries, my balances, my collections or my account.
 8. No settling or correction leaves a batch with more liters than accepted kilograms.
 9. Nobody can change the role or the password of someone else whom they don't outrank.
+10. A collection's parts add up to exactly its liters, and are recorded together and voided together,
+    or not at all.
+11. The mill's yield is exactly its fees, plus what's been drawn, plus what's owed, and what it owes
+    is the sum of the growers' accounts.
 
 ## Other rules
 - The mill's fee isn't drawn, so a batch closes once every grower has collected their share. There's
@@ -48,17 +50,28 @@
 - A correction keeps the batch's own tariff unless it gives another, and doesn't change the mill's.
 - A correction that gives `deliveries` also gives the batch their kind of pressing. It can't take
   fruit from another batch, so moving a delivery between two settled batches takes two corrections.
-- A draw is from one batch, so collecting from two takes two slips.
+- A collection takes from the grower's settled batches in the order that they were made, and empties
+  one before the next. No part is zero, and each counts as a draw that never moves to another batch.
+- A collection goes by a batch's kind of pressing at the time. A later correction of that kind leaves
+  its parts where they are, but changes which of the account's two totals the rest is owed under.
+- A collection can't be voided once any of its batches is closed, and one part can't be voided alone.
+- Draws and collections share one series of slips. A collection that has one part still isn't the same
+  request as a draw, and one that names a `pressing` isn't the same as one that doesn't.
+- Accounts and the stock cover settled and closed batches, without voided draws or replaced
+  settlements. `unsettled_liters` is apart from the other totals. `/stock/owed` includes staff.
 - A slip is 1 to 64 ASCII letters, digits, hyphens or underscores, and its case matters. A refused
-  draw doesn't use up its slip. A voided one does, and sending it again gets 409.
+  draw or collection doesn't use up its slip. A voided one does, and anything that's then sent under
+  it gets 409 `voided`.
 - The reason for a void is shown to that draw's grower, so it shouldn't name another's figures.
-- Staff who give no `grower` get everyone's deliveries, but only their own balances and draws. An id
-  that's nobody's gets an empty list.
+- Staff who give no `grower` get everyone's deliveries, but only their own balances, draws and
+  account. An id that's nobody's gets an empty list or an account of zeros, and is owed nothing.
 - A manager can change the role or the password of a grower or an operator, and an owner those of a
   manager too. Nobody outranks themselves, so your own password takes `POST /password`.
 - A password that's given follows the rules for joining, so it can't be that member's name. Nor can
   it have a NUL character. It ends their old password and all of their tokens at once. Sending it
   again under the same `Idempotency-Key` gets 409 `already_done`.
+- A password that a manager gives needn't be changed at the next sign-in. Until it is, that manager
+  can sign in as the member, so rule 6 trusts managers.
 - An owner outranks every owner who was added earlier, though all show as `owner`. Those who were
   added before that rule are each other's equals. No request can make anyone an owner.
 - Starting with an `OWNER_NAME` that was used before, or that a member has, changes nothing.
