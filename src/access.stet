@@ -217,15 +217,13 @@ pub fn State.list_batch_draws(
 ) -> store.Page<(Text, Draw)> {
   claim succeeds == (viewer.is_staff and @batches.has(batch))
   claim if succeeds {
-    every (slip, draw) in result.items {
-      draw == @draws.row(slip) and draw.collection.batch == batch
-    }
+    every (slip, draw) in result.items { draw == @draws.row(slip) and draw.portion.batch == batch }
   }
 
   _ = @batch(viewer, batch)
   rows = @draws.all_by(it => it.batch).under(batch)
   rows.page(paging.from, paging.limit, (slip, draw) => {
-    if draw.collection.batch == batch { some((slip, draw)) } else { none }
+    if draw.portion.batch == batch { some((slip, draw)) } else { none }
   })
 }
 
@@ -238,13 +236,13 @@ pub fn State.list_draws(
   claim succeeds == viewer.may_ask_for(grower)
   claim if succeeds {
     every (slip, draw) in result.items {
-      draw == @draws.row(slip) and (viewer.is_staff or draw.collection.grower == viewer.id)
+      draw == @draws.row(slip) and (viewer.is_staff or draw.portion.grower == viewer.id)
     }
   }
 
   whose = viewer.grower_to_list(grower)
   rows = @draws.all_by(it => it.grower).under(whose)
   rows.page(paging.from, paging.limit, (slip, draw) => {
-    if viewer.sees(draw.collection.grower) { some((slip, draw)) } else { none }
+    if viewer.sees(draw.portion.grower) { some((slip, draw)) } else { none }
   })
 }

@@ -11,13 +11,13 @@ pub fn State.void_draw(edit self, tx: Tx, slip: Str, reason: Reason) {
   claim succeeds
     == ((old @draws).row(slip) is some(was)
       and was.voided is none
-      and @batches.row(was.collection.batch)?.stage is some(:settled(_)))
+      and @batches.row(was.portion.batch)?.stage is some(:settled(_)))
   claim if succeeds { @draws.row(slip)?.voided?.reason == reason }
   claim @draws.differs_only_at(old @draws, slip)
 
   draw = error.found(@draws.get(slip))
   draw.check_not_voided()
-  Collection { batch, grower, oil } = draw.collection
+  Portion { batch, grower, oil } = draw.portion
   _ = @open_settlement(batch)
   @draws.put(slip, Draw { ..draw, voided: Voiding { reason, recorded: stamp(tx) } })
   @drawn.put((batch, grower), @drawn_by(batch, grower) - oil)

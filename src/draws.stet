@@ -3,14 +3,16 @@ part of state
 
 const slip_characters = ascii_set_where(c => c is 'a'..='z' | 'A'..='Z' | '0'..='9' | '-' | '_')
 
-// The reference that an operator gives a collection, such as the number on its paper slip. It's the
+// The reference that an operator gives a draw, such as the number on its paper slip. It's the
 // draw's key, so a request that's sent again can't count twice, however much later it comes.
 pub type Slip = Text
   where 1 <= it.size <= 64 and it.skip(0, slip_characters) == it.size,
     "must be 1 to 64 letters, digits, - or _"
 
-pub data Collection { batch: Text, grower: Text, oil: Oil } where oil > 0
-pub data Draw { collection: Collection, recorded: Stamp, voided: Voiding? = none }
+// Some of a grower's share of one batch.
+pub data Portion { batch: Text, grower: Text, oil: Oil } where oil > 0
+pub data Draw { portion: Portion, recorded: Stamp, voided: Voiding? = none }
+pub Draw is store.Row { portion as "collection" }
 
 pub fn Draw.check_not_voided(self) {
   if @voided is not none { fail error.conflict("That draw was voided.", code: "voided") }
@@ -20,8 +22,8 @@ data DrawIndexes { grower: store.Index<(Text, Moment)>, batch: store.Index<(Text
 
 DrawIndexes is store.Indexes<Text, Draw> {
   fn add_keys(edit self, _slip: Text, draw: Draw) {
-    @grower.add((draw.collection.grower, draw.recorded.at))
-    @batch.add((draw.collection.batch, draw.recorded.at))
+    @grower.add((draw.portion.grower, draw.recorded.at))
+    @batch.add((draw.portion.batch, draw.recorded.at))
   }
 }
 
@@ -33,13 +35,13 @@ fn State.drawn_by(self, batch: Str, grower: Str) -> Oil {
 
 pub type DrawOutcome = recorded | repeated
 
-pub fn State.draw(edit self, tx: Tx, slip: Slip, collection: Collection) -> DrawOutcome {
+pub fn State.draw(edit self, tx: Tx, slip: Slip, portion: Portion) -> DrawOutcome {
   // A slip that has been used changes nothing.
   claim if (old @draws).has(slip) { identical(self, old self) }
 
   // Sending the same draw again succeeds unless it's been voided, and is never called a new one.
   claim if (old @draws).row(slip) is some(was) {
-    succeeds == (was.collection == collection and was.voided is none)
+    succeeds == (was.portion == portion and was.voided is none)
   }
 
   claim if succeeds { (result == :repeated) == (old @draws).has(slip) }
@@ -47,23 +49,23 @@ pub fn State.draw(edit self, tx: Tx, slip: Slip, collection: Collection) -> Draw
   // Under a new slip, a grower can collect anything up to what they're owed, and no more.
   claim if not (old @draws).has(slip) {
     succeeds
-      == ((old @batches).row(collection.batch)?.stage is some(:settled(settled))
-        and (old self).drawn_by(collection.batch, collection.grower) + collection.oil
-          <= settled.oil_for(collection.grower))
+      == ((old @batches).row(portion.batch)?.stage is some(:settled(settled))
+        and (old self).drawn_by(portion.batch, portion.grower) + portion.oil
+          <= settled.oil_for(portion.grower))
   }
 
   // What's saved is what was asked for.
   claim if succeeds {
-    @draws.row(slip) is some(saved) and saved.collection == collection and saved.voided is none
+    @draws.row(slip) is some(saved) and saved.portion == portion and saved.voided is none
   }
 
   if @draws.get(slip) is some(earlier) {
     earlier.check_not_voided()
-    if earlier.collection == collection { return :repeated }
+    if earlier.portion == portion { return :repeated }
     fail error.conflict("That slip was for another collection.", code: "slip_reused")
   }
 
-  Collection { batch, grower, oil } = collection
+  Portion { batch, grower, oil } = portion
   settled = @open_settlement(batch)
   drawn = @drawn_by(batch, grower)
   owed = settled.oil_for(grower) - drawn
@@ -71,7 +73,7 @@ pub fn State.draw(edit self, tx: Tx, slip: Slip, collection: Collection) -> Draw
     fail error.conflict("They're owed {owed} liters of that batch.", code: "overdraw")
   }
 
-  @draws.insert(slip, Draw { collection, recorded: stamp(tx) })
+  @draws.insert(slip, Draw { portion, recorded: stamp(tx) })
   @drawn.put((batch, grower), drawn + oil)
   :recorded
 }

@@ -169,8 +169,8 @@ fn draw_rules(before: State, after: State, edit tx: Tx) {
 
   adds_up = after.draws.totals_match(
     before.draws,
-    key: draw => (draw.collection.batch, draw.collection.grower),
-    amount: draw => if draw.voided is none { draw.collection.oil.units } else { 0 },
+    key: draw => (draw.portion.batch, draw.portion.grower),
+    amount: draw => if draw.voided is none { draw.portion.oil.units } else { 0 },
     totals: after.drawn,
     totals_before: before.drawn,
     total: oil => oil.units,
@@ -214,7 +214,7 @@ fn closing_rules(before: State, after: State, edit tx: Tx) {
     })
     and after.drawn.all_changes(before.drawn, ((id, _), _, _) => not before.is_closed(id))
     and after.draws.all_changes(before.draws, (_, _, now) => {
-      not (now is some(draw) and before.is_closed(draw.collection.batch))
+      not (now is some(draw) and before.is_closed(draw.portion.batch))
     })
     and after.corrections.all_changes(before.corrections, ((id, _), _, _) => {
       not before.is_closed(id)

@@ -176,7 +176,7 @@ test "shares go by the weights that were accepted" {
 }
 
 fn draw_of(oil: Oil) -> Draw {
-  Draw { collection: Collection { batch: "b", grower: "ann", oil }, recorded: stamped }
+  Draw { portion: Portion { batch: "b", grower: "ann", oil }, recorded: stamped }
 }
 
 // Saves one draw for Ann, and her total, with none of the checks in `State.draw`.

@@ -3,9 +3,7 @@ import json { Json }
 import server/http { Request, Response }
 import server/verbs { Verbs }
 import /src/roles { Operator }
-import /src/state {
-  Collection, database, Draw, Paging, Slip, Stamp, viewer_for, Voiding, writer_for,
-}
+import /src/state { Portion, database, Draw, Paging, Slip, Stamp, viewer_for, Voiding, writer_for }
 import /src/units { Oil }
 import ./grower { Grower }
 import ./paging { Page, PageSize }
@@ -28,7 +26,7 @@ pub data DrawReply {
 pub DrawReply is Json { writes_null = true }
 
 pub fn reply_for(slip: Str, draw: Draw) -> DrawReply {
-  Collection { batch, grower, oil } = draw.collection
+  Portion { batch, grower, oil } = draw.portion
   DrawReply { slip, batch, grower, liters: oil, recorded: draw.recorded, voided: draw.voided }
 }
 
@@ -37,8 +35,7 @@ data NewDraw is Json { slip: Slip, grower: Text, liters: SomeOil }
 
 fn record(operator: Operator, request: Request, id: Str, new: NewDraw) -> Response {
   response = database.write(request, operator.caller, (state, tx) => {
-    outcome =
-      state.draw(tx, new.slip, Collection { batch: id, grower: new.grower, oil: new.liters })
+    outcome = state.draw(tx, new.slip, Portion { batch: id, grower: new.grower, oil: new.liters })
     reply = reply_for(new.slip, state.find_draw(writer_for(tx), new.slip))
     http.json_of(if outcome == :recorded { 201 } else { 200 }, reply)
   })
