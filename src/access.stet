@@ -206,7 +206,7 @@ pub fn State.find_draw(self, viewer: Viewer, slip: Str) -> Draw {
   claim if succeeds { viewer.is_staff }
 
   viewer.check_staff()
-  error.found(@draws.get(slip))
+  error.found(@draws.get((slip, 0)))
 }
 
 pub fn State.list_batch_draws(
@@ -214,16 +214,16 @@ pub fn State.list_batch_draws(
   viewer: Viewer,
   batch: Str,
   paging: Paging,
-) -> store.Page<(Text, Draw)> {
+) -> store.Page<(DrawKey, Draw)> {
   claim succeeds == (viewer.is_staff and @batches.has(batch))
   claim if succeeds {
-    every (slip, draw) in result.items { draw == @draws.row(slip) and draw.portion.batch == batch }
+    every (key, draw) in result.items { draw == @draws.row(key) and draw.portion.batch == batch }
   }
 
   _ = @batch(viewer, batch)
   rows = @draws.all_by(it => it.batch).under(batch)
-  rows.page(paging.from, paging.limit, (slip, draw) => {
-    if draw.portion.batch == batch { some((slip, draw)) } else { none }
+  rows.page(paging.from, paging.limit, (key, draw) => {
+    if draw.portion.batch == batch { some((key, draw)) } else { none }
   })
 }
 
@@ -232,17 +232,17 @@ pub fn State.list_draws(
   viewer: Viewer,
   grower: Text?,
   paging: Paging,
-) -> store.Page<(Text, Draw)> {
+) -> store.Page<(DrawKey, Draw)> {
   claim succeeds == viewer.may_ask_for(grower)
   claim if succeeds {
-    every (slip, draw) in result.items {
-      draw == @draws.row(slip) and (viewer.is_staff or draw.portion.grower == viewer.id)
+    every (key, draw) in result.items {
+      draw == @draws.row(key) and (viewer.is_staff or draw.portion.grower == viewer.id)
     }
   }
 
   whose = viewer.grower_to_list(grower)
   rows = @draws.all_by(it => it.grower).under(whose)
-  rows.page(paging.from, paging.limit, (slip, draw) => {
-    if viewer.sees(draw.portion.grower) { some((slip, draw)) } else { none }
+  rows.page(paging.from, paging.limit, (key, draw) => {
+    if viewer.sees(draw.portion.grower) { some((key, draw)) } else { none }
   })
 }

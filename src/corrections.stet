@@ -9,17 +9,17 @@ pub data Voiding { reason: Reason, recorded: Stamp }
 // Cancels a draw, so that its oil is owed again. Its slip stays used.
 pub fn State.void_draw(edit self, tx: Tx, slip: Str, reason: Reason) {
   claim succeeds
-    == ((old @draws).row(slip) is some(was)
+    == ((old @draws).row((slip, 0)) is some(was)
       and was.voided is none
       and @batches.row(was.portion.batch)?.stage is some(:settled(_)))
-  claim if succeeds { @draws.row(slip)?.voided?.reason == reason }
-  claim @draws.differs_only_at(old @draws, slip)
+  claim if succeeds { @draws.row((slip, 0))?.voided?.reason == reason }
+  claim @draws.differs_only_at(old @draws, (slip, 0))
 
-  draw = error.found(@draws.get(slip))
+  draw = error.found(@draws.get((slip, 0)))
   draw.check_not_voided()
   Portion { batch, grower, oil } = draw.portion
   _ = @open_settlement(batch)
-  @draws.put(slip, Draw { ..draw, voided: Voiding { reason, recorded: stamp(tx) } })
+  @draws.put((slip, 0), Draw { ..draw, voided: Voiding { reason, recorded: stamp(tx) } })
   @drawn.put((batch, grower), @drawn_by(batch, grower) - oil)
 }
 

@@ -3,11 +3,14 @@ part of state
 
 const slip_characters = ascii_set_where(c => c is 'a'..='z' | 'A'..='Z' | '0'..='9' | '-' | '_')
 
-// The reference that an operator gives a draw, such as the number on its paper slip. It's the
+// The reference that an operator gives a draw, such as the number on its paper slip. It's in the
 // draw's key, so a request that's sent again can't count twice, however much later it comes.
 pub type Slip = Text
   where 1 <= it.size <= 64 and it.skip(0, slip_characters) == it.size,
     "must be 1 to 64 letters, digits, - or _"
+
+// A slip, and the draw's place among those under that slip, from 0.
+pub type DrawKey = (Text, Int)
 
 // Some of a grower's share of one batch.
 pub data Portion { batch: Text, grower: Text, oil: Oil } where oil > 0
@@ -20,8 +23,8 @@ pub fn Draw.check_not_voided(self) {
 
 data DrawIndexes { grower: store.Index<(Text, Moment)>, batch: store.Index<(Text, Moment)> }
 
-DrawIndexes is store.Indexes<Text, Draw> {
-  fn add_keys(edit self, _slip: Text, draw: Draw) {
+DrawIndexes is store.Indexes<DrawKey, Draw> {
+  fn add_keys(edit self, _key: DrawKey, draw: Draw) {
     @grower.add((draw.portion.grower, draw.recorded.at))
     @batch.add((draw.portion.batch, draw.recorded.at))
   }
@@ -37,17 +40,17 @@ pub type DrawOutcome = recorded | repeated
 
 pub fn State.draw(edit self, tx: Tx, slip: Slip, portion: Portion) -> DrawOutcome {
   // A slip that has been used changes nothing.
-  claim if (old @draws).has(slip) { identical(self, old self) }
+  claim if (old @draws).has((slip, 0)) { identical(self, old self) }
 
   // Sending the same draw again succeeds unless it's been voided, and is never called a new one.
-  claim if (old @draws).row(slip) is some(was) {
+  claim if (old @draws).row((slip, 0)) is some(was) {
     succeeds == (was.portion == portion and was.voided is none)
   }
 
-  claim if succeeds { (result == :repeated) == (old @draws).has(slip) }
+  claim if succeeds { (result == :repeated) == (old @draws).has((slip, 0)) }
 
   // Under a new slip, a grower can collect anything up to what they're owed, and no more.
-  claim if not (old @draws).has(slip) {
+  claim if not (old @draws).has((slip, 0)) {
     succeeds
       == ((old @batches).row(portion.batch)?.stage is some(:settled(settled))
         and (old self).drawn_by(portion.batch, portion.grower) + portion.oil
@@ -56,10 +59,10 @@ pub fn State.draw(edit self, tx: Tx, slip: Slip, portion: Portion) -> DrawOutcom
 
   // What's saved is what was asked for.
   claim if succeeds {
-    @draws.row(slip) is some(saved) and saved.portion == portion and saved.voided is none
+    @draws.row((slip, 0)) is some(saved) and saved.portion == portion and saved.voided is none
   }
 
-  if @draws.get(slip) is some(earlier) {
+  if @draws.get((slip, 0)) is some(earlier) {
     earlier.check_not_voided()
     if earlier.portion == portion { return :repeated }
     fail error.conflict("That slip was for another collection.", code: "slip_reused")
@@ -73,7 +76,7 @@ pub fn State.draw(edit self, tx: Tx, slip: Slip, portion: Portion) -> DrawOutcom
     fail error.conflict("They're owed {owed} liters of that batch.", code: "overdraw")
   }
 
-  @draws.insert(slip, Draw { portion, recorded: stamp(tx) })
+  @draws.insert((slip, 0), Draw { portion, recorded: stamp(tx) })
   @drawn.put((batch, grower), drawn + oil)
   :recorded
 }

@@ -19,12 +19,15 @@ pub type State {
   pub tariff: Tariff? = none,  // for the batches that are settled from now on
   deliveries: store.Table<Text, Delivery, store.InMemory, DeliveryIndexes> = store.Table(),
   batches: store.Table<Text, Batch, store.InMemory, BatchIndexes> = store.Table(),
-  draws: store.Table<Text, Draw, store.InMemory, DrawIndexes> = store.Table(),  // by slip
+  draws: store.Table<DrawKey, Draw, store.InMemory, DrawIndexes> = store.Table(),
   drawn: store.Table<(Text, Text), Oil> = store.Table(),  // the draws' totals, by batch and grower
   corrections: store.Table<(Text, Text), Correction> = store.Table(),  // by batch and id
 }
 
-pub State is store.Tables
+pub State is store.Tables { draws as store.key_version(2, by: first_under) }
+
+// A draw's key used to be just its slip.
+fn first_under(slip: Text) -> DrawKey? { (slip, 0) }
 
 pub const database = saved_state.Database<State>.new()
 

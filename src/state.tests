@@ -181,7 +181,7 @@ fn draw_of(oil: Oil) -> Draw {
 
 // Saves one draw for Ann, and her total, with none of the checks in `State.draw`.
 fn State.force_draw(edit self, oil: Oil, total: Oil) {
-  @draws.put("s1", draw_of(oil))
+  @draws.put(("s1", 0), draw_of(oil))
   @drawn.put(("b", "ann"), total)
 }
 
@@ -201,7 +201,7 @@ test "only staff record a draw" {
 test "a draw stays on record" {
   (before, rule) = (pool_with_draw(5), "a draw stays on record")
   expect broken_rule(before, "marta", :manager, state => state.force_draw(4, 4)) == rule
-  expect broken_rule(before, "marta", :manager, state => state.draws.remove("s1")) == rule
+  expect broken_rule(before, "marta", :manager, state => state.draws.remove(("s1", 0))) == rule
 }
 
 test "what a grower has drawn is the sum of their draws" {
@@ -255,7 +255,7 @@ test "a closed batch never changes" {
 
   // This draw changes no total.
   voided = Draw { ..draw_of(5), voided: Voiding { reason: "why", recorded: stamped } }
-  expect broken_rule(before, "marta", :manager, state => state.draws.put("s1", voided)) == rule
+  expect broken_rule(before, "marta", :manager, state => state.draws.put(("s1", 0), voided)) == rule
 }
 
 test "only a manager voids a draw, and that can't be undone" {

@@ -1,9 +1,14 @@
 #!/usr/bin/env python3
-"""Starts the built server on old_store/, written before yields were limited or owners ranked.
+"""Starts the built server on stores that earlier versions wrote. These aren't scenes, since the
+stores have real password hashes. In both, Marta is a manager and Otto an operator.
 
-Olga and then Oona were added as owners, Marta is a manager and Otto an operator. A pool of 600 kg
-from Ann and 400 kg from Bo was settled with 1,800 liters. Cy's 100 kg has a yield of 180, and isn't
-settled. This isn't a scene, since the store has real password hashes.
+old_store/ is from before yields were limited or owners ranked. Olga and then Oona were added as
+owners. A pool of 600 kg from Ann and 400 kg from Bo was settled with 1,800 liters. Cy's 100 kg has
+a yield of 180, and isn't settled.
+
+store_with_a_draw/ is from before collections. Ann has 96 liters from a pool, 80 from her own
+pressing and 45.45 from another pool, and has drawn 90 from the first under the slip d1. Bob has 64
+and 106.05 from the pools, and his own pressing of 30 liters isn't settled.
 """
 import http.client
 import json
@@ -17,8 +22,8 @@ IMPOSSIBLE = (409, "impossible_yield")
 
 
 @contextmanager
-def old_mill(folder, **settings):
-    shutil.copytree(Path(__file__).parent / "old_store", folder)
+def old_mill(folder, store="old_store", **settings):
+    shutil.copytree(Path(__file__).parent / store, folder)
     env = dict(os.environ, DATA=folder, **settings)
     server = subprocess.Popen([os.environ["PROGRAM"]], env=env, stdout=subprocess.PIPE)
     try:
@@ -104,6 +109,18 @@ def a_new_owner_outranks_the_old_ones():
         assert member.send("GET", "/balances")[0] == 401
 
 
+def an_old_draw_keeps_its_slip():
+    marta, ann = map(Person, ["marta", "ann"])
+    pool = marta.batch("settled")
+    assert [(draw["slip"], draw["liters"]) for draw in ann.items("/draws")] == [("d1", 90)]
+    assert marta.items(f"{pool}/draws") == ann.items("/draws")
+    assert marta.draw(pool, "d1", ann, 90) == 200
+    assert marta.draw(pool, "d1", ann, 6) == (409, "slip_reused")
+    assert ann.owed() == 6
+    assert marta.outcome("POST", "/draws/d1/void", reason="a typo") == 200
+    assert ann.owed() == 96
+
+
 with old_mill("corrected"):
     a_correction_has_to_bring_a_batch_within_the_limit()
 with old_mill("closed"):
@@ -111,3 +128,5 @@ with old_mill("closed"):
     a_yield_over_the_limit_has_to_be_entered_again()
 with old_mill("recovered", OWNER_NAME="oscar", OWNER_PASSWORD="oscar password"):
     a_new_owner_outranks_the_old_ones()
+with old_mill("drawn", "store_with_a_draw"):
+    an_old_draw_keeps_its_slip()

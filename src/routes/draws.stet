@@ -61,7 +61,7 @@ fn list_for_batch(
   database.read(request, state => {
     paging = Paging { from: wanted.from, limit: wanted.limit }
     page = state.list_batch_draws(viewer_for(operator.caller), id, paging)
-    Page { items: page.items.map(((slip, draw)) => reply_for(slip, draw)), next: page.next }
+    Page { items: page.items.map(((key, draw)) => reply_for(key.0, draw)), next: page.next }
   })
 }
 
@@ -71,6 +71,6 @@ fn list_for_grower(by: Grower, request: Request, wanted: Wanted) -> Page<DrawRep
   database.read(request, state => {
     paging = Paging { from: wanted.from, limit: wanted.limit }
     page = state.list_draws(viewer_for(by.caller), wanted.grower, paging)
-    Page { items: page.items.map(((slip, draw)) => reply_for(slip, draw)), next: page.next }
+    Page { items: page.items.map(((key, draw)) => reply_for(key.0, draw)), next: page.next }
   })
 }
