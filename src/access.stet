@@ -246,3 +246,17 @@ pub fn State.list_draws(
     if viewer.sees(draw.portion.grower) { some((key, draw)) } else { none }
   })
 }
+
+// ## Collections
+
+// Another grower's collection gets 404, as if its slip were unused.
+pub fn State.collection(self, viewer: Viewer, slip: Str) -> Collection {
+  claim succeeds
+    == (@collections.row(slip) is some(stored)
+      and (viewer.is_staff or stored.order.grower == viewer.id))
+  claim if succeeds { result == @collections.row(slip) }
+
+  collection = error.found(@collections.get(slip))
+  if not viewer.sees(collection.order.grower) { fail error.not_found() }
+  collection
+}

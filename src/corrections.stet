@@ -10,13 +10,18 @@ pub data Voiding { reason: Reason, recorded: Stamp }
 pub fn State.void_draw(edit self, tx: Tx, slip: Str, reason: Reason) {
   claim succeeds
     == ((old @draws).row((slip, 0)) is some(was)
+      and not @collections.has(slip)
       and was.voided is none
       and @batches.row(was.portion.batch)?.stage is some(:settled(_)))
   claim if succeeds { @draws.row((slip, 0))?.voided?.reason == reason }
   claim @draws.differs_only_at(old @draws, (slip, 0))
 
+  if @collections.has(slip) {
+    fail error.conflict("Void the whole collection.", code: "part_of_collection")
+  }
+
   draw = error.found(@draws.get((slip, 0)))
-  draw.check_not_voided()
+  check_not_voided(draw.voided)
   Portion { batch, grower, oil } = draw.portion
   _ = @open_settlement(batch)
   @draws.put((slip, 0), Draw { ..draw, voided: Voiding { reason, recorded: stamp(tx) } })

@@ -13,6 +13,7 @@ import ./roles { Role }
 import ./routes/accounts
 import ./routes/balances
 import ./routes/batches
+import ./routes/collections
 import ./routes/corrections
 import ./routes/deliveries
 import ./routes/draws
@@ -29,6 +30,7 @@ fn add_routes(edit router: http.Router<Text>) {
   batches.add_routes(edit router)
   balances.add_routes(edit router)
   draws.add_routes(edit router)
+  collections.add_routes(edit router)
   corrections.add_routes(edit router)
   router.health("/healthz", () => true)
 }

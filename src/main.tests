@@ -39,6 +39,7 @@ fn set_up_grower(name: Str) -> Customer {
   expect manager.draw(batch, "{name}-1", grower, "1").status() == 201
   expect manager.draw(batch, "{name}-2", grower, "0.5").status() == 201
   expect manager.void("{name}-2").status() == 200
+  expect manager.collect("{name}-3", grower, "0.1").status() == 201
   expect manager.correct(batch, `"yield_liters":3`).status() == 201
   expect manager.correct(batch, weights_json([(fruit[0], 2), (fruit[1], 4)])).status() == 201
   expect manager.settle(dry).status() == 200 and manager.close(dry).status() == 200
@@ -51,6 +52,7 @@ fn set_up_grower(name: Str) -> Customer {
       (operator.client, "PUT /members/:id/password"),
       (operator.client, "PUT /tariff"),
       (grower.client, "PUT /tariff"),
+      (grower.client, "POST /collections"),
       (operator.client, "POST /batches/:id/settle"),
       (operator.client, "POST /batches/:id/close"),
       (operator.client, "POST /batches/:id/corrections"),

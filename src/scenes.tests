@@ -64,11 +64,17 @@ pub fn Person.record_yield(self, batch: Str, liters: Str) -> Reply {
 
 pub fn Person.settle(self, batch: Str) -> Reply { @client.post("/batches/{batch}/settle", "") }
 
+// Returns the batch's id.
+pub fn Mill.pressed(self, deliveries: [Text], liters: Str) -> Text {
+  id = @operator.batch(deliveries).text_at("id")
+  expect @operator.record_yield(id, liters).status() == 200
+  id
+}
+
 // Presses these deliveries and settles them at 2 liters for each 100 kg, with a cap of 15%. Returns
 // the batch's id.
 pub fn Mill.settled(self, deliveries: [Text], liters: Str) -> Text {
-  id = @operator.batch(deliveries).text_at("id")
-  expect @operator.record_yield(id, liters).status() == 200
+  id = @pressed(deliveries, liters)
   expect @manager.set_tariff("2", "15").status() == 200
   expect @manager.settle(id).status() == 200
   id
@@ -81,9 +87,31 @@ pub fn settled_pool() -> (Mill, Person, Person, Text) {
   (mill, ann, bo, id)
 }
 
+// Four batches, made in this order. Ann is owed 96 liters from A, 80 from B and 45.45 from C, and
+// Bob 64 from A and 106.05 from C. B is Ann's own pressing. D is Bob's, and isn't settled.
+pub data Harvest { mill: Mill, ann: Person, bob: Person, a: Text, b: Text, c: Text, d: Text }
+
+pub fn harvest() -> Harvest {
+  (mill, ann, bob) = (open_mill(), joined("ann"), joined("bob"))
+  a = mill.pressed([mill.accept(ann, "600"), mill.accept(bob, "400")], "180")
+  b = mill.pressed([mill.accept(ann, "500", "own")], "90")
+  c = mill.pressed([mill.accept(ann, "300"), mill.accept(bob, "700")], "171.5")
+  d = mill.pressed([mill.accept(bob, "200", "own")], "30")
+  expect mill.manager.set_tariff("2", "15").status() == 200
+  for id in [c, b, a] { expect mill.manager.settle(id).status() == 200 }
+  Harvest { mill, ann, bob, a, b, c, d }
+}
+
 pub fn Person.draw(self, batch: Str, slip: Str, grower: Person, liters: Str) -> Reply {
   body = "\{\"slip\":\"{slip}\",\"grower\":\"{grower.id}\",\"liters\":{liters}}"
   @client.post("/batches/{batch}/draws", body)
+}
+
+// A `pressing` of "" is left out.
+pub fn Person.collect(self, slip: Str, grower: Person, liters: Str, pressing: Str = "") -> Reply {
+  kind = if pressing == "" { "" } else { ",\"pressing\":\"{pressing}\"" }
+  body = "\{\"slip\":\"{slip}\",\"grower\":\"{grower.id}\",\"liters\":{liters}{kind}}"
+  @client.post("/collections", body)
 }
 
 pub fn Person.void(self, slip: Str) -> Reply {

@@ -1,6 +1,6 @@
 // The stored data. Its tables are private, so handlers can only reach them through the methods in
 // this module's parts.
-part access, batches, corrections, deliveries, draws, privacy, rules
+part access, batches, collections, corrections, deliveries, draws, privacy, rules
 
 import error
 import server/http
@@ -8,7 +8,7 @@ import server/saved_state { Tx }
 import server/store
 import ./roles { Role }
 import ./settlement { Load, Settlement, Share, Tariff }
-import ./units { Kg, LoadKg, Oil, max_loads }
+import ./units { Kg, Liters, LoadKg, Oil, max_loads }
 
 // Who recorded something, and when.
 pub data Stamp { by: Text, at: Moment }
@@ -21,6 +21,7 @@ pub type State {
   batches: store.Table<Text, Batch, store.InMemory, BatchIndexes> = store.Table(),
   draws: store.Table<DrawKey, Draw, store.InMemory, DrawIndexes> = store.Table(),
   drawn: store.Table<(Text, Text), Oil> = store.Table(),  // the draws' totals, by batch and grower
+  collections: store.Table<Text, Collection> = store.Table(),  // by slip
   corrections: store.Table<(Text, Text), Correction> = store.Table(),  // by batch and id
 }
 
@@ -36,7 +37,16 @@ pub State is saved_state.Stored {
 
   fn rules(before: State, after: State, edit tx: Tx) {
     // A new table won't compile until it's listed here.
-    State { tariff: _, deliveries: _, batches: _, draws: _, drawn: _, corrections: _ } = after
+    State {
+      tariff: _,
+      deliveries: _,
+      batches: _,
+      draws: _,
+      drawn: _,
+      collections: _,
+      corrections: _,
+    } = after
+
     tariff_rules(before, after, edit tx)
     delivery_rules(before, after, edit tx)
     batch_rules(before, after, edit tx)

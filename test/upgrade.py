@@ -116,6 +116,9 @@ def an_old_draw_keeps_its_slip():
     assert marta.items(f"{pool}/draws") == ann.items("/draws")
     assert marta.draw(pool, "d1", ann, 90) == 200
     assert marta.draw(pool, "d1", ann, 6) == (409, "slip_reused")
+    collection = {"slip": "d1", "grower": ann.id, "liters": 90}
+    assert marta.outcome("POST", "/collections", **collection) == (409, "slip_reused")
+    assert marta.send("GET", "/collections/d1")[0] == 404
     assert ann.owed() == 6
     assert marta.outcome("POST", "/draws/d1/void", reason="a typo") == 200
     assert ann.owed() == 96

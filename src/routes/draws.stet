@@ -3,7 +3,9 @@ import json { Json }
 import server/http { Request, Response }
 import server/verbs { Verbs }
 import /src/roles { Operator }
-import /src/state { Portion, database, Draw, Paging, Slip, Stamp, viewer_for, Voiding, writer_for }
+import /src/state {
+  check_not_voided, Portion, database, Draw, Paging, Slip, Stamp, viewer_for, Voiding, writer_for,
+}
 import /src/units { Oil }
 import ./grower { Grower }
 import ./paging { Page, PageSize }
@@ -45,7 +47,7 @@ fn record(operator: Operator, request: Request, id: Str, new: NewDraw) -> Respon
   // An idempotency key's stored reply calls the draw new, and knows nothing of a later void.
   database.read(request, state => {
     draw = state.find_draw(viewer_for(operator.caller), new.slip)
-    draw.check_not_voided()
+    check_not_voided(draw.voided)
     http.json_of(200, reply_for(new.slip, draw))
   })
 }

@@ -1,0 +1,69 @@
+// The routes for oil that's collected from several batches at once.
+import json { Json }
+import server/http { Request, Response }
+import server/verbs { Verbs }
+import /src/roles { Operator }
+import /src/state {
+  check_not_voided, Collection, database, Order, Pressing, Slip, Stamp, viewer_for, Voiding,
+  writer_for,
+}
+import /src/units { Liters, Oil }
+import ./grower { Grower }
+
+pub fn add_routes(edit router: http.Router<Text>) {
+  router.write("POST /collections", record)
+  router.read("GET /collections/:slip", show)
+}
+
+pub data PartReply { batch: Text, liters: Oil }
+
+pub data CollectionReply {
+  slip: Text,
+  grower: Text,
+  liters: Liters,
+  pressing: Pressing?,
+  recorded: Stamp,
+  voided: Voiding?,
+  parts: List<PartReply>,
+}
+
+pub CollectionReply is Json { writes_null = true }
+
+pub fn reply_for(slip: Str, collection: Collection) -> CollectionReply {
+  Order { grower, oil, pressing } = collection.order
+  CollectionReply {
+    slip,
+    grower,
+    liters: oil,
+    pressing,
+    recorded: collection.recorded,
+    voided: collection.voided,
+    parts: collection.parts.map(part => PartReply { batch: part.batch, liters: part.oil }),
+  }
+}
+
+// Several batches may owe more than one can hold, so this has no upper limit.
+type SomeLiters = Liters where it > 0, "must be more than 0"
+data NewCollection is Json { slip: Slip, grower: Text, liters: SomeLiters, pressing: Pressing? }
+
+fn record(operator: Operator, request: Request, new: NewCollection) -> Response {
+  order = Order { grower: new.grower, oil: new.liters, pressing: new.pressing }
+  response = database.write(request, operator.caller, (state, tx) => {
+    outcome = state.collect(tx, new.slip, order)
+    reply = reply_for(new.slip, state.collection(writer_for(tx), new.slip))
+    http.json_of(if outcome == :recorded { 201 } else { 200 }, reply)
+  })
+
+  if not response.is_repeat { return response }
+
+  // An idempotency key's stored reply calls the collection new, and knows nothing of a later void.
+  database.read(request, state => {
+    collection = state.collection(viewer_for(operator.caller), new.slip)
+    check_not_voided(collection.voided)
+    http.json_of(200, reply_for(new.slip, collection))
+  })
+}
+
+fn show(by: Grower, request: Request, slip: Str) -> CollectionReply {
+  database.read(request, state => reply_for(slip, state.collection(viewer_for(by.caller), slip)))
+}

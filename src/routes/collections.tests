@@ -1,0 +1,144 @@
+import tasks
+import server/scenarios { Reply, day, kill, start, wait }
+import /src/scenes { Harvest, Person, harvest, is_conflict, with_server }
+
+with scenarios
+
+fn parts_of(reply: Reply) -> List<(Text, Text)> {
+  List.filled_by(reply.int_at("parts.size"), at => {
+    (reply.text_at("parts.{at}.batch"), reply.json_at("parts.{at}.liters"))
+  })
+}
+
+// What they're owed from each of their batches.
+fn Person.debts(self) -> List<Text> {
+  balances = @client.get("/balances")
+  List.filled_by(balances.int_at("items.size"), at => balances.json_at("items.{at}.owed_liters"))
+}
+
+test "a collection empties the batches in the order that they were made" {
+  with_server(() => {
+    Harvest { mill, ann, a, b, c, .. } = harvest()
+    reply = mill.operator.collect("s1", ann, "200")
+    expect reply.status() == 201
+    expect parts_of(reply) == [(a, "96.000"), (b, "80.000"), (c, "24.000")]
+    expect reply.text_at("slip") == "s1" and reply.text_at("grower") == ann.id
+    expect reply.json_at("liters") == "200.000" and reply.text_at("recorded.by") == mill.operator.id
+    expect reply.json_at("pressing") == "null" and reply.json_at("voided") == "null"
+    expect ann.debts() == ["0.000", "0.000", "21.450"]
+
+    var from = ""
+    for (batch, liters) in parts_of(reply) {
+      page = ann.client.get("/draws?limit=1&from={from}")
+      expect page.int_at("items.size") == 1 and page.text_at("items.0.slip") == "s1"
+      expect page.text_at("items.0.batch") == batch and page.json_at("items.0.liters") == liters
+      if batch == c { expect page.json_at("next") == "null" } else { from = page.text_at("next") }
+    }
+
+    from_c = mill.operator.client.get("/batches/{c}/draws")
+    expect from_c.int_at("items.size") == 1 and from_c.json_at("items.0.liters") == "24.000"
+  })
+}
+
+test "a collection is refused if those batches owe less, and its slip stays free" {
+  with_server(() => {
+    Harvest { mill, ann, bob, a, c, .. } = harvest()
+    for (grower, liters, pressing, owed) in [
+      (ann, "221.451", "", "221.450"),
+      (ann, "141.451", "pooled", "141.450"),
+      (ann, "80.001", "own", "80.000"),
+      (bob, "1", "own", "0.000"),
+      (Person { ..bob, id: "nobody" }, "1", "", "0.000"),
+    ] {
+      refusal = mill.operator.collect("s1", grower, liters, pressing)
+      expect is_conflict(refusal, "overdraw") and refusal.contains(" {owed} liters")
+    }
+
+    expect mill.operator.draw(a, "d1", ann, "90").status() == 201
+    reply = mill.operator.collect("s1", ann, "10", "pooled")
+    expect reply.status() == 201 and reply.text_at("pressing") == "pooled"
+    expect parts_of(reply) == [(a, "6.000"), (c, "4.000")]
+
+    // A batch that has been emptied gives no part.
+    expect parts_of(mill.operator.collect("s2", ann, "1", "pooled")) == [(c, "1.000")]
+  })
+}
+
+test "a collection needs an amount, a slip and a kind of pressing that exists" {
+  with_server(() => {
+    Harvest { mill, ann, .. } = harvest()
+    otto = mill.operator
+    for liters in ["0", "-1", "0.0001"] { expect otto.collect("s1", ann, liters).status() == 400 }
+    for slip in ["", "s1 ", "a/b"] { expect otto.collect(slip, ann, "1").status() == 400 }
+    expect otto.collect("s1", ann, "1", "cold").status() == 400
+  })
+}
+
+test "a collection that's sent again keeps its parts, whatever has happened since" {
+  with_server(() => {
+    Harvest { mill, ann, bob, a, c, .. } = harvest()
+    otto = mill.operator
+    first = otto.collect("s1", ann, "200")
+    expect parts_of(otto.collect("s2", bob, "64")) == [(a, "64.000")]
+    expect mill.manager.close(a).status() == 200
+    expect otto.collect("s1", ann, "200").body == first.body
+    expect mill.manager.correct(c, `"yield_liters":271.5`).status() == 201
+    kill()
+    start([])
+    wait(day * 3)
+    again = mill.manager.collect("s1", ann, "200")
+    expect again.status() == 200 and again.body == first.body
+    expect ann.debts() == ["0.000", "0.000", "51.450"]
+  })
+}
+
+test "draws and collections share one series of slips" {
+  with_server(() => {
+    Harvest { mill, ann, bob, a, .. } = harvest()
+    otto = mill.operator
+    expect otto.collect("s1", ann, "200").status() == 201
+    expect is_conflict(otto.collect("s1", ann, "199"), "slip_reused")
+    expect is_conflict(otto.collect("s1", ann, "200", "pooled"), "slip_reused")
+    expect is_conflict(otto.collect("s1", bob, "200"), "slip_reused")
+    expect is_conflict(otto.draw(a, "s1", ann, "96"), "slip_reused")
+    expect is_conflict(mill.manager.void("s1"), "part_of_collection")
+
+    // Each of these would take just what the other did.
+    expect otto.collect("s2", bob, "5").status() == 201
+    expect is_conflict(otto.draw(a, "s2", bob, "5"), "slip_reused")
+    expect otto.draw(a, "d1", bob, "5").status() == 201
+    expect is_conflict(otto.collect("d1", bob, "5"), "slip_reused")
+    expect otto.client.get("/collections/d1").status() == 404
+
+    expect mill.manager.void("d1").status() == 200
+    expect is_conflict(otto.collect("d1", bob, "5"), "voided")
+  })
+}
+
+test "a collection is shown only to staff and to its grower" {
+  with_server(() => {
+    Harvest { mill, ann, bob, .. } = harvest()
+    expect ann.collect("s1", ann, "200").status() == 403
+    recorded = mill.operator.collect("s1", ann, "200")
+    for viewer in [ann, mill.operator] {
+      shown = viewer.client.get("/collections/s1")
+      expect shown.status() == 200 and shown.body == recorded.body
+    }
+
+    (hidden, unused) = (bob.client.get("/collections/s1"), bob.client.get("/collections/s2"))
+    expect hidden.status() == 404 and hidden.body == unused.body
+  })
+}
+
+test "simultaneous collections never add up to more than is owed, or count twice" {
+  with_server(() => {
+    Harvest { mill, ann, bob, .. } = harvest()
+    anns = tasks.map_index(20, i => mill.operator.collect("a{i}", ann, "50").status())
+    expect anns.count(status => status == 201) == 4 and anns.count(status => status == 409) == 16
+    expect ann.debts() == ["0.000", "0.000", "21.450"]
+
+    bobs = tasks.map_index(20, _ => mill.operator.collect("b", bob, "100").status())
+    expect bobs.count(status => status == 201) == 1 and bobs.count(status => status == 200) == 19
+    expect bob.debts() == ["0.000", "70.050"]
+  })
+}
