@@ -22,9 +22,22 @@ pub fn State.void_draw(edit self, tx: Tx, slip: Str, reason: Reason) {
 
   draw = error.found(@draws.get((slip, 0)))
   check_not_voided(draw.voided)
-  Portion { batch, grower, oil } = draw.portion
+  @record_void((slip, 0), Draw { ..draw, voided: Voiding { reason, recorded: stamp(tx) } })
+}
+
+// Cancels all of a collection's parts. It's refused if any of their batches is closed.
+pub fn State.void_collection(edit self, tx: Tx, slip: Str, reason: Reason) {
+  was = error.found(@collections.get(slip))
+  check_not_voided(was.voided)
+  voided = Collection { ..was, voided: Voiding { reason, recorded: stamp(tx) } }
+  for at, part in voided.parts { @record_void((slip, at), voided.draw_for(part)) }
+  @collections.put(slip, voided)
+}
+
+fn State.record_void(edit self, key: DrawKey, voided: Draw) {
+  Portion { batch, grower, oil } = voided.portion
   _ = @open_settlement(batch)
-  @draws.put((slip, 0), Draw { ..draw, voided: Voiding { reason, recorded: stamp(tx) } })
+  @draws.put(key, voided)
   @drawn.put((batch, grower), @drawn_by(batch, grower) - oil)
 }
 

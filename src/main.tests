@@ -39,14 +39,19 @@ fn set_up_grower(name: Str) -> Customer {
   expect manager.draw(batch, "{name}-1", grower, "1").status() == 201
   expect manager.draw(batch, "{name}-2", grower, "0.5").status() == 201
   expect manager.void("{name}-2").status() == 200
-  expect manager.collect("{name}-3", grower, "0.1").status() == 201
+  expect manager.collect("{name}-3", grower, "0.1", "pooled").status() == 201
+  expect manager.collect("{name}-4", grower, "0.1").status() == 201
+  expect manager.void_collection("{name}-4").status() == 200
   expect manager.correct(batch, `"yield_liters":3`).status() == 201
   expect manager.correct(batch, weights_json([(fruit[0], 2), (fruit[1], 4)])).status() == 201
   expect manager.settle(dry).status() == 200 and manager.close(dry).status() == 200
   Customer {
     people: [grower.client],
     staff: [manager.client, operator.client],
-    staff_only: ["/members/*", "/deliveries/:id/weight", "/batches/*", "/draws/:slip/void"],
+    staff_only: [
+      "/members/*", "/deliveries/:id/weight", "/batches/*", "/draws/:slip/void", "/collections",
+      "/collections/:slip/void",
+    ],
     refused: [
       (operator.client, "PUT /members/:id/role"),
       (operator.client, "PUT /members/:id/password"),
@@ -57,6 +62,7 @@ fn set_up_grower(name: Str) -> Customer {
       (operator.client, "POST /batches/:id/close"),
       (operator.client, "POST /batches/:id/corrections"),
       (operator.client, "POST /draws/:slip/void"),
+      (operator.client, "POST /collections/:slip/void"),
     ],
     leavers: [(spare, spare.new_request("POST", "/logout", ""))],
   }

@@ -118,6 +118,10 @@ pub fn Person.void(self, slip: Str) -> Reply {
   @client.post("/draws/{slip}/void", `{"reason":"a typing mistake"}`)
 }
 
+pub fn Person.void_collection(self, slip: Str) -> Reply {
+  @client.post("/collections/{slip}/void", `{"reason":"a typing mistake"}`)
+}
+
 // `changes` is JSON for the members that follow the reason.
 pub fn Person.correct(self, batch: Str, changes: Str) -> Reply {
   @client.post("/batches/{batch}/corrections", "\{\"reason\":\"a misreading\",{changes}}")

@@ -142,3 +142,113 @@ test "simultaneous collections never add up to more than is owed, or count twice
     expect bob.debts() == ["0.000", "70.050"]
   })
 }
+
+// ## Voiding
+
+test "a manager voids a whole collection, which lets its batches be corrected" {
+  with_server(() => {
+    Harvest { mill, ann, a, c, .. } = harvest()
+    (otto, marta) = (mill.operator, mill.manager)
+    first = otto.collect("s1", ann, "200")
+    expect is_conflict(marta.correct(c, `"yield_liters":90`), "overdraw")
+    expect otto.void_collection("s1").status() == 403
+    expect marta.client.post("/collections/s1/void", `{"reason":" "}`).status() == 400
+    voided = marta.void_collection("s1")
+    expect voided.status() == 200 and parts_of(voided) == parts_of(first)
+    expect voided.text_at("voided.reason") == "a typing mistake"
+    expect ann.client.get("/collections/s1").body == voided.body
+    draws = ann.client.get("/draws")
+    expect draws.int_at("items.size") == 3
+    for at in 0..3 {
+      expect draws.json_at("items.{at}.voided") == voided.json_at("voided")
+    }
+
+    expect marta.correct(c, `"yield_liters":90`).status() == 201
+    expect is_conflict(otto.collect("s1", ann, each("200", "1")), "voided")
+    expect is_conflict(otto.draw(a, "s1", ann, "96"), "voided")
+    expect is_conflict(marta.void_collection("s1"), "voided")
+    expect is_conflict(marta.void("s1"), "part_of_collection")
+    expect ann.debts() == ["96.000", "80.000", "22.950"]
+  })
+}
+
+test "no part of a collection is voided once any of its batches is closed" {
+  with_server(() => {
+    Harvest { mill, ann, bob, a, b, .. } = harvest()
+    first = mill.operator.collect("s1", ann, "200")
+    expect mill.operator.collect("s2", bob, "64").status() == 201
+    expect mill.manager.close(each(copy a, copy b)).status() == 200
+    expect is_conflict(mill.manager.void_collection("s1"), "closed")
+    expect ann.client.get("/collections/s1").body == first.body
+    expect ann.debts() == ["0.000", "0.000", "21.450"]
+  })
+}
+
+test "a draw can't be voided as a collection" {
+  with_server(() => {
+    Harvest { mill, ann, a, .. } = harvest()
+    expect mill.operator.draw(a, "d1", ann, "90").status() == 201
+    for slip in ["d1", "unused"] { expect mill.manager.void_collection(slip).status() == 404 }
+    expect ann.owed() == "6.000"
+  })
+}
+
+test "a collection that's sent again under its idempotency key doesn't pass for a new one" {
+  with_server(() => {
+    Harvest { mill, ann, .. } = harvest()
+    otto = Person {
+      ..mill.operator,
+      client: mill.operator.client.with_header("idempotency-key", "k"),
+    }
+
+    (first, again) = (otto.collect("s1", ann, "200"), otto.collect("s1", ann, "200"))
+    expect (first.status(), again.status()) == (201, 200) and again.body == first.body
+    expect mill.manager.void_collection("s1").status() == 200
+    expect is_conflict(otto.collect("s1", ann, "200"), "voided")
+  })
+}
+
+// ## Races and faults
+
+test "a void, a close and a draw at once leave a collection whole" {
+  with_server(() => {
+    Harvest { mill, ann, a, b, .. } = harvest()
+    expect mill.operator.collect("s1", ann, "200").status() == 201
+    replies = simulate(only: [], () => tasks.map_index(3, i => match i {
+      0 => mill.manager.void_collection("s1")
+      1 => mill.owner.close(b)
+      else => mill.operator.draw(a, "d1", ann, "96")
+    }))
+
+    outcome = (replies.map(reply => reply.status()), ann.debts())
+    expect outcome == ([409, 200, 409], ["0.000", "0.000", "21.450"])
+      or outcome == ([200, 409, 409], ["96.000", "80.000", "45.450"])
+      or outcome == ([200, 409, 201], ["0.000", "80.000", "45.450"])
+  })
+}
+
+test "whatever fails, a collection is recorded whole or not at all" {
+  set_time_limit(5m)
+  with_server(() => {
+    Harvest { mill, ann, .. } = harvest()
+    replies = simulate(() => tasks.map_index(2, _ => mill.operator.collect("s1", ann, "200")))
+    is_saved = ann.client.get("/collections/s1").status() == 200
+    expect is_saved or not replies.any(reply => reply.end is :status(200 | 201))
+    expect ann.client.get("/draws").int_at("items.size") == if is_saved { 3 } else { 0 }
+    expect mill.operator.collect("s1", ann, "200").status() == if is_saved { 200 } else { 201 }
+    expect ann.debts() == ["0.000", "0.000", "21.450"]
+  })
+}
+
+test "whatever fails, a collection is voided whole or not at all" {
+  set_time_limit(5m)
+  with_server(() => {
+    Harvest { mill, ann, .. } = harvest()
+    expect mill.operator.collect("s1", ann, "200").status() == 201
+    reply = simulate(() => mill.manager.void_collection("s1"))
+    is_voided = ann.client.get("/collections/s1").json_at("voided") != "null"
+    expect is_voided or reply.end is not :status(200)
+    expect mill.manager.void_collection("s1").status() == if is_voided { 409 } else { 200 }
+    expect ann.debts() == ["96.000", "80.000", "45.450"]
+  })
+}

@@ -11,11 +11,13 @@ import /src/state {
 }
 import /src/units { LoadKg, Oil, max_loads }
 import ./batches { SettlementReply }
+import ./collections
 import ./draws
 import ./paging { Page, PageSize }
 
 pub fn add_routes(edit router: http.Router<Text>) {
   router.write("POST /draws/:slip/void", void)
+  router.write("POST /collections/:slip/void", void_collection)
   router.read("GET /batches/:id/corrections", list)
 
   // This has room for a new weight for each delivery of the largest batch.
@@ -31,6 +33,13 @@ fn void(manager: Manager, request: Request, slip: Str, new: NewVoiding) -> Respo
   database.write(request, manager, (state, tx) => {
     state.void_draw(tx, slip, new.reason)
     http.json_of(200, draws.reply_for(slip, state.find_draw(writer_for(tx), slip)))
+  })
+}
+
+fn void_collection(manager: Manager, request: Request, slip: Str, new: NewVoiding) -> Response {
+  database.write(request, manager, (state, tx) => {
+    state.void_collection(tx, slip, new.reason)
+    http.json_of(200, collections.reply_for(slip, state.collection(writer_for(tx), slip)))
   })
 }
 
