@@ -24,7 +24,8 @@ fn set_up_grower(name: Str) -> Customer {
   (grower, spare) = (logged_in(name), logged_in(name).client)
   mill = Mill { owner: logged_in("olga"), manager, operator }
   expect manager.appoint(grower, "grower").status() == 200
-  _ = grower.deliver("own")
+  waiting = grower.deliver("pooled")
+  expect grower.client.put("/deliveries/{waiting}/pressing", `{"pressing":"own"}`).status() == 200
 
   // The operator's part comes first, since the access test can only try a request that works once
   // as someone whom the set-up is done with.

@@ -198,6 +198,33 @@ fn State.entitled(self, batch: Str, grower: Str) -> Oil {
   found.settlement()?.oil_for(grower) else 0
 }
 
+// A collection's type says that its parts add up, and these tie each part to its draw.
+fn collection_rules(before: State, after: State, edit tx: Tx) {
+  stays_on_record = after.collections.all_changes(before.collections, (slip, was, now) => {
+    earlier = was else return not before.draws.has((slip, 0))
+    now is some(collection) and Collection { ..collection, voided: none } == earlier
+  })
+
+  tx.guard_rule("a collection takes an unused slip, and stays on record", stays_on_record)
+
+  // This can be broken from either side.
+  is_whole = after.draws.all_changes(before.draws, ((slip, at), _, now) => {
+    after.collections.read(slip, collection => collection.draw_at(at) == now) else (at == 0)
+  })
+    and after.collections.all_changes(before.collections, (slip, _, now) => {
+      collection = now else return false
+      for at in 0..collection.parts.size {
+        if after.draws.get((slip, at)) != collection.draw_at(at) { return false }
+      }
+
+      true
+    })
+
+  tx.guard_rule("a collection's parts are recorded and voided together", is_whole)
+}
+
+fn Collection.draw_at(self, at: Int) -> Draw? { @draw_for(try @parts.get(at)) }
+
 fn closing_rules(before: State, after: State, edit tx: Tx) {
   closes_when_collected = after.batches.all_changes(before.batches, (id, _, now) => {
     some(:closed(settled)) = now?.stage else return true

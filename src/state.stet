@@ -52,6 +52,7 @@ pub State is saved_state.Stored {
     batch_rules(before, after, edit tx)
     settlement_rules(before, after, edit tx)
     draw_rules(before, after, edit tx)
+    collection_rules(before, after, edit tx)
     closing_rules(before, after, edit tx)
     correction_rules(before, after, edit tx)
     yield_rules(before, after, edit tx)

@@ -323,3 +323,94 @@ test "no settling or correction leaves more liters than kilograms" {
     }
   }
 }
+
+// Ann is owed 96 liters from each of the batches "b" and "c".
+fn two_pools() -> State {
+  var state = pool_at(:settled(divided(180)))
+  state.batches.put("c", Batch { kind: :pooled, created: stamped, stage: :settled(divided(180)) })
+  state
+}
+
+fn anns_collection(from_b: Oil, from_c: Oil) -> Collection {
+  Collection {
+    order: Order { grower: "ann", oil: Liters(from_b) + from_c, pressing: none },
+    parts: [Part { batch: "b", oil: from_b }, Part { batch: "c", oil: from_c }],
+    recorded: stamped,
+  }
+}
+
+// Saves these parts of a collection as draws under "s1", or voids them if it's voided.
+fn State.force_parts(edit self, collection: Collection, places: [Int]) {
+  for at in places {
+    draw = collection.draw_for(collection.parts[at])
+    if draw.voided is none {
+      @record_draw(("s1", at), draw)
+    } else {
+      @record_void(("s1", at), draw)
+    }
+  }
+}
+
+const together = "a collection's parts are recorded and voided together"
+
+test "a collection's parts are recorded together" {
+  (before, collection) = (two_pools(), anns_collection(96, 4))
+  expect broken_rule(before, "otto", :operator, state => state.force_parts(collection, [0, 1]))
+    == together
+
+  cases: List<(Collection, List<Int>, Text?)> = [
+    (collection, [0, 1], none),
+    (collection, [0], together),
+    (collection, [1], together),
+    (collection, [], together),
+    (anns_collection(95, 5), [0, 1], together),
+  ]
+  for (drawn, places, broken) in cases {
+    expect broken_rule(before, "otto", :operator, state => {
+      state.collections.put("s1", collection)
+      state.force_parts(drawn, places)
+    }) == broken
+  }
+}
+
+fn pools_with_collection() -> State {
+  var state = two_pools()
+  state.collections.put("s1", anns_collection(90, 4))
+  state.force_parts(anns_collection(90, 4), [0, 1])
+  state
+}
+
+test "a collection's parts are voided together, and it gains no more" {
+  before = pools_with_collection()
+  voided = Collection {
+    ..anns_collection(90, 4),
+    voided: Voiding { reason: "why", recorded: stamped },
+  }
+
+  expect broken_rule(before, "marta", :manager, state => state.force_parts(voided, [0])) == together
+  expect broken_rule(before, "marta", :manager, state => state.record_draw(("s1", 2), draw_of(1)))
+    == together
+
+  for count in 0..=2 {
+    expect broken_rule(before, "marta", :manager, state => {
+      state.collections.put("s1", voided)
+      state.force_parts(voided, [0, 1][..count])
+    }) == if count == 2 { none } else { some(together) }
+  }
+}
+
+test "a collection takes an unused slip, and stays on record" {
+  (before, rule) =
+    (pools_with_collection(), "a collection takes an unused slip, and stays on record")
+  pooled = Order { grower: "ann", oil: 94, pressing: :pooled }
+  expect broken_rule(before, "marta", :manager, state => state.collections.remove("s1")) == rule
+  expect broken_rule(before, "marta", :manager, state => {
+    state.collections.put("s1", Collection { ..anns_collection(90, 4), order: pooled })
+  }) == rule
+
+  // This would make a draw into a collection.
+  parts: List<Part> = [Part { batch: "b", oil: 94 }]
+  expect broken_rule(pool_with_draw(94), "marta", :manager, state => {
+    state.collections.put("s1", Collection { order: pooled, parts, recorded: stamped })
+  }) == rule
+}
