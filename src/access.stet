@@ -260,3 +260,11 @@ pub fn State.collection(self, viewer: Viewer, slip: Str) -> Collection {
   if not viewer.sees(collection.order.grower) { fail error.not_found() }
   collection
 }
+
+// ## Totals
+
+pub fn State.account(self, viewer: Viewer, grower: Text?) -> Account {
+  claim succeeds == viewer.may_ask_for(grower)
+
+  @account_of(viewer.grower_to_list(grower))
+}

@@ -18,6 +18,7 @@ import ./routes/corrections
 import ./routes/deliveries
 import ./routes/draws
 import ./routes/tariff
+import ./routes/totals
 import ./state { database }
 
 // No request makes anyone an owner.
@@ -32,6 +33,7 @@ fn add_routes(edit router: http.Router<Text>) {
   draws.add_routes(edit router)
   collections.add_routes(edit router)
   corrections.add_routes(edit router)
+  totals.add_routes(edit router)
   router.health("/healthz", () => true)
 }
 

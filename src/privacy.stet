@@ -52,19 +52,45 @@ pub fn others_delivery_changes_no_reply(
   proof_only(identical(before, after))
 }
 
-pub type Listing = deliveries(DeliveryStatus?) | balances | draws
+// The same holds for someone else's collection, whichever slip they ask about.
+pub fn others_collection_changes_no_reply(
+  edit state: State,
+  tx: Tx,
+  asked_slip: Str,
+  hidden_slip: Str,
+  hidden: Collection?,
+) -> ProofOnly<Bool> fails nothing {
+  claim result
+
+  is_theirs = state.collections.get(hidden_slip)?.order.grower == tx.user_id
+    or hidden?.order.grower == tx.user_id
+  if tx.role >= 1 or is_theirs { return proof_only(true) }
+
+  before = outcome(() => state.collection(writer_for(tx), asked_slip))
+  match hidden {
+    some(collection) => state.collections.put(hidden_slip, collection)
+    none => state.collections.remove(hidden_slip)
+  }
+
+  after = outcome(() => state.collection(writer_for(tx), asked_slip))
+  proof_only(identical(before, after))
+}
+
+pub type Listing = deliveries(DeliveryStatus?) | balances | draws | account
 
 fn list(state: State, viewer: Viewer, listing: Listing, grower: Text?, paging: Paging) -> Bool {
   match listing {
     :deliveries(status) => _ = state.list_deliveries(viewer, grower, status, paging)
     :balances => _ = state.list_balances(viewer, grower, paging)
     :draws => _ = state.list_draws(viewer, grower, paging)
+    :account => _ = state.account(viewer, grower)
   }
 
   true
 }
 
-// Whether a list is refused, and in what words, doesn't depend on anything that's stored.
+// Whether a list or an account is refused, and in what words, doesn't depend on anything that's
+// stored.
 pub fn records_change_no_refusal_of_a_list(
   one: State,
   another: State,

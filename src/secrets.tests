@@ -30,6 +30,8 @@ fn set_scene() -> Scene {
   expect mill.operator.record_yield(unsettled, "17").status() == 200
   expect mill.operator.draw(shared_pool, "anns-1", ann, "5").status() == 201
   expect mill.operator.draw(shared_pool, "bos-1", bo, "3").status() == 201
+  expect mill.operator.collect("anns-3", ann, "2").status() == 201
+  expect mill.operator.collect("bos-2", bo, "2").status() == 201
   (weighed, unweighed) = (mill.accept(ann, "45"), ann.deliver("pooled"))
   Scene {
     mill,
@@ -52,6 +54,8 @@ fn Scene.pry(self) {
     _ = @bo.client.delete("/deliveries/{id}")
   }
 
+  for slip in ["anns-1", "anns-2", "anns-3"] { _ = @bo.client.get("/collections/{slip}") }
+  _ = @bo.client.get("/account?grower={@ann.id}")
   _ = @bo.deliver("own")
   for client in [@bo.client, anonymous()] {
     _ = client.post("/password", `{"old_password":"a wrong guess","password":"green olives"}`)
@@ -115,6 +119,16 @@ test "nobody else in a pool can tell that Ann has collected" {
 test "nobody else in a pool can tell that Ann's draw was voided" {
   set_time_limit(5m)
   expect_hidden(scene => scene.mill.manager.void("anns-1"))
+}
+
+test "no other grower can tell that Ann has collected from several batches" {
+  set_time_limit(5m)
+  expect_hidden(scene => scene.mill.operator.collect("anns-2", scene.ann, "80"))
+}
+
+test "no other grower can tell that Ann's collection was voided" {
+  set_time_limit(5m)
+  expect_hidden(scene => scene.mill.manager.void_collection("anns-3"))
 }
 
 // The pool weighs what it did, so Bo's share stays the same.

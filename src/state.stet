@@ -1,6 +1,6 @@
 // The stored data. Its tables are private, so handlers can only reach them through the methods in
 // this module's parts.
-part access, batches, collections, corrections, deliveries, draws, privacy, rules
+part access, batches, collections, corrections, deliveries, draws, privacy, rules, totals
 
 import error
 import server/http
