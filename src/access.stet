@@ -268,3 +268,10 @@ pub fn State.account(self, viewer: Viewer, grower: Text?) -> Account {
 
   @account_of(viewer.grower_to_list(grower))
 }
+
+pub fn State.stock(self, viewer: Viewer) -> Stock {
+  claim succeeds == viewer.is_staff
+
+  viewer.check_staff()
+  @whole_stock()
+}

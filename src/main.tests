@@ -51,7 +51,7 @@ fn set_up_grower(name: Str) -> Customer {
     staff: [manager.client, operator.client],
     staff_only: [
       "/members/*", "/deliveries/:id/weight", "/batches/*", "/draws/:slip/void", "/collections",
-      "/collections/:slip/void",
+      "/collections/:slip/void", "/stock", "/stock/owed",
     ],
     refused: [
       (operator.client, "PUT /members/:id/role"),

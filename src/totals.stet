@@ -29,3 +29,34 @@ fn State.account_of(self, grower: Str) -> Account {
 
   account
 }
+
+// `unsettled` is the yield of the batches that are only pressed, and is in none of the others.
+pub data Stock {
+  pressed: Liters = 0,
+  fees: Liters = 0,
+  drawn: Liters = 0,
+  owed: Liters = 0,
+  unsettled: Liters = 0,
+}
+
+fn State.whole_stock(self) -> Stock {
+  var stock = Stock {}
+  for row in @batches.all() {
+    (id, batch) = (row.key(), row.value())
+    match batch.stage {
+      :loaded => {}
+      :pressed(oil) => stock.unsettled += oil
+      :settled(settled) | :closed(settled) => {
+        stock.pressed += settled.pressed
+        stock.fees += settled.fee
+        for grower, share in settled.shares {
+          drawn = @drawn_by(id, grower)
+          stock.drawn += drawn
+          stock.owed += share.oil - drawn
+        }
+      }
+    }
+  }
+
+  stock
+}

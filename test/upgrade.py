@@ -109,7 +109,7 @@ def a_new_owner_outranks_the_old_ones():
         assert member.send("GET", "/balances")[0] == 401
 
 
-def an_old_draw_keeps_its_slip():
+def an_old_draw_keeps_its_slip_and_counts_in_the_totals():
     marta, ann = map(Person, ["marta", "ann"])
     pool = marta.batch("settled")
     assert [(draw["slip"], draw["liters"]) for draw in ann.items("/draws")] == [("d1", 90)]
@@ -120,8 +120,14 @@ def an_old_draw_keeps_its_slip():
     assert marta.outcome("POST", "/collections", **collection) == (409, "slip_reused")
     assert marta.send("GET", "/collections/d1")[0] == 404
     assert ann.owed() == 6
+    assert ann.send("GET", "/account")[1]["owed_liters"] == 131.45
+    stock = marta.send("GET", "/stock")[1]
+    assert (stock["drawn_liters"], stock["owed_liters"]) == (90, 301.5)
+    owed = [(one["name"], one["owed_liters"]) for one in marta.items("/stock/owed")]
+    assert owed == [("ann", 131.45), ("bob", 170.05)]
     assert marta.outcome("POST", "/draws/d1/void", reason="a typo") == 200
     assert ann.owed() == 96
+    assert ann.send("GET", "/account")[1]["owed_liters"] == 221.45
 
 
 with old_mill("corrected"):
@@ -132,4 +138,4 @@ with old_mill("closed"):
 with old_mill("recovered", OWNER_NAME="oscar", OWNER_PASSWORD="oscar password"):
     a_new_owner_outranks_the_old_ones()
 with old_mill("drawn", "store_with_a_draw"):
-    an_old_draw_keeps_its_slip()
+    an_old_draw_keeps_its_slip_and_counts_in_the_totals()
