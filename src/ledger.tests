@@ -39,6 +39,18 @@ pub data Batch {
 
 pub data Voiding { reason: Text }
 pub data Draw is Json { slip: Text, batch: Text, grower: Text, liters: Amount, voided: Voiding? }
+pub data Part { batch: Text, liters: Amount }
+
+// A step's has no parts yet.
+pub data Collection is Json {
+  slip: Text,
+  grower: Text,
+  liters: Amount,
+  pressing: Pressing?,
+  parts: List<Part> = [],
+  voided: Voiding? = none,
+}
+
 pub data Weights { delivery: Text, accepted_kg: Amount, rejected_kg: Amount }
 
 pub data Correction is Json {
@@ -61,6 +73,8 @@ pub type Step =
   | settle(batch: Text)
   | draw(Draw)
   | void(slip: Text)
+  | collect(Collection)
+  | void_collection(slip: Text)
   | correct(batch: Text, correction: Correction)
   | close(batch: Text)
 
@@ -68,7 +82,8 @@ pub data Ledger {
   tariff: Tariff? = none,
   deliveries: List<Delivery> = [],  // oldest first
   batches: List<Batch> = [],
-  draws: List<Draw> = [],
+  draws: List<Draw> = [],  // including the collections' parts
+  collections: List<Collection> = [],
 }
 
 // ## What follows from the records
@@ -132,6 +147,18 @@ pub fn Ledger.owed(self, batch: Batch, grower: Str) -> Amount {
   shares = @settlement(batch)?.shares else []
   entitled = shares.first_where(share => share.grower == grower)?.entitled_liters else 0
   entitled - @drawn(batch.id, grower)
+}
+
+pub fn Ledger.batches_of(self, pressing: Pressing?) -> List<Batch> {
+  @batches.filter(batch => pressing is none or @fruit_in(batch.id)[0].pressing == pressing)
+}
+
+pub fn Ledger.owed_in_all(self, grower: Str, pressing: Pressing? = none) -> Amount {
+  @batches_of(pressing).sum(batch => @owed(batch, grower))
+}
+
+pub fn Ledger.collection(self, slip: Str) -> Collection? {
+  @collections.first_where(collection => collection.slip == slip)
 }
 
 pub fn Ledger.batch(self, id: Str) -> edit Batch {
@@ -216,6 +243,8 @@ fn Ledger.attempt(edit self, step: Step, new_id: Str) -> Int {
     }
     :draw(draw) => @draw(draw)
     :void(slip) => @void(slip)
+    :collect(asked) => @collect(asked)
+    :void_collection(slip) => @void_collection(slip)
     :correct(id, correction) => @correct(id, correction)
     :close(id) => {
       if not @is_open(id) { return 409 }
@@ -249,6 +278,7 @@ fn Ledger.load(edit self, batch: Str, ids: [Text]) -> Bool {
 
 fn Ledger.draw(edit self, draw: Draw) -> Int {
   if draw.liters == 0 { return 400 }
+  if @collection(draw.slip) is not none { return 409 }
   if @draws.has(draw) { return 200 }
   if @draws.any(earlier => earlier.slip == draw.slip) or not @is_open(draw.batch) { return 409 }
   @draws.push(draw)
@@ -256,9 +286,42 @@ fn Ledger.draw(edit self, draw: Draw) -> Int {
 }
 
 fn Ledger.void(edit self, slip: Str) -> Int {
+  if @collection(slip) is not none { return 409 }
   at = @draws.find_where(draw => draw.slip == slip) else return 404
   if @draws[at].voided is not none or not @is_open(@draws[at].batch) { return 409 }
   @draws[at].voided = Voiding { reason: "a typing mistake" }
+  200
+}
+
+fn Ledger.collect(edit self, asked: Collection) -> Int {
+  Collection { slip, grower, liters, pressing, .. } = asked
+  if liters == 0 { return 400 }
+  if @collections.any(earlier => Collection { ..earlier, parts: [] } == asked) { return 200 }
+  if @draws.any(draw => draw.slip == slip) or liters > @owed_in_all(grower, pressing) { return 409 }
+  var parts = List<Part>()
+  for batch in @batches_of(pressing) {
+    part = min(@owed(batch, grower), liters - parts.sum(earlier => earlier.liters))
+    if part == 0 { continue }
+    parts.push(Part { batch: batch.id, liters: part })
+    @draws.push(Draw { slip, batch: batch.id, grower, liters: part, voided: none })
+  }
+
+  @collections.push(Collection { ..asked, parts })
+  201
+}
+
+fn Ledger.void_collection(edit self, slip: Str) -> Int {
+  was = @collection(slip) else return 404
+  if was.voided is not none or was.parts.any(part => @batch(part.batch).is_closed) { return 409 }
+  voiding = Voiding { reason: "a typing mistake" }
+  for edit collection in @collections {
+    if collection.slip == slip { collection.voided = voiding }
+  }
+
+  for edit draw in @draws {
+    if draw.slip == slip { draw.voided = voiding }
+  }
+
   200
 }
 

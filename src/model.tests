@@ -2,7 +2,7 @@
 import random { Rng }
 import server/scenarios { kill, start }
 import ./ledger {
-  Amount, Batch, Correction, Draw, Ledger, Percent, Pressing, Step, Tariff, Weights,
+  Amount, Batch, Collection, Correction, Draw, Ledger, Percent, Pressing, Step, Tariff, Weights,
 }
 import ./scenes { with_server }
 import ./season { Season }
@@ -26,6 +26,8 @@ type Action =
   | draw(SlipNumber, Grower, Milliliters)
   | draw_the_rest(SlipNumber, Grower)
   | void(SlipNumber)
+  | collect(SlipNumber, Grower, Milliliters)
+  | void_collection(SlipNumber)
   | correct_yield(Milliliters)
   | close
   | crash
@@ -71,6 +73,9 @@ test "the server agrees with the ledger about one batch" (
           _ = playing.play(draw_of("{slip}", batch, growers[who], owed))
         }
         :void(slip) => _ = playing.play(:void("{slip}"))
+        :collect(slip, who, amount) =>
+          _ = playing.play(collection_of("{slip}", growers[who], Amount.units(amount), none))
+        :void_collection(slip) => _ = playing.play(:void_collection("{slip}"))
         :correct_yield(amount) =>
           _ = playing.play(:correct(batch, Correction { yield_liters: Amount.units(amount) }))
         :close => _ = playing.play(:close(batch))
@@ -84,6 +89,10 @@ test "the server agrees with the ledger about one batch" (
 
 fn draw_of(slip: Str, batch: Str, grower: Str, liters: Amount) -> Step {
   :draw(Draw { slip, batch, grower, liters, voided: none })
+}
+
+fn collection_of(slip: Str, grower: Str, liters: Amount, pressing: Pressing?) -> Step {
+  :collect(Collection { slip, grower, liters, pressing })
 }
 
 // ## A season
@@ -165,11 +174,23 @@ fn some_draw(edit rng: Rng, books: Ledger, growers: [Text]) -> Step? {
   draw_of("{rng.below(60)}", batch.id, grower, Amount.units(milliliters))
 }
 
+fn some_collection(edit rng: Rng, books: Ledger, growers: [Text]) -> Step? {
+  if rng.chance(0.2) and rng.choice(books.collections) is some(earlier) {
+    return collection_of(earlier.slip, earlier.grower, earlier.liters, earlier.pressing)
+  }
+
+  pressing = if rng.chance(0.4) { some(some_pressing(edit rng)) } else { none }
+  grower = try growers.max_by(one => books.batches.count(batch => books.owed(batch, one) > 0))
+  owed = books.owed_in_all(grower, pressing).units
+  milliliters = try rng.choice([owed, owed + 1, rng.between(0, owed), rng.between(owed / 2, owed)])
+  collection_of("{rng.below(60)}", grower, Amount.units(milliliters), pressing)
+}
+
 // Returns none if there's nothing yet for the step that it chose to act on.
 fn some_step(edit rng: Rng, books: Ledger, growers: [Text]) -> Step? {
   unweighed = books.deliveries.filter(one => one.accepted_kg is none).map(one => one.id)
   delivery = pick(edit rng, unweighed, books.deliveries.map(one => one.id))
-  match rng.below(28) {
+  match rng.below(32) {
     0..=3 => :deliver(try rng.choice(growers), some_pressing(edit rng))
     4 => :withdraw(try delivery)
     5 => :choose(try delivery, some_pressing(edit rng))
@@ -188,11 +209,13 @@ fn some_step(edit rng: Rng, books: Ledger, growers: [Text]) -> Step? {
       batch = try some_batch(edit rng, books, "settled")
       :correct(batch.id, some_correction(edit rng, books, batch.id))
     }
+    27..=29 => some_collection(edit rng, books, growers)
+    30 => :void_collection((try rng.choice(books.draws)).slip)
     else => :close((try some_batch(edit rng, books, "settled")).id)
   }
 }
 
-const season_steps = 300
+const season_steps = 350
 
 test "the server agrees with the ledger about a whole season" (seed: u64) {
   set_time_limit(5m)
@@ -231,6 +254,11 @@ test "generated seasons take each kind of step, and are refused each that can be
       }
     }
 
+    for collection in books.collections.filter(one => one.parts.size > 1) {
+      seen.add(if collection.voided is none { "several parts" } else { "several parts voided" })
+      if collection.pressing is not none { seen.add("several parts of one kind") }
+    }
+
     anns = books.batches.filter(batch => books.fruit_in(batch.id).any(one => one.grower == "ann"))
     if Set.of(anns.filter_map(batch => batch.tariff?.cap_percent.units)).size > 1 {
       seen.add("one grower under two tariffs")
@@ -259,6 +287,12 @@ test "generated seasons take each kind of step, and are refused each that can be
     "draw 409",
     "void 200",
     "void 409",
+    "collect 201",
+    "collect 200",
+    "collect 409",
+    "void_collection 200",
+    "void_collection 404",
+    "void_collection 409",
     "correct 201",
     "correct 409",
     "close 200",
@@ -269,6 +303,9 @@ test "generated seasons take each kind of step, and are refused each that can be
     "new weights",
     "new tariff",
     "one grower under two tariffs",
+    "several parts",
+    "several parts voided",
+    "several parts of one kind",
   ] {
     expect seen.has(wanted)
   }

@@ -2,7 +2,8 @@
 import json { Json }
 import server/scenarios { Reply }
 import ./ledger {
-  Amount, Correction, Delivery, Draw, Ledger, Pressing, Settlement, Step, Tariff, Weights,
+  Amount, Collection, Correction, Delivery, Draw, Ledger, Pressing, Settlement, Step, Tariff,
+  Weights,
 }
 import ./scenes { Mill, Person, joined, open_mill, with_server }
 
@@ -18,6 +19,10 @@ pub fn Season.play(edit self, step: Step) -> Int {
   creates = reply.status() == 201 and step is :deliver(_, _) | :load(_)
   expected = @books.apply(step, if creates { reply.text_at("id") } else { "none" })
   expect (step, reply.status()) == (step, expected)
+  if expected < 300 and step is :collect(Collection { slip, .. }) | :void_collection(slip) {
+    expect json.decode<Collection>(reply.body) == @books.collection(slip)
+  }
+
   expected
 }
 
@@ -43,9 +48,15 @@ fn Season.send(self, step: Step) -> Reply {
     :record_yield(id, liters) => operator.record_yield(id, "{liters}")
     :set_tariff(tariff) => manager.client.put("/tariff", json.encode(tariff))
     :settle(id) => manager.settle(id)
-    :draw(draw) =>
-      operator.till_for(draw).draw(draw.batch, draw.slip, @grower(draw.grower), "{draw.liters}")
+    :draw(draw) => operator.till_for(draw.slip, "{draw.batch}-{draw.grower}-{draw.liters}")
+      .draw(draw.batch, draw.slip, @grower(draw.grower), "{draw.liters}")
     :void(slip) => manager.void(slip)
+    :collect(Collection { slip, grower, liters, pressing, .. }) => {
+      kind = pressing?.name else ""
+      till = operator.till_for(slip, "{kind}-{grower}-{liters}")
+      till.collect(slip, @grower(grower), "{liters}", kind)
+    }
+    :void_collection(slip) => manager.void_collection(slip)
     :correct(id, correction) =>
       manager.client.post("/batches/{id}/corrections", json.encode(correction))
     :close(id) => manager.close(id)
@@ -53,9 +64,9 @@ fn Season.send(self, step: Step) -> Reply {
 }
 
 // About half of the slips are sent under an idempotency key, which should make no difference.
-fn Person.till_for(self, draw: Draw) -> Person {
-  if draw.slip[draw.slip.size - 1] % 2 == 0 { return self }
-  key = "{draw.slip}-{draw.batch}-{draw.grower}-{draw.liters}"
+fn Person.till_for(self, slip: Str, details: Str) -> Person {
+  if slip[slip.size - 1] % 2 == 0 { return self }
+  key = "{slip}-{details}"
   Person { ..self, client: @client.with_header("idempotency-key", key) }
 }
 
@@ -109,6 +120,56 @@ pub fn Season.compare_balances(self) {
   for grower in @growers {
     expect grower.list<Balance>("/balances") == balances_of(@books, grower.id)
   }
+
+  @compare_totals()
+}
+
+data Account is Json {
+  accepted_kg: Amount,
+  entitled_liters: Amount,
+  drawn_liters: Amount,
+  owed_liters: Amount,
+  owed_own_liters: Amount,
+  owed_pooled_liters: Amount,
+}
+
+data Stock is Json {
+  yield_liters: Amount,
+  fee_liters: Amount,
+  drawn_liters: Amount,
+  owed_liters: Amount,
+  unsettled_liters: Amount,
+}
+
+data Owed is Json { grower: Text, owed_liters: Amount }
+
+fn Season.compare_totals(self) {
+  for grower in @growers {
+    balances = balances_of(@books, grower.id)
+    expect json.decode<Account>(grower.client.get("/account").body) == Account {
+      accepted_kg: balances.sum(balance => balance.accepted_kg),
+      entitled_liters: balances.sum(balance => balance.entitled_liters),
+      drawn_liters: balances.sum(balance => balance.drawn_liters),
+      owed_liters: @books.owed_in_all(grower.id),
+      owed_own_liters: @books.owed_in_all(grower.id, :own),
+      owed_pooled_liters: @books.owed_in_all(grower.id, :pooled),
+    }
+  }
+
+  owed = @growers.map(one => Owed { grower: one.id, owed_liters: @books.owed_in_all(one.id) })
+  expect @mill.operator.list<Owed>("/stock/owed") == owed.filter(one => one.owed_liters > 0)
+
+  settlements = @books.batches.filter_map(batch => @books.settlement(batch))
+  unsettled = @books.batches.filter(batch => batch.tariff is none)
+  stock = json.decode<Stock>(@mill.operator.client.get("/stock").body)
+  expect stock.yield_liters == stock.fee_liters + stock.drawn_liters + stock.owed_liters
+  expect stock == Stock {
+    yield_liters: settlements.sum(settled => settled.yield_liters),
+    fee_liters: settlements.sum(settled => settled.fee_liters),
+    drawn_liters: @books.draws.filter(draw => draw.voided is none).sum(draw => draw.liters),
+    owed_liters: owed.sum(one => one.owed_liters),
+    unsettled_liters: unsettled.sum(batch => batch.pressed else 0),
+  }
 }
 
 // Compares all that a grower or an operator can read.
@@ -119,6 +180,11 @@ pub fn Season.compare_everything(self) {
   expect @mill.operator.list<Delivery>("/deliveries") == @books.deliveries
   @compare_balances()
   for grower in @growers { @compare_grower(grower) }
+  for collection in @books.collections {
+    shown = @grower(collection.grower).client.get("/collections/{collection.slip}")
+    expect json.decode<Collection>(shown.body) == collection
+  }
+
   @compare_batches()
   @compare_filters()
 }
