@@ -2,7 +2,7 @@
 """Takes the largest batch through the built server: 1,000 growers with 100 tonnes each.
 
 They're settled, corrected, drawn with every request sent twice at once, and closed. The server is
-killed along the way, and gets new owners.
+killed along the way, and gets new owners. Then one grower collects from 1,000 batches under one slip.
 """
 import http.client
 import json
@@ -14,6 +14,7 @@ from concurrent.futures import ThreadPoolExecutor
 from decimal import Decimal
 
 GROWERS = 1000
+BATCHES = 1000
 OWNER = {"name": "olga", "password": "a long password"}
 slowest = Counter()
 
@@ -25,12 +26,14 @@ def start(owner_name=OWNER["name"]):
     return server
 
 
-def send(method, path, token=None, body=None, source="127.0.0.1"):
+def send(method, path, token=None, body=None, source="127.0.0.1", key=None):
     port = int(os.environ["PORT"])
     connection = http.client.HTTPConnection("127.0.0.1", port, 60, (source, 0))
     headers = {"content-type": "application/json"}
     if token:
         headers["authorization"] = f"Bearer {token}"
+    if key:
+        headers["idempotency-key"] = key
     began = time.monotonic()
     connection.request(method, path, None if body is None else json.dumps(body), headers)
     reply = connection.getresponse()
@@ -95,6 +98,52 @@ def draw_everything(pool, owner, batch, shares):
     assert Counter(statuses) == {201: GROWERS, 200: GROWERS, 409: 2 * GROWERS}
 
 
+def check_owed(owner, growers):
+    owed, page = [], {"next": ""}
+    while page["next"] is not None:
+        page = call("GET", f"/stock/owed?limit=200&from={page['next']}", owner)
+        owed += page["items"]
+    assert sorted(one["grower"] for one in owed) == sorted(grower["id"] for grower in growers)
+    stock = call("GET", "/stock", owner)
+    assert stock["owed_liters"] == sum(one["owed_liters"] for one in owed)
+    assert stock["yield_liters"] == stock["fee_liters"] + stock["drawn_liters"] + stock["owed_liters"]
+
+
+def settle_own(owner, grower):
+    new = {"pressing": "own"}
+    deliveries = [call("POST", "/deliveries", grower["token"], new)["id"] for _ in range(2)]
+    for delivery in deliveries:
+        call("PUT", f"/deliveries/{delivery}/weight", owner, {"accepted_kg": 100000})
+    batch = call("POST", "/batches", owner, {"deliveries": deliveries})["id"]
+    call("PUT", f"/batches/{batch}/yield", owner, {"liters": 199999.999})
+    call("POST", f"/batches/{batch}/settle", owner)
+    return batch
+
+
+def collect_from_many(owner):
+    grower = call("POST", "/join", body=dict(OWNER, name="cy"))
+    call("PUT", "/tariff", owner, {"liters_per_100_kg": 0, "cap_percent": 0})
+    batches = [settle_own(owner, grower) for _ in range(BATCHES)]
+    parts = [{"batch": batch, "liters": Decimal("199999.999")} for batch in batches]
+
+    # This is twice what one batch can hold.
+    order = {"slip": "first", "grower": grower["id"], "liters": 199999999}
+    assert call("GET", "/account", grower["token"])["owed_own_liters"] == order["liters"]
+    check_owed(owner, [grower])
+    too_much = dict(order, liters=199999999.001)
+    assert send("POST", "/collections", owner, too_much)[1]["error"] == "overdraw"
+    status, collection = send("POST", "/collections", owner, order, key="k")
+    assert status == 201 and collection["parts"] == parts
+    assert send("POST", "/collections", owner, order, key="k") == (200, collection)
+    assert call("GET", "/collections/first", grower["token"]) == collection
+    check_owed(owner, [])
+
+    call("POST", "/collections/first/void", owner, {"reason": "\N{OLIVE}" * 500})
+    check_owed(owner, [grower])
+    assert call("POST", "/collections", owner, dict(order, slip="second"))["parts"] == parts
+    assert call("GET", "/account", grower["token"])["drawn_liters"] == order["liters"]
+
+
 def main():
     server = start()
     try:
@@ -102,6 +151,7 @@ def main():
             owner = call("POST", "/login", body=OWNER)["token"]
             brought = list(pool.map(lambda number: bring_fruit(number, owner), range(GROWERS)))
             batch, shares = settle(owner, [delivery for _, delivery in brought])
+            check_owed(owner, [grower for grower, _ in brought])
             draw_everything(pool, owner, batch, shares)
 
         server.kill()
@@ -121,11 +171,12 @@ def main():
         longest = {"password": "olives, " * 512}
         call("PUT", f"/members/{oscar['id']}/password", otilia["token"], longest)
         call("POST", "/login", body=dict(longest, name="oscar"))
+        collect_from_many(owner)
     finally:
         server.kill()
         server.wait()
 
-    for route, seconds in slowest.most_common(8):
+    for route, seconds in slowest.most_common(14):
         print(f"{seconds * 1000:5.0f} ms at most for {route}")
 
 
