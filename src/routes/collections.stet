@@ -49,18 +49,16 @@ data NewCollection is Json { slip: Slip, grower: Text, liters: SomeLiters, press
 fn record(operator: Operator, request: Request, new: NewCollection) -> Response {
   order = Order { grower: new.grower, oil: new.liters, pressing: new.pressing }
   response = database.write(request, operator.caller, (state, tx) => {
-    outcome = state.collect(tx, new.slip, order)
-    reply = reply_for(new.slip, state.collection(writer_for(tx), new.slip))
-    http.json_of(if outcome == :recorded { 201 } else { 200 }, reply)
+    http.empty(if state.collect(tx, new.slip, order) == :recorded { 201 } else { 200 })
   })
 
-  if not response.is_repeat { return response }
-
-  // An idempotency key's stored reply calls the collection new, and knows nothing of a later void.
+  // The reply comes from the books. One that an idempotency key had stored would call the
+  // collection new and know nothing of a later void, and one of over 1 MiB isn't stored at all.
   database.read(request, state => {
     collection = state.collection(viewer_for(operator.caller), new.slip)
-    check_not_voided(collection.voided)
-    http.json_of(200, reply_for(new.slip, collection))
+    if response.is_repeat { check_not_voided(collection.voided) }
+    status = if response.is_repeat { 200 } else { response.status }
+    http.json_of(status, reply_for(new.slip, collection))
   })
 }
 
