@@ -142,6 +142,8 @@ pub data Balance {
   totals: Totals?,
 }
 
+pub fn Balance.owed(self) -> Liters { Liters(@share.oil) - @drawn }
+
 pub fn State.list_balances(
   self,
   viewer: Viewer,
@@ -157,19 +159,31 @@ pub fn State.list_balances(
 
   whose = viewer.grower_to_list(grower)
   rows = @batches.all_with_key(it => it.grower, whose)
-  rows.page(paging.from, paging.limit, (id, batch) => {
-    settled = try batch.settlement()
-    totals = Totals { pressed: settled.pressed, fee: settled.fee }
-    Balance {
-      grower: whose,
-      batch: id,
-      pressing: batch.kind.pressing(),
-      status: batch.status(),
-      tariff: settled.tariff,
-      share: try settled.shares.get(whose),
-      drawn: @drawn_by(id, whose),
-      totals: if batch.kind == :own(whose) { totals } else { none },
-    }
+  rows.page(paging.from, paging.limit, (id, batch) => @balance(id, batch, whose))
+}
+
+fn State.balance(self, id: Str, batch: Batch, grower: Str) -> Balance? {
+  settled = try batch.settlement()
+  totals = Totals { pressed: settled.pressed, fee: settled.fee }
+  Balance {
+    grower,
+    batch: id,
+    pressing: batch.kind.pressing(),
+    status: batch.status(),
+    tariff: settled.tariff,
+    share: try settled.shares.get(grower),
+    drawn: @drawn_by(id, grower),
+    totals: if batch.kind == :own(grower) { totals } else { none },
+  }
+}
+
+// All of a grower's balances, in the order that the batches were made. This uses `read`, since a
+// walk would copy each batch with everyone's shares.
+fn State.balances(self, grower: Str) -> List<Balance> {
+  @batches.all_with_key(it => it.grower, grower).keys().map(id => {
+    found = @batches.read(id, batch => @balance(id, batch, grower))
+    some(some(balance)) = found else panic("the index has only batches that they have a share of")
+    balance
   })
 }
 

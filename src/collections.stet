@@ -42,18 +42,12 @@ pub fn State.collect(edit self, tx: Tx, slip: Slip, order: Order) -> DrawOutcome
   :recorded
 }
 
-// All that each settled batch still owes a grower. Their ids sort in the order that they were made.
+// All that each settled batch still owes a grower, in the order that they were made.
 fn State.owing(self, grower: Str, pressing: Pressing?) -> List<Part> {
-  var owing = List<Part>()
-  for row in @batches.all_with_key(it => it.grower, grower) {
-    (id, batch) = (row.key(), row.value())
-    :settled(settled) = batch.stage else continue
-    if pressing is not none and pressing != batch.kind.pressing() { continue }
-    oil = settled.oil_for(grower) - @drawn_by(id, grower)
-    if oil > 0 { owing.push(Part { batch: id, oil }) }
-  }
-
-  owing
+  @balances(grower)
+    .filter(one => one.status == :settled and one.owed() > 0)
+    .filter(one => pressing is none or pressing == one.pressing)
+    .map(one => Part { batch: one.batch, oil: one.owed() })
 }
 
 // Takes all of each part before going on to the next, until it has that much oil.

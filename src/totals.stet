@@ -3,31 +3,24 @@
 part of state
 
 pub data Account {
-  accepted: Kg = 0,
-  entitled: Liters = 0,
-  drawn: Liters = 0,
-  owed_own: Liters = 0,
-  owed_pooled: Liters = 0,
+  accepted: Kg,
+  entitled: Liters,
+  drawn: Liters,
+  owed_own: Liters,
+  owed_pooled: Liters,
 }
 
 pub fn Account.owed(self) -> Liters { @owed_own + @owed_pooled }
 
 fn State.account_of(self, grower: Str) -> Account {
-  var account = Account {}
-  for row in @batches.all_with_key(it => it.grower, grower) {
-    (id, batch) = (row.key(), row.value())
-    share = batch.settlement()?.shares.get(grower) else panic("the index has only their batches")
-    drawn = @drawn_by(id, grower)
-    account.accepted += share.weight
-    account.entitled += share.oil
-    account.drawn += drawn
-    match batch.kind {
-      :own(_) => account.owed_own += share.oil - drawn
-      :pooled => account.owed_pooled += share.oil - drawn
-    }
+  balances = @balances(grower)
+  Account {
+    accepted: balances.sum(one => Kg(one.share.weight)),
+    entitled: balances.sum(one => Liters(one.share.oil)),
+    drawn: balances.sum(one => Liters(one.drawn)),
+    owed_own: balances.sum(one => if one.pressing == :own { one.owed() } else { 0 }),
+    owed_pooled: balances.sum(one => if one.pressing == :pooled { one.owed() } else { 0 }),
   }
-
-  account
 }
 
 // `unsettled` is the yield of the batches that are only pressed, and is in none of the others.

@@ -33,7 +33,7 @@ fn reply_for(balance: Balance) -> BalanceReply {
     accepted_kg: share.weight,
     entitled_liters: share.oil,
     drawn_liters: drawn,
-    owed_liters: share.oil - drawn,
+    owed_liters: balance.owed(),
     yield_liters: totals?.pressed,
     fee_liters: totals?.fee,
   }
