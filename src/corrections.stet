@@ -20,24 +20,24 @@ pub fn State.void_draw(edit self, tx: Tx, slip: Str, reason: Reason) {
     fail error.conflict("Void the whole collection.", code: "part_of_collection")
   }
 
-  draw = error.found(@draws.get((slip, 0)))
-  check_not_voided(draw.voided)
-  @record_void((slip, 0), Draw { ..draw, voided: Voiding { reason, recorded: stamp(tx) } })
+  @record_void((slip, 0), Voiding { reason, recorded: stamp(tx) })
 }
 
 // Cancels all of a collection's parts. It's refused if any of their batches is closed.
 pub fn State.void_collection(edit self, tx: Tx, slip: Str, reason: Reason) {
-  was = error.found(@collections.get(slip))
-  check_not_voided(was.voided)
-  voided = Collection { ..was, voided: Voiding { reason, recorded: stamp(tx) } }
-  for at, part in voided.parts { @record_void((slip, at), voided.draw_for(part)) }
-  @collections.put(slip, voided)
+  collection = error.found(@collections.get(slip))
+  check_not_voided(collection.voided)
+  voiding = Voiding { reason, recorded: stamp(tx) }
+  for at in 0..collection.parts.size { @record_void((slip, at), voiding) }
+  @collections.put(slip, Collection { ..collection, voided: voiding })
 }
 
-fn State.record_void(edit self, key: DrawKey, voided: Draw) {
-  Portion { batch, grower, oil } = voided.portion
+fn State.record_void(edit self, key: DrawKey, voiding: Voiding) {
+  draw = error.found(@draws.get(key))
+  check_not_voided(draw.voided)
+  Portion { batch, grower, oil } = draw.portion
   _ = @open_settlement(batch)
-  @draws.put(key, voided)
+  @draws.put(key, Draw { ..draw, voided: voiding })
   @drawn.put((batch, grower), @drawn_by(batch, grower) - oil)
 }
 

@@ -342,11 +342,9 @@ fn anns_collection(from_b: Oil, from_c: Oil) -> Collection {
 // Saves these parts of a collection as draws under "s1", or voids them if it's voided.
 fn State.force_parts(edit self, collection: Collection, places: [Int]) {
   for at in places {
-    draw = collection.draw_for(collection.parts[at])
-    if draw.voided is none {
-      @record_draw(("s1", at), draw)
-    } else {
-      @record_void(("s1", at), draw)
+    match collection.voided {
+      none => @record_draw(("s1", at), collection.draw_for(collection.parts[at]))
+      some(voiding) => @record_void(("s1", at), voiding)
     }
   }
 }
