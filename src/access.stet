@@ -180,11 +180,50 @@ fn State.balance(self, id: Str, batch: Batch, grower: Str) -> Balance? {
 // All of a grower's balances, in the order that the batches were made. This uses `read`, since a
 // walk would copy each batch with everyone's shares.
 fn State.balances(self, grower: Str) -> List<Balance> {
-  @batches.all_with_key(it => it.grower, grower).keys().map(id => {
+  claim result.map(one => one.batch) == @batches_of(grower)
+  claim every one in result { @is_balance_of(one, grower) }
+
+  ids = @batches.all_with_key(it => it.grower, grower).keys()
+  proof same_members_sorted(ids, @batches_of(grower), (a, b) => a < b)
+  ids.map(id => {
     found = @batches.read(id, batch => @balance(id, batch, grower))
     some(some(balance)) = found else panic("the index has only batches that they have a share of")
     balance
   })
+}
+
+spec fn State.batch_ids(self) -> [Text] { @batches.entries().map(row => row.0) }
+
+// The batches that a grower has a share of, found by looking at every batch.
+spec fn State.batches_of(self, grower: Str) -> [Text] {
+  claim result.strictly_sorted((a, b) => a < b)
+  claim every id: Text {
+    result.has(id) == (@batches.row(id)?.share_of(grower) is not none)
+  }
+
+  @batch_ids().filter(id => @batches.row(id)?.share_of(grower) is not none)
+}
+
+// Adding up a grower's balances is the same as looking at every batch.
+proof fn sum_of_balances(
+  state: State,
+  grower: Str,
+  balances: [Balance],
+  of_balance: fn(Balance) -> Int,
+  of_batch: fn(Text) -> Int,
+) {
+  require balances.map(one => one.batch) == state.batches_of(grower)
+  require every one in balances { of_balance(one) == of_batch(one.batch) }
+  require every id: Text {
+    state.batches.row(id)?.share_of(grower) is not none or of_batch(id) == 0
+  }
+
+  claim balances.sum(of_balance) == state.batch_ids().sum(of_batch)
+
+  sum_same(balances, of_balance, one => of_batch(one.batch))
+  prove balances.map(one => one.batch).sum(of_batch) == balances.sum(one => of_batch(one.batch))
+  filter_sum(state.batch_ids(), id => state.batches.row(id)?.share_of(grower) is not none, of_batch)
+  prove state.batches_of(grower).sum(of_batch) == state.batch_ids().sum(of_batch)
 }
 
 // Each figure is the one that's stored for this grower. The totals are there only if the pressing
@@ -279,12 +318,16 @@ pub fn State.collection(self, viewer: Viewer, slip: Str) -> Collection {
 
 pub fn State.account(self, viewer: Viewer, grower: Text?) -> Account {
   claim succeeds == viewer.may_ask_for(grower)
+  claim if succeeds {
+    @is_account_of(result, if viewer.is_staff { grower else viewer.id } else { viewer.id })
+  }
 
   @account_of(viewer.grower_to_list(grower))
 }
 
 pub fn State.stock(self, viewer: Viewer) -> Stock {
   claim succeeds == viewer.is_staff
+  claim if succeeds { @is_stock(result, @batch_ids()) }
 
   viewer.check_staff()
   @whole_stock()

@@ -44,15 +44,28 @@ pub fn Batch.settlement(self) -> read Settlement? {
   }
 }
 
+spec fn Batch.share_of(self, grower: Str) -> Share? { @settlement()?.shares.get(grower) }
+
 // `status` has the name of one, and "" stands for any. `grower` has each grower with a share.
 data BatchIndexes { status: store.Index<Text>, grower: store.Index<Text> }
 
 BatchIndexes is store.Indexes<Text, Batch> {
   fn add_keys(edit self, _id: Text, batch: Batch) {
+    claim every grower: Text {
+      @grower.has(grower) == ((old @grower).has(grower) or batch.share_of(grower) is not none)
+    }
+
     @status.add(batch.status().name)
     @status.add("")
     if batch.settlement() is some(settled) {
-      for grower, _ in settled.shares { @grower.add(grower) }
+      for grower, _ in settled.shares {
+        invariant every one: Text {
+          @grower.has(one)
+            == ((old @grower).has(one) or (settled.shares.has(one) and not _rest.has(one)))
+        }
+
+        @grower.add(grower)
+      }
     }
   }
 }

@@ -24,34 +24,161 @@ fn Collection.draw_for(self, part: Part) -> Draw {
 }
 
 pub fn State.collect(edit self, tx: Tx, slip: Slip, order: Order) -> DrawOutcome {
+  // A slip that has been used changes nothing, and succeeds only as a repeat of its collection.
+  claim if (old @draws).has((slip, 0)) {
+    identical(self, old self)
+      and succeeds
+        == ((old @collections).row(slip) is some(was) and was.order == order and was.voided is none)
+  }
+
+  claim if succeeds { (result == :repeated) == (old @collections).has(slip) }
+
+  // Under a new slip, a grower can collect anything up to what those batches owe, and no more.
+  claim if not (old @draws).has((slip, 0)) and not (old @collections).has(slip) {
+    succeeds == (order.oil.units <= (old self).all_on_offer(order))
+  }
+
+  claim if succeeds {
+    @collections.row(slip) is some(saved) and saved.order == order and saved.voided is none
+  }
+
+  claim if succeeds and (old self).has_whole_collections() { @has_whole_collections() }
+  claim if succeeds and result == :recorded {
+    @collections.row(slip) is some(saved) and (old self).is_in_turn(order, saved.parts)
+  }
+
   if @collections.get(slip) is some(earlier) {
     check_not_voided(earlier.voided)
     if earlier.order == order { return :repeated }
   }
 
   @check_unused(slip)
-  owing = @owing(order.grower, order.pressing)
+  owing = @owing(order)
   owed = owing.sum(part => Liters(part.oil))
   if order.oil > owed {
     fail error.conflict("They're owed {owed} liters of those batches.", code: "overdraw")
   }
 
   collection = Collection { order, parts: take_in_order(owing, order.oil), recorded: stamp(tx) }
-  for at, part in collection.parts { @record_draw((slip, at), collection.draw_for(part)) }
+  for at, part in collection.parts {
+    invariant every later in at..collection.parts.size {
+      key = (collection.parts[later].batch, order.grower)
+      @drawn.row(key) == (old @drawn).row(key)
+    }
+
+    invariant every key: DrawKey {
+      if key.0 == slip and 0 <= key.1 < at {
+        @draws.row(key) is some(saved) and collection.has_as_part(key.1, saved)
+      } else {
+        @draws.row(key) == (old @draws).row(key)
+      }
+    }
+
+    @record_draw((slip, at), collection.draw_for(part))
+  }
+
   @collections.insert(slip, collection)
   :recorded
 }
 
-// All that each settled batch still owes a grower, in the order that they were made.
-fn State.owing(self, grower: Str, pressing: Pressing?) -> List<Part> {
-  @balances(grower)
-    .filter(one => one.status == :settled and one.owed() > 0)
-    .filter(one => pressing is none or pressing == one.pressing)
-    .map(one => Part { batch: one.batch, oil: one.owed() })
+// The milliliters that a batch could give toward an order.
+spec fn State.on_offer(self, id: Str, order: Order) -> Int {
+  batch = @batches.row(id) else return 0
+  :settled(settled) = batch.stage else return 0
+  share = settled.shares.get(order.grower) else return 0
+  is_wanted = match order.pressing {
+    none => true
+    some(:own) => batch.kind is :own(_)
+    some(:pooled) => batch.kind is :pooled
+  }
+
+  if is_wanted {
+    max(share.oil.units - (@drawn.row((id, order.grower))?.units else 0), 0)
+  } else {
+    0
+  }
+}
+
+spec fn State.all_on_offer(self, order: Order) -> Int {
+  @batch_ids().sum(id => @on_offer(id, order))
+}
+
+// The parts go by their batches' ids, and none is taken while an earlier batch has anything left.
+spec fn State.is_in_turn(self, order: Order, parts: [Part]) -> Bool {
+  parts.strictly_sorted((a, b) => a.batch < b.batch) and every part in parts {
+    part.oil.units <= @on_offer(part.batch, order) and every id: Text {
+      if id < part.batch and @on_offer(id, order) > 0 {
+        any earlier in parts {
+          earlier.batch == id and earlier.oil.units == @on_offer(id, order)
+        }
+      }
+    }
+  }
+}
+
+// All that each settled batch could give toward an order, oldest batch first.
+fn State.owing(self, order: Order) -> List<Part> {
+  claim result.strictly_sorted((a, b) => a.batch < b.batch)
+  claim every part in result { part.oil.units == @on_offer(part.batch, order) }
+  claim every id: Text {
+    if @on_offer(id, order) > 0 {
+      any part in result { part.batch == id }
+    }
+  }
+
+  claim result.sum(part => part.oil.units) == @all_on_offer(order)
+
+  balances = @balances(order.grower)
+  proof sum_of_balances(
+    self,
+    order.grower,
+    balances,
+    one => @on_offer(one.batch, order),
+    id => @on_offer(id, order),
+  )
+  prove balances.strictly_sorted((a, b) => a.batch < b.batch)
+  var owing = List<Part>()
+  for done, one in balances {
+    invariant owing.strictly_sorted((a, b) => a.batch < b.batch)
+    invariant every part in owing { part.oil.units == @on_offer(part.batch, order) }
+    invariant every part in owing { done > 0 and part.batch <= balances[done - 1].batch }
+    invariant every earlier in balances[..done] {
+      @on_offer(earlier.batch, order) == 0 or any part in owing { part.batch == earlier.batch }
+    }
+
+    invariant owing.sum(part => part.oil.units)
+      == balances[..done].sum(earlier => @on_offer(earlier.batch, order))
+
+    is_wanted = order.pressing is none or order.pressing == one.pressing
+    if is_wanted and one.status == :settled and one.owed() > 0 {
+      owing.push(Part { batch: one.batch, oil: one.owed() })
+    }
+  }
+
+  prove every id: Text {
+    if @on_offer(id, order) > 0 { @batches_of(order.grower).has(id) }
+  }
+
+  prove every id: Text {
+    if @on_offer(id, order) > 0 {
+      any one in balances { one.batch == id }
+    }
+  }
+
+  owing
 }
 
 // Takes all of each part before going on to the next, until it has that much oil.
 fn take_in_order(owing: [Part], oil: Liters) -> List<Part> {
+  require 0 < oil.units <= owing.sum(part => part.oil.units)
+  claim result.sum(part => part.oil.units) == oil.units
+  claim 1 <= result.size <= owing.size
+  claim every at, part in result {
+    part.batch == owing[at].batch
+      and part.oil <= owing[at].oil
+      and (part.oil == owing[at].oil or at == result.size - 1)
+  }
+
   var parts = List<Part>(), left = oil
   for part in owing {
     if left == 0 { break }

@@ -25,10 +25,38 @@ pub fn State.void_draw(edit self, tx: Tx, slip: Str, reason: Reason) {
 
 // Cancels all of a collection's parts. It's refused if any of their batches is closed.
 pub fn State.void_collection(edit self, tx: Tx, slip: Str, reason: Reason) {
+  claim if (old self).has_whole_collections() {
+    succeeds
+      == ((old @collections).row(slip) is some(was)
+        and was.voided is none
+        and every part in was.parts { @batches.row(part.batch)?.stage is some(:settled(_)) })
+  }
+
+  claim if succeeds { @collections.row(slip)?.voided?.reason == reason }
+  claim @collections.differs_only_at(old @collections, slip)
+
   collection = error.found(@collections.get(slip))
   check_not_voided(collection.voided)
   voiding = Voiding { reason, recorded: stamp(tx) }
-  for at in 0..collection.parts.size { @record_void((slip, at), voiding) }
+  for at in 0..collection.parts.size {
+    invariant every key: DrawKey {
+      if key.0 == slip and 0 <= key.1 < at {
+        (old @draws).row(key) is some(was)
+          and was.voided is none
+          and @batches.row(was.portion.batch)?.stage is some(:settled(_))
+          and @draws.row(key) == Draw { ..was, voided: voiding }
+      } else {
+        @draws.row(key) == (old @draws).row(key)
+      }
+    }
+
+    @record_void((slip, at), voiding)
+  }
+
+  prove if (old self).has_whole_collections() {
+    every at, part in collection.parts { (old @draws).row((slip, at))?.portion.batch == part.batch }
+  }
+
   @collections.put(slip, Collection { ..collection, voided: voiding })
 }
 

@@ -205,7 +205,9 @@ fn collection_rules(before: State, after: State, edit tx: Tx) {
     now is some(collection) and Collection { ..collection, voided: none } == earlier
   })
 
-  tx.guard_rule("a collection takes an unused slip, and stays on record", stays_on_record)
+  kept_on_record =
+    tx.keeps_rule("a collection takes an unused slip, and stays on record", stays_on_record)
+  proved require kept_on_record
 
   // This can be broken from either side.
   is_whole = after.draws.all_changes(before.draws, ((slip, at), _, now) => {
@@ -299,6 +301,33 @@ spec fn State.is_reconciled(self) -> Bool {
 }
 
 pub proof fn new_state_is_reconciled() { claim State {}.is_reconciled() }
+
+// The draws under a collection's slip are just its parts, each recorded and voided as it is. Any
+// other slip has at most one draw.
+spec fn State.has_whole_collections(self) -> Bool {
+  every slip: Text, at: Int {
+    draw = @draws.row((slip, at))
+    match @collections.row(slip) {
+      none => at == 0 or draw is none
+      some(collection) => if draw is some(saved) {
+        collection.has_as_part(at, saved)
+      } else {
+        not (0 <= at < collection.parts.size)
+      }
+    }
+  }
+}
+
+spec fn Collection.has_as_part(self, at: Int, draw: Draw) -> Bool {
+  0 <= at < @parts.size
+    and draw.portion.batch == @parts[at].batch
+    and draw.portion.oil == @parts[at].oil
+    and draw.portion.grower == @order.grower
+    and draw.recorded == @recorded
+    and draw.voided == @voided
+}
+
+pub proof fn new_state_has_whole_collections() { claim State {}.has_whole_collections() }
 
 // Each delivery that's in a batch asked for that batch's kind of pressing.
 spec fn State.presses_as_asked(self) -> Bool {

@@ -62,6 +62,7 @@ pub State is saved_state.Stored {
     if not tx.skips_proof {
       proved require if before.is_reconciled() { after.is_reconciled() }
       proved require if before.presses_as_asked() { after.presses_as_asked() }
+      proved require if before.has_whole_collections() { after.has_whole_collections() }
     }
   }
 }
