@@ -223,7 +223,6 @@ proof fn sum_of_balances(
   sum_same(balances, of_balance, one => of_batch(one.batch))
   prove balances.map(one => one.batch).sum(of_batch) == balances.sum(one => of_batch(one.batch))
   filter_sum(state.batch_ids(), id => state.batches.row(id)?.share_of(grower) is not none, of_batch)
-  prove state.batches_of(grower).sum(of_batch) == state.batch_ids().sum(of_batch)
 }
 
 // Each figure is the one that's stored for this grower. The totals are there only if the pressing

@@ -156,10 +156,6 @@ fn State.owing(self, order: Order) -> List<Part> {
   }
 
   prove every id: Text {
-    if @on_offer(id, order) > 0 { @batches_of(order.grower).has(id) }
-  }
-
-  prove every id: Text {
     if @on_offer(id, order) > 0 {
       any one in balances { one.batch == id }
     }

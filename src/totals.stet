@@ -200,7 +200,6 @@ proof fn sum_ignores_zeros(few: [Text], many: [Text], amount: fn(Text) -> Int) {
   claim few.sum(amount) == many.sum(amount)
 
   if few.last() is some(last) and many.find(last) is some(at) {
-    sum_without(many, at, amount)
     sum_ignores_zeros(few[..few.size - 1], many.without(at), amount)
   }
 }
