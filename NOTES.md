@@ -50,15 +50,16 @@
 - A correction keeps the batch's own tariff unless it gives another, and doesn't change the mill's.
 - A correction that gives `deliveries` also gives the batch their kind of pressing. It can't take
   fruit from another batch, so moving a delivery between two settled batches takes two corrections.
-- A collection takes from the grower's settled batches in the order that they were made, and empties
-  one before the next. No part is zero, and each counts as a draw that never moves to another batch.
+- No part of a collection is zero, and none ever moves to another batch.
 - A collection goes by a batch's kind of pressing at the time. A later correction of that kind leaves
   its parts where they are, but changes which of the account's two totals the rest is owed under.
-- A collection can't be voided once any of its batches is closed, and one part can't be voided alone.
+- Voiding a collection's slip as a draw gets 409 `part_of_collection`, even once it's voided. Showing
+  or voiding a draw's slip as a collection gets 404.
 - Draws and collections share one series of slips. A collection that has one part still isn't the same
   request as a draw, and one that names a `pressing` isn't the same as one that doesn't.
-- Accounts and the stock cover settled and closed batches, without voided draws or replaced
-  settlements. `unsettled_liters` is apart from the other totals. `/stock/owed` includes staff.
+- A different draw or collection under a used `Idempotency-Key` gets 409 `key_reused`, before its slip
+  is looked at.
+- Totals leave out voided draws and replaced settlements. `/stock/owed` includes staff who are owed.
 - A slip is 1 to 64 ASCII letters, digits, hyphens or underscores, and its case matters. A refused
   draw or collection doesn't use up its slip. A voided one does, and anything that's then sent under
   it gets 409 `voided`.

@@ -29,9 +29,18 @@ api $olga PUT /batches/$batch/yield '{"liters":100}'
 api $olga PUT /tariff '{"liters_per_100_kg":2,"cap_percent":15}'
 api $olga POST /batches/$batch/settle    # The fee would be 20 liters, and is capped at 15.
 api $ann GET /balances                   # She's owed 85.
-api $olga POST /batches/$batch/draws '{"slip":"2027-001","grower":"'$grower'","liters":85}'
+api $olga POST /batches/$batch/draws '{"slip":"2027-001","grower":"'$grower'","liters":25}'
+
+# A collection names no batch. It takes from each one that owes her, oldest first.
+api $olga POST /collections '{"slip":"2027-002","grower":"'$grower'","liters":60}'
+# {"slip":"2027-002", …, "liters":60.000, …, "parts":[{"batch":"…","liters":60.000}]}
+api $ann GET /account                    # She has drawn 85, and is owed 0.
+api $olga GET /stock                     # The yield of 100 is 15 in fees and 85 drawn.
 api $olga POST /batches/$batch/close
 ```
+
+Data from before collections is upgraded when it's opened. The older program can't open it after
+that, so take a backup first.
 
 ## If an owner's password is lost or stolen
 
@@ -78,6 +87,12 @@ may. Send the token from `/join` or `/login` as a bearer token. A `?` marks an o
 | `GET /batches/:id/draws` | operator | |
 | `GET /draws` | grower | `grower?` |
 | `POST /draws/:slip/void` | manager, until it's closed | `reason` |
+| `POST /collections` | operator | `slip`, `grower`, `liters`, `pressing?`: own or pooled |
+| `GET /collections/:slip` | grower | |
+| `POST /collections/:slip/void` | manager, until any of its batches is closed | `reason` |
+| `GET /account` | grower | `grower?` |
+| `GET /stock` | operator | |
+| `GET /stock/owed` | operator | |
 | `POST /batches/:id/corrections` | manager, until it's closed | `reason`, and any of `yield_liters`, `tariff`, `deliveries` and `weights`, a list of `{delivery, accepted_kg, rejected_kg?}` |
 | `GET /batches/:id/corrections` | operator | |
 | `POST /batches/:id/close` | manager | |
@@ -99,14 +114,26 @@ lost the most. A tie goes to the grower whose delivery was entered first.
 **Yields.** A batch never gives more liters than it has accepted kilograms. A yield, a settling or a
 correction that would leave it with more gets 409 `impossible_yield`, and changes nothing.
 
-**Repeats.** Each draw has a `slip`, a reference that's unique in the whole mill. Sending the same
-draw again gets 200 in place of 201 and changes nothing, however much later. Other writes to the
+**Collections.** A draw is from one batch. A collection takes from a grower's settled batches in the
+order that they were made, and empties each before the next. With `pressing`, it uses only batches of
+that kind. If they owe less, it gets 409 `overdraw`. Each of its `parts` is listed and counted as a
+draw under the collection's slip, but they can only be voided together.
+
+**Totals.** These cover all settled and closed batches. `/account` has a grower's `accepted_kg`,
+`entitled_liters`, `drawn_liters` and `owed_liters`, and divides the last into `owed_own_liters` and
+`owed_pooled_liters`. `/stock` has the mill's `yield_liters`, `fee_liters`, `drawn_liters` and
+`owed_liters`, and apart from those, the `unsettled_liters` of batches that are only pressed.
+`/stock/owed` lists `{grower, name, owed_liters}` for all who are owed, in the order that they joined.
+
+**Repeats.** Each draw or collection has a `slip`, a reference that's unique in the whole mill.
+Sending the same one again gets 200 in place of 201 and changes nothing, however much later. Anything
+else under that slip gets 409 `slip_reused`, or `voided` once it's been voided. Other writes to the
 mill's records can be retried safely for a day under an `Idempotency-Key` header.
 
 **Corrections.** Until a batch is settled, an operator just enters a weight or a yield again. After
-that, a manager can void a draw or correct the batch, which settles it again in one step. A
-correction is refused if anyone has drawn more than their new share. Voided draws and replaced
-settlements stay on record. A delivery keeps only its latest weights.
+that, a manager can void a draw or a collection, or correct the batch, which settles it again in one
+step. A correction is refused if anyone has drawn more than their new share. Voided draws and
+replaced settlements stay on record. A delivery keeps only its latest weights.
 
 ## What's proved, and what isn't
 
@@ -120,6 +147,9 @@ Proved of every route, including any that's added later:
 - Nobody is left with more drawn than their share, and in a closed batch each grower's total is
   exactly their share. Those totals move by exactly the draws that are recorded or voided, and a slip
   is never freed.
+- A collection's parts add up to exactly its liters. The draws under its slip are just those parts,
+  recorded together and voided together. It never takes a draw's slip, and a void is the only change
+  that's ever made to it.
 - A closed batch never changes, and nor do its deliveries, draws or corrections.
 - Fruit is in the kind of pressing that it asks for, and only its grower can change what it asks for.
   Fruit that's in one batch isn't taken for another, though staff can free it first, by removing or
@@ -148,20 +178,31 @@ Proved of the functions that today's routes call:
 - A draw under a new slip succeeds exactly when the batch is settled, not closed, and owes that much.
   Under a used slip it changes nothing, and succeeds, as a repeat, exactly when it's the same draw and
   hasn't been voided.
-- A void succeeds exactly when the draw exists, isn't voided, and its batch is settled and not closed.
-- A grower is given only their own deliveries, draws and balances. A balance has the share and the
-  drawn total that are stored for that grower, and a yield and a fee only if the pressing was their
-  own. Only staff are given batches, and a batch's lists have only its own draws and corrections.
+- A collection under a new slip succeeds exactly when the grower's settled batches of that kind owe
+  that much. It takes from just those, in the order of their ids, and from none while an earlier one
+  still owes anything. Under a used slip it changes nothing, and succeeds, as a repeat, exactly when
+  it's the same collection and hasn't been voided.
+- Voiding a draw succeeds exactly when it exists, isn't voided or part of a collection, and its batch
+  is settled and not closed. Voiding a collection succeeds exactly when it exists, isn't voided, and
+  all of its batches are settled and not closed.
+- An account and the stock add up every settled and closed batch, and no other, and the stock's
+  unsettled liters are those of the pressed ones. The stock's yield is exactly its fees, plus what's
+  drawn, plus what's owed, and what it owes is the sum of all the growers' accounts.
+- A grower is given only their own deliveries, draws, collections, balances and account. A balance
+  has the share and the drawn total that are stored for that grower, and a yield and a fee only if
+  the pressing was their own. Only staff are given batches and the stock, and a batch's lists have
+  only its own draws and corrections.
 - Another grower's delivery makes no difference to what a grower is told on showing, withdrawing or
-  changing any delivery. Whether their lists are refused, and how, depends on nothing that's stored.
+  changing any delivery, nor another's collection on showing any collection. Whether their lists or
+  an account are refused, and how, depends on nothing that's stored.
 
 Those proofs stop short of HTTP. They don't cover who signed in, how a request's fields are passed to
 those functions, or how a reply is made from their answers. They say what may be in a list, but not
 that nothing is left out, or what its order and its cursor are.
 
 Checked at run time, before any change is saved:
-- Only staff weigh, batch and record draws. Only a manager sets the fee, settles, corrects, voids and
-  closes.
+- Only staff weigh, batch and record draws and collections. Only a manager sets the fee, settles,
+  corrects, voids and closes.
 - Whichever route made a settlement, its weights are those of its deliveries, and only a correction
   changes those deliveries afterward.
 - Whoever changes someone else's role or password outranks them. Stet's library for accounts checks
@@ -170,13 +211,16 @@ Checked at run time, before any change is saved:
 Only tested:
 - Who gets the spare milliliters, that a valid batch or correction is accepted, that lists are
   complete, and that requests and replies carry the right figures. For these, generated seasons of
-  three growers, with several batches, tariffs and corrections, are compared with a plain ledger.
+  three growers, with several batches, tariffs, collections and corrections, are compared with a
+  plain ledger.
+- That batches' ids are in the order that they were made, and who is in `/stock/owed`, in what order.
 - That no reply to another grower changes when someone delivers, withdraws, is weighed, collects or
-  has a draw voided, when a batch that they aren't in is made, settled or corrected, or when a
-  correction of their pool leaves their own figures as they were. How long a reply takes isn't tested.
+  has a draw or a collection voided, when a batch that they aren't in is made, settled or corrected,
+  or when a correction of their pool leaves their own figures as they were. How long a reply takes
+  isn't tested.
 - Sign-in, appointing staff, that a newer owner outranks the older ones, and that a new password
   follows the rules for joining and ends the old tokens.
 - The limit on newcomers, which refusal comes first, simultaneous requests, and crashes and disk
-  faults during draws, corrections and the giving of a password.
-- The largest batch, of 1,000 growers, and a store from before yields were limited, both through the
-  built server.
+  faults during draws, collections and their voids, corrections and the giving of a password.
+- The largest batch, of 1,000 growers, a collection from 1,000 batches, and stores from before yields
+  were limited and before collections, all through the built server.
