@@ -1,13 +1,15 @@
 # Notes
 
 ## Open questions
-- **May one collection be for more than a draw's 100,000,000 liters?** Taken as yes, since several
-  batches can owe more. So too large an amount gets 409 `overdraw`, where a draw gets 400.
+- **May the minimum fee go over the cap?** The ticket doesn't mention the cap, and SPEC.md says that
+  the fee never exceeds it, so it's taken as no. With a minimum of 5 liters and a cap of 15%, a batch
+  that yields 20 liters pays 3, and one that yields nothing pays nothing.
 
 ## Rules that must always hold
 1. No oil is lost or made up: the growers' shares plus the fee are exactly what was pressed.
 2. My share of a pool follows my accepted weight, and is rounded the same way every time.
-3. The mill never takes more than the cap that its manager set, however poor the yield.
+3. The mill never takes more than the cap that its manager set, however poor the yield, and whatever
+   the minimum fee.
 4. Nobody draws more than they're owed, and a repeated request never counts twice.
 5. A batch closes only when every grower has drawn exactly their share, and then it never changes.
 6. My fruit is pressed once, and in the kind of pressing that I asked for.
@@ -18,11 +20,18 @@
     or not at all.
 11. The mill's yield is exactly its fees, plus what's been drawn, plus what's owed, and what it owes
     is the sum of the growers' accounts.
+12. A batch whose fee by weight reaches the minimum pays nothing more for it. So a minimum of 0
+    changes no fee and no share.
 
 ## Other rules
 - The mill's fee isn't drawn, so a batch closes once every grower has collected their share. There's
   no write-off: oil that's never collected stays owed.
-- The mill has one tariff. A batch keeps the one that was in force when it was settled.
+- The mill has one tariff. A batch keeps the one that was in force when it was settled, with its
+  minimum. Tariffs from before there was a minimum have one of 0.
+- A batch pays the minimum in place of a lower fee by weight, as far as the cap allows. A pool pays it
+  once.
+- A tariff is always given whole. One without `minimum_liters` has a minimum of 0, and doesn't keep
+  the mill's or the batch's. A null there gets 400.
 - Growers don't see a pool's totals. They may see that it has closed, or that their share has changed.
 - Staff may handle their own fruit. Anyone may join, under the limit on newcomers.
 - A settled batch can't be canceled. A correction can't record a debt, and may raise that batch's fee
@@ -37,7 +46,8 @@
   correction has to bring it within the limit, even one that doesn't change its figures.
 - A delivery's accepted and rejected weights are each at most 100,000 kg. A batch has 1 to 1,000
   deliveries, and yields from 0 to 100,000,000 liters.
-- The rate is 0 to 100 liters for each 100 kg, and the cap is 0 to 100%, to two places.
+- The rate is 0 to 100 liters for each 100 kg, and the cap is 0 to 100%, to two places. The minimum
+  is 0 to 1,000 liters.
 - An amount with too many decimal places is refused, and never rounded.
 - A grower can have at most 1,000 deliveries waiting to be weighed. Staff can delete those too.
 - A grower is a newcomer until some of their fruit has been weighed. The newcomers at one network
@@ -50,6 +60,8 @@
 - A correction keeps the batch's own tariff unless it gives another, and doesn't change the mill's.
 - A correction that gives `deliveries` also gives the batch their kind of pressing. It can't take
   fruit from another batch, so moving a delivery between two settled batches takes two corrections.
+- One collection may be for more than a draw's 100,000,000 liters. Too large an amount gets 409
+  `overdraw`, where a draw gets 400.
 - No part of a collection is zero, and none ever moves to another batch.
 - A collection goes by a batch's kind of pressing at the time. A later correction of that kind leaves
   its parts where they are, but changes which of the account's two totals the rest is owed under.
