@@ -43,8 +43,14 @@ pub fn Person.weigh(self, delivery: Str, accepted_kg: Str) -> Reply {
   @client.put("/deliveries/{delivery}/weight", "\{\"accepted_kg\":{accepted_kg}}")
 }
 
-pub fn Person.set_tariff(self, rate: Str, cap: Str) -> Reply {
-  @client.put("/tariff", "\{\"liters_per_100_kg\":{rate},\"cap_percent\":{cap}}")
+// A `minimum` of "" is left out.
+pub fn tariff_json(rate: Str, cap: Str, minimum: Str = "") -> Text {
+  least = if minimum == "" { "" } else { ",\"minimum_liters\":{minimum}" }
+  "\{\"liters_per_100_kg\":{rate},\"cap_percent\":{cap}{least}}"
+}
+
+pub fn Person.set_tariff(self, rate: Str, cap: Str, minimum: Str = "") -> Reply {
+  @client.put("/tariff", tariff_json(rate, cap, minimum))
 }
 
 // Has the grower deliver fruit and the operator weigh it, and returns the delivery's id.

@@ -6,15 +6,20 @@ import ./units { BatchKg, Kg, Liters, LoadKg, Oil, max_loads }
 
 pub type FeeRate = Liters where 0 <= it <= 100
 pub type Percent = Decimal(2) where 0 <= it <= 100
+pub type MinimumFee = Liters where 0 <= it <= 1_000
 
-// The mill's fee for each 100 kg that it presses, and the most of a batch's yield that it may take.
-pub data Tariff is Json { liters_per_100_kg: FeeRate, cap_percent: Percent }
+pub data Tariff is Json {
+  liters_per_100_kg: FeeRate,
+  cap_percent: Percent,            // the most of a batch's yield that the mill may take
+  minimum_liters: MinimumFee = 0,  // for a whole batch
+}
 
-// The fee by weight, or the cap if that's less. Both are rounded down, in the growers' favor.
+// The fee by weight or the minimum, whichever is more, but never more than the cap. The fee by
+// weight and the cap are rounded down, in the growers' favor.
 fn Tariff.fee(self, weight: BatchKg, pressed: Oil) -> Oil {
   by_weight = weight.units * @liters_per_100_kg.units / 100_000
   cap = pressed.units * @cap_percent.units / 10_000
-  Liters.units(min(by_weight, cap))
+  Liters.units(min(max(by_weight, @minimum_liters.units), cap))
 }
 
 // The accepted weight of one delivery.
@@ -47,9 +52,10 @@ pub fn divide(loads: [Load], pressed: Oil, tariff: Tariff) -> Settlement {
   claim result.pressed == pressed and result.tariff == tariff
   claim result.weight.units == loads.sum(load => load.weight.units)
 
-  // The mill takes no more than its rate, and another milliliter would be over the rate or the cap.
-  claim result.fee.units * 100_000 <= result.weight.units * tariff.liters_per_100_kg.units
-  claim (result.fee.units + 1) * 100_000 > result.weight.units * tariff.liters_per_100_kg.units
+  // The mill takes no more than its rate or its minimum, and another milliliter would be over both
+  // of those, or over the cap.
+  claim is_chargeable(result.fee.units, result.weight, tariff)
+  claim not is_chargeable(result.fee.units + 1, result.weight, tariff)
     or (result.fee.units + 1) * 10_000 > pressed.units * tariff.cap_percent.units
 
   // Everyone who brought fruit has a share, which counts all of their fruit and nobody else's.
@@ -67,6 +73,11 @@ pub fn divide(loads: [Load], pressed: Oil, tariff: Tariff) -> Settlement {
   weight = loads.sum(load => Kg(load.weight))
   fee = tariff.fee(weight, pressed)
   Settlement { weight, pressed, tariff, fee, shares: share_out(pressed - fee, weights) }
+}
+
+spec fn is_chargeable(fee: Int, weight: BatchKg, tariff: Tariff) -> Bool {
+  fee * 100_000 <= weight.units * tariff.liters_per_100_kg.units
+    or fee <= tariff.minimum_liters.units
 }
 
 pub spec fn weight_of(loads: [Load], grower: Str) -> Int {

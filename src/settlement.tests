@@ -1,4 +1,5 @@
 const usual = Tariff { liters_per_100_kg: 2, cap_percent: 15 }
+const at_least_5 = Tariff { ..usual, minimum_liters: 5 }
 const free = Tariff { liters_per_100_kg: 0, cap_percent: 0 }
 
 fn load(grower: Str, weight: LoadKg) -> Load { Load { grower, weight } }
@@ -17,6 +18,23 @@ test "a poor yield pays only the cap, rounded down" {
   expect divide(loads, 0.013, usual).fee == 0.001
   expect divide(loads, 0.006, usual).fee == 0
   expect divide(loads, 0, usual).oils() == [0]
+}
+
+test "the minimum takes the place of a lower fee by weight, and adds nothing to a higher one" {
+  expect divide([load("ann", 249.999)], 45, at_least_5).fee == 5
+  expect divide([load("ann", 250)], 45, at_least_5).fee == 5
+  expect divide([load("ann", 250.05)], 45, at_least_5).fee == 5.001
+  expect divide([load("ann", 200)], 45, Tariff { ..at_least_5, liters_per_100_kg: 0 }).fee == 5
+}
+
+test "the cap holds against the minimum" {
+  loads = [load("ann", 200)]
+  expect divide(loads, 33.334, at_least_5).fee == 5
+  expect divide(loads, 33.333, at_least_5).fee == 4.999
+  expect divide(loads, 20, at_least_5).fee == 3
+  expect divide(loads, 0, at_least_5).fee == 0
+  expect divide(loads, 40, Tariff { ..at_least_5, cap_percent: 0 }).oils() == [40]
+  expect divide(loads, 4, Tariff { ..at_least_5, cap_percent: 100 }).oils() == [0]
 }
 
 test "a spare milliliter goes to the largest remainder, and a tie to the earlier load" {

@@ -22,7 +22,7 @@ pub fn add_routes(edit router: http.Router<Text>) {
 
   // This has room for a new weight for each delivery of the largest batch.
   router.with(http.Options { max_body: 512 << 10 }, group => {
-    // allow(mass-assignment): a manager sets both of a tariff's fields.
+    // allow(mass-assignment): a manager sets all of a tariff's fields.
     group.write("POST /batches/:id/corrections", correct)
   })
 }

@@ -1,4 +1,4 @@
-// The routes for the mill's fee and its cap.
+// The routes for the mill's fee, its cap and its minimum.
 import error
 import server/http { Request, Response }
 import server/verbs { Verbs }
@@ -10,7 +10,7 @@ import ./grower { Grower }
 pub fn add_routes(edit router: http.Router<Text>) {
   router.read("GET /tariff", show)
 
-  // allow(mass-assignment): a manager sets both of a tariff's fields.
+  // allow(mass-assignment): a manager sets all of a tariff's fields.
   router.write("PUT /tariff", set)
 }
 
