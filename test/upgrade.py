@@ -1,6 +1,6 @@
 #!/usr/bin/env python3
 """Starts the built server on stores that earlier versions wrote. These aren't scenes, since the
-stores have real password hashes. In both, Marta is a manager and Otto an operator.
+stores have real password hashes. In each, Marta is a manager and Otto an operator.
 
 old_store/ is from before yields were limited or owners ranked. Olga and then Oona were added as
 owners. A pool of 600 kg from Ann and 400 kg from Bo was settled with 1,800 liters. Cy's 100 kg has
@@ -9,6 +9,10 @@ a yield of 180, and isn't settled.
 store_with_a_draw/ is from before collections. Ann has 96 liters from a pool, 80 from her own
 pressing and 45.45 from another pool, and has drawn 90 from the first under the slip d1. Bob has 64
 and 106.05 from the pools, and his own pressing of 30 liters isn't settled.
+
+store_without_a_minimum/ is from before minimum fees. Ann has two batches of her own, each of 200 kg
+with a yield of 40. The first was settled with 41 liters and corrected, and she has drawn all 36 of
+her share. The second isn't settled.
 """
 import http.client
 import json
@@ -130,6 +134,27 @@ def an_old_draw_keeps_its_slip_and_counts_in_the_totals():
     assert ann.send("GET", "/account")[1]["owed_liters"] == 221.45
 
 
+def an_old_settlement_keeps_its_fee_when_a_minimum_is_set():
+    marta, ann = map(Person, ["marta", "ann"])
+    first, second = marta.batch("settled"), marta.batch("pressed")
+    old = {"liters_per_100_kg": 2, "cap_percent": 15, "minimum_liters": 0}
+    new = dict(old, minimum_liters=5)
+    assert ann.send("GET", "/tariff") == (200, old)
+    assert marta.send("GET", first)[1]["settlement"]["tariff"] == old
+    [replaced] = [one["replaced"] for one in marta.items(f"{first}/corrections")]
+    assert (replaced["tariff"], replaced["yield_liters"], replaced["fee_liters"]) == (old, 41, 4)
+
+    assert marta.send("PUT", "/tariff", **new) == (200, new)
+    assert marta.outcome("POST", f"{second}/settle") == 200
+    balances = ann.items("/balances")
+    charged = [(one["tariff"], one["fee_liters"], one["owed_liters"]) for one in balances]
+    assert charged == [(old, 4, 0), (new, 5, 35)]
+    stock = marta.send("GET", "/stock")[1]
+    assert (stock["fee_liters"], stock["owed_liters"]) == (9, 35)
+    refusal = marta.outcome("POST", f"{first}/corrections", reason="a new fee", tariff=new)
+    assert refusal == (409, "overdraw") and ann.items("/balances") == balances
+
+
 with old_mill("corrected"):
     a_correction_has_to_bring_a_batch_within_the_limit()
 with old_mill("closed"):
@@ -139,3 +164,5 @@ with old_mill("recovered", OWNER_NAME="oscar", OWNER_PASSWORD="oscar password"):
     a_new_owner_outranks_the_old_ones()
 with old_mill("drawn", "store_with_a_draw"):
     an_old_draw_keeps_its_slip_and_counts_in_the_totals()
+with old_mill("minimum", "store_without_a_minimum"):
+    an_old_settlement_keeps_its_fee_when_a_minimum_is_set()

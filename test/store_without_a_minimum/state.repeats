@@ -1,0 +1,2 @@
+ğ…Fc…[0E–%V±,KÁÈ>CZVKÿG‰RØõ6g
+4ÖW
