@@ -7,7 +7,7 @@ pub type Amount = Decimal(3)  // kilograms or liters
 pub type Percent = Decimal(2)
 pub type Pressing = own | pooled
 
-pub data Tariff is Json { liters_per_100_kg: Amount, cap_percent: Percent }
+pub data Tariff is Json { liters_per_100_kg: Amount, cap_percent: Percent, minimum_liters: Amount }
 
 pub data Delivery is Json {
   id: Text,
@@ -112,11 +112,20 @@ pub fn Ledger.has_impossible_yield(self, batch: Str) -> Bool {
   (@batch(batch).pressed else 0) > @accepted_kg(batch)
 }
 
+pub fn Tariff.by_weight(self, kg: Amount) -> Amount {
+  Amount.units(kg.units * @liters_per_100_kg.units / 100_000)
+}
+
+fn Tariff.cap(self, pressed: Amount) -> Amount {
+  Amount.units(pressed.units * @cap_percent.units / 10_000)
+}
+
 pub fn Ledger.settlement(self, batch: Batch) -> Settlement? {
   (tariff, pressed, fruit) = (try batch.tariff, try batch.pressed, @fruit_in(batch.id))
   whole = weight_of(fruit)
-  by_rate = whole.units * tariff.liters_per_100_kg.units / 100_000
-  fee = Amount.units(min(by_rate, pressed.units * tariff.cap_percent.units / 10_000))
+  var fee = tariff.by_weight(whole)
+  if fee < tariff.minimum_liters { fee = tariff.minimum_liters }
+  if fee > tariff.cap(pressed) { fee = tariff.cap(pressed) }
   left = (pressed - fee).units
 
   var growers = List<Text>()
@@ -352,9 +361,19 @@ test "the ledger takes a capped fee, and gives a spare milliliter to the earlier
     Delivery { id: grower, grower, pressing: :pooled, accepted_kg: 500, batch: "b" }
   })
 
-  tariff = Tariff { liters_per_100_kg: 2, cap_percent: 15 }
+  tariff = Tariff { liters_per_100_kg: 2, cap_percent: 15, minimum_liters: 0 }
   batch = Batch { id: "b", pressed: 100.001, tariff }
   ledger = Ledger { deliveries: fruit, batches: [batch] }
   expect ledger.settlement(batch)?.fee_liters == 15
   expect ledger.owed(batch, "bo") == 42.501 and ledger.owed(batch, "ann") == 42.5
+}
+
+test "the ledger charges the minimum in place of a lower fee, up to the cap" {
+  tariff = Tariff { liters_per_100_kg: 2, cap_percent: 15, minimum_liters: 5 }
+  cases: List<(Amount, Amount, Amount)> = [(200, 40, 5), (251, 45, 5.02), (200, 20, 3)]
+  for (accepted_kg, pressed, fee) in cases {
+    fruit = Delivery { id: "d", grower: "ann", pressing: :own, accepted_kg, batch: "b" }
+    batch = Batch { id: "b", pressed, tariff }
+    expect Ledger { deliveries: [fruit], batches: [batch] }.settlement(batch)?.fee_liters == fee
+  }
 }

@@ -49,7 +49,8 @@ fn Season.settle_pool(edit self, grams: [Grams; 2], pressed: Milliliters) -> Tex
   most = grams[0] + grams[1]
   expect @play(:record_yield(id, Amount.units(pressed))) == if pressed <= most { 200 } else { 409 }
   if pressed > most { expect @play(:record_yield(id, Amount.units(most))) == 200 }
-  expect @play(:set_tariff(Tariff { liters_per_100_kg: 2, cap_percent: 15 })) == 200
+  tariff = Tariff { liters_per_100_kg: 2, cap_percent: 15, minimum_liters: 0 }
+  expect @play(:set_tariff(tariff)) == 200
   expect @play(:settle(id)) == 200
   id
 }
@@ -123,6 +124,7 @@ fn some_tariff(edit rng: Rng) -> Tariff {
   Tariff {
     liters_per_100_kg: Amount.units(rng.between(0, 6_000)),
     cap_percent: Percent.units(rng.between(0, 4_000)),
+    minimum_liters: if rng.chance(0.3) { 0 } else { Amount.units(rng.between(1, 30)) },
   }
 }
 
@@ -259,6 +261,15 @@ test "generated seasons take each kind of step, and are refused each that can be
       if collection.pressing is not none { seen.add("several parts of one kind") }
     }
 
+    for settled in books.batches.filter_map(batch => books.settlement(batch)) {
+      (fee, minimum) = (settled.fee_liters, settled.tariff.minimum_liters)
+      by_weight = settled.tariff.by_weight(settled.accepted_kg)
+      if minimum == 0 { seen.add("no minimum") }
+      if 0 < minimum < fee { seen.add("more than the minimum") }
+      if by_weight < fee == minimum { seen.add("the minimum") }
+      if by_weight < fee < minimum { seen.add("a capped minimum") }
+    }
+
     anns = books.batches.filter(batch => books.fruit_in(batch.id).any(one => one.grower == "ann"))
     if Set.of(anns.filter_map(batch => batch.tariff?.cap_percent.units)).size > 1 {
       seen.add("one grower under two tariffs")
@@ -303,6 +314,10 @@ test "generated seasons take each kind of step, and are refused each that can be
     "new weights",
     "new tariff",
     "one grower under two tariffs",
+    "no minimum",
+    "more than the minimum",
+    "the minimum",
+    "a capped minimum",
     "several parts",
     "several parts voided",
     "several parts of one kind",

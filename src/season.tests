@@ -272,8 +272,8 @@ test "a season with a grower in three batches, two tariffs and corrections" with
     }
 
     (first, second) = (
-      Tariff { liters_per_100_kg: 2, cap_percent: 15 },
-      Tariff { liters_per_100_kg: 3.5, cap_percent: 10 },
+      Tariff { liters_per_100_kg: 2, cap_percent: 15, minimum_liters: 0 },
+      Tariff { liters_per_100_kg: 3.5, cap_percent: 10, minimum_liters: 0 },
     )
     for (ids, tariff) in [(fruit[0..2], first), (fruit[2..3], second), (fruit[3..5], second)] {
       expect season.play(:load(copy ids)) == 201
