@@ -75,6 +75,19 @@ pub fn divide(loads: [Load], pressed: Oil, tariff: Tariff) -> Settlement {
   Settlement { weight, pressed, tariff, fee, shares: share_out(pressed - fee, weights) }
 }
 
+// A batch whose fee by weight reaches the minimum, as every batch does if that's 0, is divided as
+// if there were no minimum.
+pub proof fn reached_minimum_changes_nothing(loads: [Load], pressed: Oil, tariff: Tariff) {
+  require 1 <= loads.size <= max_loads
+  require tariff.minimum_liters.units * 100_000
+    <= loads.sum(load => load.weight.units) * tariff.liters_per_100_kg.units
+  claim if divide(loads, pressed, tariff) returns settled {
+    if divide(loads, pressed, Tariff { ..tariff, minimum_liters: 0 }) returns without {
+      settled.fee == without.fee and settled.shares == without.shares
+    }
+  }
+}
+
 spec fn is_chargeable(fee: Int, weight: BatchKg, tariff: Tariff) -> Bool {
   fee * 100_000 <= weight.units * tariff.liters_per_100_kg.units
     or fee <= tariff.minimum_liters.units
