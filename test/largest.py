@@ -71,7 +71,8 @@ def settle(owner, deliveries):
     assert send("POST", "/batches", owner, too_many)[0] == 400
     batch = "/batches/" + call("POST", "/batches", owner, {"deliveries": deliveries})["id"]
     call("PUT", f"{batch}/yield", owner, {"liters": 100000000})
-    call("PUT", "/tariff", owner, {"liters_per_100_kg": 100, "cap_percent": 33.33})
+    tariff = {"liters_per_100_kg": 100, "cap_percent": 33.33, "minimum_liters": 1000}
+    call("PUT", "/tariff", owner, tariff)
     check_total(call("POST", f"{batch}/settle", owner)["settlement"])
 
     weights = [
@@ -84,6 +85,11 @@ def settle(owner, deliveries):
     settlement = call("POST", f"{batch}/corrections", owner, correction)["settlement"]
     check_total(settlement)
     assert len(call("GET", f"{batch}/corrections", owner)["items"]) == 1
+
+    correction["tariff"] = dict(tariff, liters_per_100_kg=0)
+    settlement = call("POST", f"{batch}/corrections", owner, correction)["settlement"]
+    check_total(settlement)
+    assert settlement["fee_liters"] == 1000
     return batch, settlement["shares"]
 
 
