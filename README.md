@@ -39,8 +39,8 @@ api $olga GET /stock                     # The yield of 100 is 15 in fees and 85
 api $olga POST /batches/$batch/close
 ```
 
-Data from before collections is upgraded when it's opened. The older program can't open it after
-that, so take a backup first.
+Data from before collections is upgraded when it's opened, and data from before minimum fees has a
+minimum of 0 throughout. An older program may then refuse that data, so take a backup first.
 
 ## If an owner's password is lost or stolen
 
@@ -69,7 +69,7 @@ may. Send the token from `/join` or `/login` as a bearer token. A `?` marks an o
 | `PUT /members/:id/role` | manager | `role`: grower, operator or manager |
 | `PUT /members/:id/password` | manager | `password` |
 | `GET /tariff` | grower | |
-| `PUT /tariff` | manager | `liters_per_100_kg`, `cap_percent` |
+| `PUT /tariff` | manager | `liters_per_100_kg`, `cap_percent`, `minimum_liters?` |
 | `POST /deliveries` | grower | `pressing`: own or pooled, `note?` |
 | `GET /deliveries` | grower | `grower?`, `status?`: unweighed, rejected, accepted or batched |
 | `GET /deliveries/:id` | grower | |
@@ -106,10 +106,24 @@ Growers get only their own records, and staff can ask for anyone's with `?grower
 password ends their old one and all of their tokens, and they keep their id, role and records.
 Whoever gave it can sign in as them, so they should then choose their own with `POST /password`.
 
-**Rounding.** Amounts are exact to the gram and the milliliter. The fee is the rate times the accepted
-weight, or the cap if that's less, rounded down. The rest is divided by each grower's total accepted
-weight. Each share is rounded down, and the milliliters that are left go one each to the shares that
-lost the most. A tie goes to the grower whose delivery was entered first.
+**The fee.** A batch's fee by weight is the rate times its accepted weight. If that's less than
+`minimum_liters`, the minimum is charged in its place, once for the whole batch, own or pooled. Either
+way, the fee is never more than the cap, so a poor yield can pay less than the minimum. At 2 liters
+for each 100 kg, with a minimum of 5 and a cap of 15%:
+
+| Accepted kg | Yield | By weight | Cap | Fee |
+|-|-|-|-|-|
+| 1,000 | 180 | 20 | 27 | 20 |
+| 200 | 40 | 4 | 6 | 5 |
+| 100 | 20 | 2 | 3 | 3 |
+
+The minimum is 0 to 1,000 liters, and a tariff that's given without it has 0. A batch keeps the tariff
+that it was settled under, with its minimum, unless a correction gives it another.
+
+**Rounding.** Amounts are exact to the gram and the milliliter. The fee is rounded down, and the rest
+is divided by each grower's total accepted weight. Each share is rounded down, and the milliliters
+that are left go one each to the shares that lost the most. A tie goes to the grower whose delivery
+was entered first.
 
 **Yields.** A batch never gives more liters than it has accepted kilograms. A yield, a settling or a
 correction that would leave it with more gets 409 `impossible_yield`, and changes nothing.
@@ -141,9 +155,9 @@ The proofs take it that the store does what its authors say, and are about calls
 
 Proved of every route, including any that's added later:
 - In every settlement, the shares plus the fee are exactly the yield, and the fee is within that
-  batch's cap. A manager's correction can give the batch any other cap.
-- A batch is first settled with its recorded yield, and with the fee and the cap that the mill has
-  set. Settling or correcting a batch never changes the mill's.
+  batch's cap, whatever its minimum. A manager's correction can give the batch any other cap.
+- A batch is first settled with its recorded yield, and with the rate, the cap and the minimum that
+  the mill has set. Settling or correcting a batch never changes the mill's.
 - Nobody is left with more drawn than their share, and in a closed batch each grower's total is
   exactly their share. Those totals move by exactly the draws that are recorded or voided, and a slip
   is never freed.
@@ -163,8 +177,10 @@ Proved of every route, including any that's added later:
 
 Proved of the functions that today's routes call:
 - Settling and correcting count for each grower just the weight that was accepted from them in that
-  batch. The fee is the lower of the rate and the cap, rounded down, and each share is less than a
-  milliliter from its exact proportion.
+  batch. The fee is the higher of the fee by weight and the minimum, or the cap if that's less,
+  rounded down. Each share is less than a milliliter from its exact proportion.
+- A batch whose fee by weight reaches the minimum has just the fee and the shares that it would have
+  with a minimum of 0.
 - A correction that succeeds uses the yield and the tariff that it's given, or else the batch's own.
   It saves both weights of each delivery that it names, takes just the deliveries that it lists, and
   records the settlement that it replaces. It leaves alone the draws, every other delivery's weights
@@ -223,4 +239,4 @@ Only tested:
 - The limit on newcomers, which refusal comes first, simultaneous requests, and crashes and disk
   faults during draws, collections and their voids, corrections and the giving of a password.
 - The largest batch, of 1,000 growers, a collection from 1,000 batches, and stores from before yields
-  were limited and before collections, all through the built server.
+  were limited, before collections and before minimum fees, all through the built server.
