@@ -152,20 +152,22 @@ replaced settlements stay on record. A delivery keeps only its latest weights.
 ## What's proved, and what isn't
 
 The proofs take it that the store does what its authors say, and are about calls that don't panic.
+Where a rule says who may do or see something, it means whoever is signed in as them. Sign-in is only
+tested, and a manager who gives someone a password can sign in as them.
 
 Proved of every route, including any that's added later:
 - In every settlement, the shares plus the fee are exactly the yield, and the fee is within that
   batch's cap, whatever its minimum. A manager's correction can give the batch any other cap.
 - A batch is first settled with its recorded yield, and with the rate, the cap and the minimum that
-  the mill has set. Settling or correcting a batch never changes the mill's.
-- Nobody is left with more drawn than their share, and in a closed batch each grower's total is
-  exactly their share. Those totals move by exactly the draws that are recorded or voided, and a slip
-  is never freed.
+  the mill has set. Settling or correcting a batch never changes the mill's tariff.
+- Nobody is left having drawn more than their share of a batch, and in a closed batch each grower
+  has drawn exactly their share. What they've drawn changes by just the draws that are recorded or
+  voided, and a slip that has been used stays used.
 - A collection's parts add up to exactly its liters. The draws under its slip are just those parts,
   recorded together and voided together. It never takes a draw's slip, and a void is the only change
   that's ever made to it.
 - A closed batch never changes, and nor do its deliveries, draws or corrections.
-- Fruit is in the kind of pressing that it asks for, and only its grower can change what it asks for.
+- Fruit goes in the kind of pressing that its grower chose, and only they can change that choice.
   Fruit that's in one batch isn't taken for another, though staff can free it first, by removing or
   correcting that batch.
 - A delivery belongs to the grower who brought it. Only they or staff can withdraw it, and only until
@@ -181,23 +183,22 @@ Proved of the functions that today's routes call:
   rounded down. Each share is less than a milliliter from its exact proportion.
 - A batch whose fee by weight reaches the minimum has just the fee and the shares that it would have
   with a minimum of 0.
-- A correction that succeeds uses the yield and the tariff that it's given, or else the batch's own.
-  It saves both weights of each delivery that it names, takes just the deliveries that it lists, and
-  records the settlement that it replaces. It leaves alone the draws, every other delivery's weights
-  and other batches' settlements.
+- A correction that succeeds uses the yield, the tariff, the deliveries and the weights that it's
+  given, and keeps whichever it isn't given. It records the settlement that it replaces, and leaves
+  alone the draws and other batches' settlements.
 - A choice of pressing, a weighing, a yield and a draw are saved as they're given.
-- A yield is accepted exactly when the batch isn't settled, and its deliveries have at least that
-  many accepted kilograms. A correction that succeeds leaves the batch within that limit too.
-- Settling succeeds exactly when the batch isn't settled, its yield is within that limit, and the fee
-  is set. Closing succeeds exactly when a settled batch's shares have all been drawn, and then closes
-  it as it stands.
+- A yield is accepted exactly when the batch isn't settled, and would have no more liters than
+  accepted kilograms. A correction that succeeds leaves the batch within that limit too.
+- Settling succeeds exactly when the batch isn't settled, it has a yield within that limit, and the
+  mill has a tariff. Closing succeeds exactly when a settled batch's shares have all been drawn, and
+  leaves its settlement as it is.
 - A draw under a new slip succeeds exactly when the batch is settled, not closed, and owes that much.
   Under a used slip it changes nothing, and succeeds, as a repeat, exactly when it's the same draw and
   hasn't been voided.
-- A collection under a new slip succeeds exactly when the grower's settled batches of that kind owe
-  that much. It takes from just those, in the order of their ids, and from none while an earlier one
-  still owes anything. Under a used slip it changes nothing, and succeeds, as a repeat, exactly when
-  it's the same collection and hasn't been voided.
+- A collection under a new slip succeeds exactly when the grower's settled batches owe that much,
+  counting only own or only pooled ones if it gives a `pressing`. It takes from just those, in the
+  order of their ids, and empties each before the next. Under a used slip it changes nothing, and
+  succeeds, as a repeat, exactly when it's the same collection and hasn't been voided.
 - Voiding a draw succeeds exactly when it exists, isn't voided or part of a collection, and its batch
   is settled and not closed. Voiding a collection succeeds exactly when it exists, isn't voided, and
   all of its batches are settled and not closed.
@@ -208,19 +209,21 @@ Proved of the functions that today's routes call:
   has the share and the drawn total that are stored for that grower, and a yield and a fee only if
   the pressing was their own. Only staff are given batches and the stock, and a batch's lists have
   only its own draws and corrections.
-- Another grower's delivery makes no difference to what a grower is told on showing, withdrawing or
-  changing any delivery, nor another's collection on showing any collection. Whether their lists or
-  an account are refused, and how, depends on nothing that's stored.
+- A grower learns nothing of someone else's delivery by asking to see, withdraw or change one, or of
+  someone else's collection by asking to see one. When a list or an account is refused, the refusal
+  gives away nothing that's stored.
 
-Those proofs stop short of HTTP. They don't cover who signed in, how a request's fields are passed to
-those functions, or how a reply is made from their answers. They say what may be in a list, but not
-that nothing is left out, or what its order and its cursor are.
+All of these proofs stop short of HTTP. They don't show that a request's figures, such as a new
+tariff's, are passed on as they were sent, or that a reply shows the figures that were worked out.
+"Succeeds" means that the function doesn't refuse: the request can still fail on one of the checks
+below, a limit of the server's or a full disk. The proofs say what may be in a list, but not that
+nothing is left out, or that its filters, its order and its pages are right.
 
 Checked at run time, before any change is saved:
 - Only staff weigh, batch and record draws and collections. Only a manager sets the fee, settles,
   corrects, voids and closes.
-- Whichever route made a settlement, its weights are those of its deliveries, and only a correction
-  changes those deliveries afterward.
+- A settlement's weights are those of its batch's deliveries, and only a correction changes those
+  deliveries once the batch is settled.
 - Whoever changes someone else's role or password outranks them. Stet's library for accounts checks
   that, and package.stet keeps any route from opting out.
 
