@@ -38,3 +38,54 @@ Each was seen, and each could hurt someone, though none is counted as a bug.
    old program answered, sent again within a day under its `Idempotency-Key`, gets its first reply.
    The ticket has that field in every reply that shows a tariff. The records are right, so only a
    client that requires the field would notice.
+
+## 2027-01-07, at e0e8e7e (accounts, growth and running out of room)
+
+**One small bug, in passwords, and none in the oil.** This looked where the review above didn't, all
+through the built server:
+- Owners, managers, an operator and a grower giving each other passwords, odd names, 17 odd passwords
+  through each of the three routes that set one, and starts with bad `OWNER_` settings.
+- 150 races of a given password against a thief's logins and change of password, 60 against a change
+  of role, and a request held half sent while its sender lost access. No thief kept a way in.
+- An `Idempotency-Key` across callers, tokens, a dismissal and a kill. Odd notes, slips and queries.
+  Paging while the rows were weighed, withdrawn or collected. No row was skipped or given twice.
+- 20,000 members, 20,000 batches of one grower's, and 210 corrections of a pool of 1,000. The slowest
+  request that was timed, a collection from all of those batches, took 0.34 s.
+- A store whose files can't grow. Collections got 507, their retries counted once, and none was lost.
+
+A change of the machine's clock, and running behind a proxy, weren't tried.
+
+### Bugs
+1. **`POST /password` accepts the member's own name as their password.**
+   - Input: join as `giuseppina` with the password `a long password`. With that token, send
+     `POST /password` with `{"old_password":"a long password","password":"giuseppina"}`.
+   - The right answer is 400 `bad_password`. README.md says that "a new password follows the rules for
+     joining", and `/join` and `PUT /members/:id/password` both refuse that password for that name.
+     This is also the route that README.md tells people to use after they've been given one.
+   - It got 200, and `POST /login` with `giuseppina` as both name and password then got a token. It's
+     the same for a manager and an owner, whose role a stranger could then take at the first guess.
+
+### For the owner to decide
+Each was seen, and none is counted as a bug. The five cases above are still open.
+
+1. **Strangers can fill the memory, which stops draws.** The limit on newcomers is for one address
+   and one day, and there's none on their total. With `STET_MEMORY=256M`, strangers at 9 addresses
+   entered 44,550 deliveries in 44 s, each with the longest note and an `Idempotency-Key`. An
+   operator's draw and a known grower's delivery then got 507, and joining got 503. Nothing was lost.
+   After a restart, a draw and a delivery worked, but joining didn't. More memory would take more
+   addresses. Should there be a limit for the whole mill?
+2. **Dismissing a manager doesn't end the passwords that they gave.** Mia gave the operator Opal a
+   password, and signed in as her. The owner later made Opal a manager, dismissed Mia and gave Mia a
+   new password. With Opal's token, Mia made herself a manager again, and the log named Opal. NOTES.md
+   has this gap, but README.md says to replace such passwords only after an owner's is stolen.
+3. **Closing one batch locks a mistaken collection in the others.** Cy was owed 18 and 160 liters, and
+   a collection of 15 was entered as 150. That emptied the first batch, which was then closed. The
+   void got 409 `closed`, so 132 liters stay drawn from the batch that's still open, and Cy is shown
+   as owed 28 in place of 163. Should a manager be able to void the parts in open batches?
+4. **An ordinary restart warns that the owner is gone.** A second start with README.md's own command
+   logs "no working admin has the admin's name … To add an admin, give a new name", though Olga is
+   still a working owner. The words are the same when a grower has the name and no owner was added, so
+   during a recovery they don't tell the two apart.
+5. **Some slips in a request get a plausible answer.** Ann was owed 160 liters. Staff who asked for
+   `/account?grower=ann`, or misspelled `grower`, got 200 and all zeros, and the reply doesn't say whose
+   account it is. A `tariff` sent with `POST /batches/:id/settle` was ignored, and the mill's was used.
