@@ -103,8 +103,7 @@ test "a password that's refused on joining can't be given either" {
       expect enter_with("/join", name, password).text_at("error") == "bad_password"
     }
 
-    session = enter_with("/join", name, "green olives")
-    member = Person { id: session.text_at("id"), client: anonymous().with_login(session) }
+    member = joined_with(name, "green olives")
     for password in refused {
       reply = mill.manager.give_password(member, password)
       expect reply.status() == 400 and reply.text_at("error") == "bad_password"
@@ -113,6 +112,41 @@ test "a password that's refused on joining can't be given either" {
     missing = mill.manager.client.put("/members/{member.id}/password", `{}`)
     expect missing.status() == 400 and missing.text_at("error") == "bad_password"
     expect is_signed_in(member) and log_in_with(name, "green olives").status() == 200
+  })
+}
+
+fn joined_with(name: Str, password: Str) -> Person {
+  session = enter_with("/join", name, password)
+  Person { id: session.text_at("id"), client: anonymous().with_login(session) }
+}
+
+fn Person.choose_password(self, current: Str, password: Str) -> Reply {
+  body = json.object().put("old_password", current).put("password", password).finish()
+  @client.post("/password", body)
+}
+
+test "nobody can choose their own name as their password" {
+  with_server(() => {
+    (giuseppina, marta) = (joined("giuseppina"), joined("marta-rossi"))
+    expect logged_in("olga").appoint(marta, "manager").status() == 200
+    for (member, name, password) in [
+      (giuseppina, "giuseppina", "giuseppina"),
+      (marta, "marta-rossi", "Marta-Rossi"),
+    ] {
+      refusal = member.choose_password("{name} password", password)
+      expect refusal.status() == 400 and refusal.text_at("error") == "bad_password"
+      expect is_signed_in(member) and log_in_with(name, "{name} password").status() == 200
+      expect log_in_with(name, password).status() == 401
+      expect member.choose_password("{name} password", "ripe black olives").status() == 200
+    }
+  })
+}
+
+test "a Turkish name in capitals can't be given as its member's password" {
+  with_server(() => {
+    expect enter_with("/join", "ipek-ışık", "İPEK-IŞIK").text_at("error") == "bad_password"
+    refusal = logged_in("olga").give_password(joined_with("ipek-ışık", "green olives"), "İPEK-IŞIK")
+    expect refusal.status() == 400 and refusal.text_at("error") == "bad_password"
   })
 }
 
