@@ -1,4 +1,5 @@
 import json
+import random { Rng }
 import tasks
 import server/scenarios { Reply, anonymous, kill, start }
 import /src/scenes { Person, joined, logged_in, open_mill, settled_pool, with_server }
@@ -147,6 +148,47 @@ test "a Turkish name in capitals can't be given as its member's password" {
     expect enter_with("/join", "ipek-ışık", "İPEK-IŞIK").text_at("error") == "bad_password"
     refusal = logged_in("olga").give_password(joined_with("ipek-ışık", "green olives"), "İPEK-IŞIK")
     expect refusal.status() == 400 and refusal.text_at("error") == "bad_password"
+  })
+}
+
+// Each row has ways to write what a person might call one letter.
+const spellings: List<List<Text>> = [
+  ["a", "A", "á"],
+  ["é", "É", "e\u{301}"],
+  ["i", "I", "İ", "ı", "i\u{307}"],
+  ["ß", "ss", "SS", "ẞ"],
+  ["k", "K", "\u{212a}"],
+]
+
+const paddings: List<Text> = ["", " ", "\u{a0}", "!"]
+
+fn respelled(edit rng: Rng, letters: [List<Text>]) -> Text {
+  letters.map(ways => ways[rng.below(ways.size)]).join("")
+}
+
+// Joining is the judge, so this doesn't say which of them are refused.
+test "no route sets a password that joining refuses for that name" (seed: u64) {
+  set_time_limit(5m)
+  with_server(() => {
+    var rng = random.new(seed)
+    olga = logged_in("olga")
+    for at in 0..10 {
+      letters = List.filled_by(rng.between(1, 3), _ => spellings[rng.below(spellings.size)])
+      name = "{respelled(edit rng, letters)}-grower{at}"
+      password = "{paddings[rng.below(paddings.size)]}{respelled(edit rng, letters)}-Grower{at}"
+      joining = enter_with("/join", name, password)
+      if joining.status() == 201 { continue }
+      expect joining.text_at("error") == "bad_password"
+
+      member = joined_with(name, "green olives")
+      chosen = member.choose_password("green olives", password)
+      for reply in [chosen, olga.give_password(member, password)] {
+        expect (name, password, reply.status()) == (name, password, 400)
+        expect reply.text_at("error") == "bad_password"
+      }
+
+      expect is_signed_in(member) and log_in_with(name, "green olives").status() == 200
+    }
   })
 }
 
