@@ -22,6 +22,7 @@
     is the sum of the growers' accounts.
 12. A batch whose fee by weight reaches the minimum pays nothing more for it. So a minimum of 0
     changes no fee and no share.
+13. No route sets a password that joining would refuse for that name.
 
 ## Other rules
 - The mill's fee isn't drawn, so a batch closes once every grower has collected their share. There's
@@ -80,9 +81,10 @@
   account. An id that's nobody's gets an empty list or an account of zeros, and is owed nothing.
 - A manager can change the role or the password of a grower or an operator, and an owner those of a
   manager too. Nobody outranks themselves, so your own password takes `POST /password`.
-- A password that's given follows the rules for joining, so it can't be that member's name. Nor can
-  it have a NUL character. It ends their old password and all of their tokens at once. Sending it
-  again under the same `Idempotency-Key` gets 409 `already_done`.
+- A new password that's the member's name, in any case, gets 400 `bad_password`. One that was set
+  before that rule still works.
+- A password that's given can't have a NUL character. It ends their old password and all of their
+  tokens at once. Sending it again under the same `Idempotency-Key` gets 409 `already_done`.
 - A password that a manager gives needn't be changed at the next sign-in. Until it is, that manager
   can sign in as the member, so rule 6 trusts managers.
 - An owner outranks every owner who was added earlier, though all show as `owner`. Those who were

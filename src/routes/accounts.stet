@@ -49,15 +49,30 @@ fn log_out(caller: SignedIn<Text>, request: Request) -> Response {
 }
 
 fn change_password(caller: SignedIn<Text>, request: Request) -> Response {
-  current = account.password_in(request, "old_password")
-  members.new_password(
-    request,
-    caller,
-    current,
-    account.password_in(request),
-    database,
-    (_, member) => { http.json_of(200, reply_for(member)) },
-  )
+  (current, chosen) = (account.password_in(request, "old_password"), account.password_in(request))
+  chosen_text = plain_password(request, "password")
+  members.new_password(request, caller, current, chosen, database, (_, member) => {
+    if chosen_text is some(text) { check_not_name(text, member.name) }
+    http.json_of(200, reply_for(member))
+  })
+}
+
+// Returns a password that was sent, to compare it. That's none if it has a NUL, which no name has.
+fn plain_password(request: Request, field: Literal) -> Text? {
+  account.text_if_sent(request, field) catch error.Error { status: 400, .. } { none }
+}
+
+// server/members applies joining's other rules to every new password, but not this one.
+fn check_not_name(password: Str, name: Str) {
+  if unicode.name_key(password) == unicode.name_key(name)
+      or turkish_key(password) == turkish_key(name) {
+    fail error.bad_request("the password can't be the member's name", code: "bad_password")
+  }
+}
+
+// Joining also takes İ and ı for i, which `name_key` doesn't.
+fn turkish_key(text: Str) -> Text {
+  unicode.name_key(unicode.nfc(text).replace("İ", "i").replace("ı", "i"))
 }
 
 data Wanted is http.Query { from: Text = "", limit: PageSize = 50 }
@@ -93,12 +108,7 @@ fn set_password(manager: Manager, request: Request, id: Str) -> Response {
   database.write(request, manager, (_, tx) => {
     members.set_password(edit tx, id, hash, permission, database)
     member = tx.members.get(id) else panic("set_password has just found them")
-
-    // `hash_password` has checked the other rules for joining, but doesn't know the name.
-    if unicode.name_key(password) == unicode.name_key(member.name) {
-      fail error.bad_request("the password can't be the member's name", code: "bad_password")
-    }
-
+    check_not_name(password, member.name)
     http.json_of(200, reply_for(member))
   })
 }

@@ -143,6 +143,15 @@ test "nobody can choose their own name as their password" {
   })
 }
 
+test "a password that its member chooses can have a NUL, as on joining" {
+  with_server(() => {
+    member = joined_with("giuseppina", "green\u{0}olives")
+    expect member.choose_password("green\u{0}olives", "giuseppina").status() == 400
+    expect member.choose_password("green\u{0}olives", "black\u{0}olives").status() == 200
+    expect log_in_with("giuseppina", "black\u{0}olives").status() == 200
+  })
+}
+
 test "a Turkish name in capitals can't be given as its member's password" {
   with_server(() => {
     expect enter_with("/join", "ipek-ışık", "İPEK-IŞIK").text_at("error") == "bad_password"
