@@ -308,3 +308,49 @@ test "an owner who acts while being dismissed can't stop it" {
     expect is_signed_in(oscar) and olga.client.get("/members").status() == 403
   })
 }
+
+// ## The passwords that a dismissed manager gave
+
+fn ended_by(reply: Reply) -> List<Text> {
+  json.decode<List<Text>>(reply.json_at("ended_passwords"))
+}
+
+// Gives them a password, and returns whoever then signs in with it.
+fn Person.let_in(self, member: Person, name: Str, password: Str) -> Person {
+  expect @give_password(member, password).status() == 200
+  Person { ..member, client: anonymous().with_login(log_in_with(name, password)) }
+}
+
+test "lowering a role ends the passwords that they gave and that are still in use" {
+  with_server(() => {
+    (olga, mia) = (logged_in("olga"), joined("mia"))
+    var opal = joined("opal"), ann = joined("ann"), bob = joined("bob")
+    expect olga.appoint(mia, "manager").status() == 200
+    expect olga.appoint(opal, "operator").status() == 200
+    opal = mia.let_in(opal, "opal", "mia's for opal")
+    ann = mia.let_in(ann, "ann", "mia's for ann")
+    bob = mia.let_in(bob, "bob", "mia's for bob")
+    ann.client = ann.client.with_login(ann.choose_password("mia's for ann", "ann's own olives"))
+    bob = olga.let_in(bob, "bob", "olga's for bob")
+    (promoted, kept) = (olga.appoint(opal, "manager"), olga.appoint(mia, "manager"))
+    expect is_signed_in(opal)
+
+    kill()
+    start([])
+    dismissed = olga.appoint(mia, "grower")
+    for _ in 0..2 {
+      expect opal.appoint(mia, "manager").status() == 401
+      expect log_in_with("opal", "mia's for opal").status() == 401
+      expect [ann, bob, mia].all(person => is_signed_in(person))
+      expect log_in_with("ann", "ann's own olives").status() == 200
+      expect log_in_with("bob", "olga's for bob").status() == 200
+      expect log_in_with("mia", "mia password").text_at("role") == "grower"
+      kill()
+      start([])
+    }
+
+    expect ended_by(promoted) == [] and ended_by(kept) == [] and ended_by(dismissed) == [opal.id]
+    expect olga.give_password(opal, "olga's for opal").status() == 200
+    expect log_in_with("opal", "olga's for opal").text_at("role") == "manager"
+  })
+}
