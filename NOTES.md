@@ -23,6 +23,8 @@
 12. A batch whose fee by weight reaches the minimum pays nothing more for it. So a minimum of 0
     changes no fee and no share.
 13. No route sets a password that joining would refuse for that name.
+14. Once someone's role is lowered, no password that they gave opens an account, unless it was given
+    before givers were recorded.
 
 ## Other rules
 - The mill's fee isn't drawn, so a batch closes once every grower has collected their share. There's
@@ -85,8 +87,13 @@
   before that rule still works.
 - A password that's given can't have a NUL character. It ends their old password and all of their
   tokens at once. Sending it again under the same `Idempotency-Key` gets 409 `already_done`.
-- A password that a manager gives needn't be changed at the next sign-in. Until it is, that manager
-  can sign in as the member, so rule 6 trusts managers.
+- A password that a manager gives needn't be changed at the next sign-in. Until it is, or their role
+  is lowered, that manager can sign in as the member, so rule 6 trusts managers.
+- Any lowering of a role ends the passwords that they gave, an owner's to manager too. Raising it
+  again doesn't bring them back. `ended_passwords` is in the order that those members joined.
+- A `POST /password` whose new password is the old one doesn't replace it, so a given one still ends
+  with its giver's role. Once it has been replaced, it's the password of whoever next chooses or
+  gives it, even if it's the same text.
 - An owner outranks every owner who was added earlier, though all show as `owner`. Those who were
   added before that rule are each other's equals. No request can make anyone an owner.
 - Starting with an `OWNER_NAME` that was used before, or that a member has, changes nothing.

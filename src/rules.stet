@@ -288,6 +288,28 @@ fn may_change_fruit(before: State, after: State, batch: Text?) -> Bool {
     or after.corrections.count_under(id) > before.corrections.count_under(id)
 }
 
+fn password_rules(before: State, after: State, edit tx: Tx) {
+  ends_with_role = tx.members.new_roles().all(new => {
+    after.given_passwords
+      .all_with_key(it => it.giver, new.id)
+      .values()
+      .all(given => given.rank <= new.role)
+  })
+
+  tx.guard_rule("a password doesn't outlast its giver's role", ends_with_role)
+
+  // Only its own member can take a working password off the record, by choosing another.
+  is_on_record = after.given_passwords.all_changes(before.given_passwords, (member, _, now) => {
+    if now is some(given) {
+      return given == GivenPassword { giver: tx.user_id, rank: tx.role }
+    }
+
+    member == tx.user_id or tx.members.sign_in_methods(member)?.has_password == false
+  })
+
+  tx.guard_rule("who gave a password is on record until it's replaced or ended", is_on_record)
+}
+
 // Nobody has drawn more than their share of any batch, or less than their share of a closed one.
 spec fn State.is_reconciled(self) -> Bool {
   every batch: Text, grower: Text {

@@ -1,6 +1,6 @@
 // The stored data. Its tables are private, so handlers can only reach them through the methods in
 // this module's parts.
-part access, batches, collections, corrections, deliveries, draws, privacy, rules, totals
+part access, batches, collections, corrections, deliveries, draws, passwords, privacy, rules, totals
 
 import error
 import server/http
@@ -23,6 +23,10 @@ pub type State {
   drawn: store.Table<(Text, Text), Oil> = store.Table(),  // the draws' totals, by batch and grower
   collections: store.Table<Text, Collection> = store.Table(),  // by slip
   corrections: store.Table<(Text, Text), Correction> = store.Table(),  // by batch and id
+
+  // By member. It leaves out the passwords that were given before there was this table.
+  given_passwords: store.Table<Text, GivenPassword, store.InMemory, GivenPasswordIndexes> =
+    store.Table(),
 }
 
 pub State is store.Tables { draws as store.key_version(2, by: first_under) }
@@ -45,6 +49,7 @@ pub State is saved_state.Stored {
       drawn: _,
       collections: _,
       corrections: _,
+      given_passwords: _,
     } = after
 
     tariff_rules(before, after, edit tx)
@@ -56,6 +61,7 @@ pub State is saved_state.Stored {
     closing_rules(before, after, edit tx)
     correction_rules(before, after, edit tx)
     yield_rules(before, after, edit tx)
+    password_rules(before, after, edit tx)
 
     // A new store is reconciled, and this proves that no route can change that. Only the tests that
     // break a rule on purpose skip it.

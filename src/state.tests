@@ -1,5 +1,6 @@
 // These tests break each rule in rules.stet on purpose. The routes never do, so nothing else would
 // notice if a rule were weakened or removed.
+import server/members
 
 // Returns the name of the first rule that this edit by `user_id` breaks.
 fn broken_rule(
@@ -411,4 +412,29 @@ test "a collection takes an unused slip, and stays on record" {
   expect broken_rule(pool_with_draw(94), "marta", :manager, state => {
     state.collections.put("s1", Collection { order: pooled, parts, recorded: stamped })
   }) == rule
+}
+
+test "a password doesn't outlast its giver's role" {
+  var state = State {}, tx = saved_state.fake_tx("olga", Moment.epoch(), Role.owner.rank)
+  mia = members.add_account(edit tx, "mia", members.no_password(), database).id
+  state.given_passwords.put("opal", GivenPassword { giver: mia, rank: Role.manager.rank })
+  role = each(Role.manager, Role.operator)
+  members.set_role(edit tx, mia, role.rank, members.allowed_by_app(), database)
+  saved_state.run_rules(state, state, edit tx)
+  expect tx.broken_rule.map(broken => "{broken.text()}")
+    == if role == :manager { none } else { some("a password doesn't outlast its giver's role") }
+}
+
+test "who gave a password is on record until it's replaced or ended" {
+  rule = "who gave a password is on record until it's replaced or ended"
+  var before = State {}
+  before.record_given_password(saved_state.fake_tx("mia", Moment.epoch(), 2), "opal")
+  expect broken_rule(before, "opal", state => state.forget_given_password("opal")) is none
+  expect broken_rule(before, "mia", :manager, state => state.forget_given_password("opal")) == rule
+
+  olgas = saved_state.fake_tx("olga", Moment.epoch(), 3)
+  expect broken_rule(before, "olga", :owner, state => state.record_given_password(olgas, "opal"))
+    is none
+  expect broken_rule(before, "mia", :manager, state => state.record_given_password(olgas, "opal"))
+    == rule
 }

@@ -1,11 +1,13 @@
 // Joining, signing in, appointing staff and giving new passwords. Accounts can't be deleted, since
 // the mill's records refer to them.
 import error
+import format
 import json { Json }
 import unicode
 import server/account
 import server/http { Anyone, NoLimit, Request, Response, SignedIn }
 import server/members { Member }
+import server/saved_state { Draft }
 import server/verbs { Verbs }
 import /src/roles { Manager, Operator, Role }
 import /src/state { database }
@@ -50,16 +52,28 @@ fn log_out(caller: SignedIn<Text>, request: Request) -> Response {
 
 fn change_password(caller: SignedIn<Text>, request: Request) -> Response {
   (current, chosen) = (account.password_in(request, "old_password"), account.password_in(request))
-  chosen_text = plain_password(request, "password")
-  members.new_password(request, caller, current, chosen, database, (_, member) => {
-    if chosen_text is some(text) { check_not_name(text, member.name) }
-    http.json_of(200, reply_for(member))
-  })
+  (was, now) = (plain_password(request, "old_password"), plain_password(request, "password"))
+  members.new_password(
+    request,
+    caller,
+    current,
+    chosen,
+    database,
+    (Draft { state, .. }, member) => {
+      if now is some(password) { check_not_name(password, member.name) }
+
+      // Choosing the same one again doesn't replace it, since its giver still knows it.
+      if now != was { state.forget_given_password(member.id) }
+      http.json_of(200, reply_for(member))
+    },
+  )
 }
 
-// Returns a password that was sent, to compare it. That's none if it has a NUL, which no name has.
+// Returns a password that was sent, in the form that's hashed. That's none if it has a NUL, as no
+// name or given password does.
 fn plain_password(request: Request, field: Literal) -> Text? {
-  account.text_if_sent(request, field) catch error.Error { status: 400, .. } { none }
+  sent = account.text_if_sent(request, field) catch error.Error { status: 400, .. } { none }
+  unicode.nfc(try sent)
 }
 
 // server/members applies joining's other rules to every new password, but not this one.
@@ -91,12 +105,23 @@ table Appointment | role: Role {
 
 data NewRole is Json { role: Appointment }
 
-// server/members refuses unless the caller outranks the member.
+data RoleReply is Json { member: format.Flat<MemberReply>, ended_passwords: List<Text> }
+
+// server/members refuses unless the caller outranks the member. Then they also outrank all to whom
+// the member gave a password, since none of those can have risen above the member.
 fn set_role(manager: Manager, request: Request, id: Str, new: NewRole) -> Response {
   (appointment, permission) = (new.role, members.as_staff(manager))
-  database.write(request, manager, (_, tx) => {
+  database.write(request, manager, (state, tx) => {
+    is_lowered = tx.members.get(id) is some(was) and appointment.role.rank < was.role
     members.set_role(edit tx, id, appointment.role.rank, permission, database)
-    http.json_of(200, reply_for(tx.members.get(id) else panic("set_role has just found them")))
+    ended_passwords: List<Text> = if is_lowered { state.given_passwords_by(id) } else { [] }
+    for holder in ended_passwords {
+      members.set_password(edit tx, holder, members.no_password(), permission, database)
+      state.forget_given_password(holder)
+    }
+
+    member = tx.members.get(id) else panic("set_role has just found them")
+    http.json_of(200, RoleReply { member: format.Flat(reply_for(member)), ended_passwords })
   })
 }
 
@@ -105,8 +130,9 @@ fn set_password(manager: Manager, request: Request, id: Str) -> Response {
   password = account.text_if_sent(request, "password")
     else fail error.bad_request("the password is missing", code: "bad_password")
   (hash, permission) = (members.hash_password(password, database), members.as_staff(manager))
-  database.write(request, manager, (_, tx) => {
+  database.write(request, manager, (state, tx) => {
     members.set_password(edit tx, id, hash, permission, database)
+    state.record_given_password(tx, id)
     member = tx.members.get(id) else panic("set_password has just found them")
     check_not_name(password, member.name)
     http.json_of(200, reply_for(member))

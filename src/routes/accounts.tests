@@ -355,6 +355,74 @@ test "lowering a role ends the passwords that they gave and that are still in us
   })
 }
 
+// Returns the owner, the manager Mia, and the manager Opal as she signed in with Mia's password.
+fn mia_and_opal() -> (Person, Person, Person) {
+  (olga, mia) = (logged_in("olga"), joined("mia"))
+  expect olga.appoint(mia, "manager").status() == 200
+  opal = mia.let_in(joined("opal"), "opal", "mia's clé for opal")
+  expect olga.appoint(opal, "manager").status() == 200
+  (olga, mia, opal)
+}
+
+test "a member whose password has ended keeps their name, their role and their records" {
+  with_server(() => {
+    (olga, mia, opal) = mia_and_opal()
+    delivery = opal.deliver("own")
+    expect ended_by(olga.appoint(mia, "operator")) == [opal.id]
+    expect enter_with("/join", "opal", "a stranger's olives").status() == 409
+    listed = olga.client.get("/members")
+    expect listed.text_at("items.2.id") == opal.id and listed.text_at("items.2.role") == "manager"
+    expect ended_by(olga.appoint(mia, "grower")) == []
+    back = olga.let_in(opal, "opal", "olga's for opal")
+    expect back.client.get("/deliveries/{delivery}").text_at("grower") == opal.id
+  })
+}
+
+test "choosing the password that was given doesn't replace it" {
+  with_server(() => {
+    (olga, mia, opal) = mia_and_opal()
+    same = each("mia's clé for opal", "mia's cle\u{301} for opal")
+    expect opal.choose_password("mia's clé for opal", same).status() == 200
+    expect ended_by(olga.appoint(mia, "grower")) == [opal.id]
+    expect log_in_with("opal", same).status() == 401
+  })
+}
+
+test "a manager who gives and uses passwords while being dismissed keeps none of them" {
+  with_server(() => {
+    ((olga, mia, opal), ann) = (mia_and_opal(), joined("ann"))
+    replies = simulate(only: [], () => tasks.map_index(4, i => match i {
+      0 => olga.appoint(mia, "grower")
+      1 => mia.give_password(ann, "mia's for ann")
+      2 => log_in_with("opal", "mia's clé for opal")
+      else => opal.appoint(mia, "manager")
+    }))
+
+    is_given = replies[1].status() == 200
+    expect ended_by(replies[0]) == if is_given { [opal.id, ann.id] } else { [opal.id] }
+    expect log_in_with("ann", "mia's for ann").status() == 401
+    expect is_signed_in(ann) == not is_given
+    if replies[2].status() == 200 {
+      expect anonymous().with_login(replies[2]).get("/balances").status() == 401
+    }
+
+    expect log_in_with("mia", "mia password").text_at("role") == "grower"
+  })
+}
+
+test "whatever fails, a role is lowered along with the passwords that they gave or not at all" {
+  set_time_limit(5m)
+  with_server(() => {
+    (olga, mia, opal) = mia_and_opal()
+    reply = simulate(() => olga.appoint(mia, "grower"))
+    is_lowered = log_in_with("mia", "mia password").text_at("role") == "grower"
+    expect is_lowered or reply.end is not :status(200)
+    expect is_signed_in(opal) == not is_lowered
+    expect ended_by(olga.appoint(mia, "grower")).size == if is_lowered { 0 } else { 1 }
+    expect log_in_with("opal", "mia's clé for opal").status() == 401
+  })
+}
+
 // A plain model of an account. `giver` is the place, in the list of them, of whoever gave its
 // password.
 data Login {
