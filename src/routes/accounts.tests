@@ -14,6 +14,21 @@ test "whoever joins is a grower, whatever they ask for" {
   })
 }
 
+test "a name can't have letters from more than one of Latin, Greek and Cyrillic" {
+  with_server(() => {
+    olga = logged_in("olga")
+    for name in ["\u{430}nn", "\u{3bf}lga"] {
+      refusal = enter_with("/join", name, "green olives")
+      expect refusal.status() == 400 and refusal.text_at("error") == "bad_name"
+    }
+
+    expect olga.client.get("/members").int_at("items.size") == 1
+    for name in ["José", "Γιώργος", "Иван", "田中ひろし", "o'neil-2"] {
+      expect enter_with("/join", name, "green olives").status() == 201
+    }
+  })
+}
+
 test "a manager appoints and dismisses operators, and only the owner dismisses a manager" {
   with_server(() => {
     (mill, ann) = (open_mill(), joined("ann"))
