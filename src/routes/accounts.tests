@@ -29,6 +29,33 @@ test "a name can't have letters from more than one of Latin, Greek and Cyrillic"
   })
 }
 
+// Latin, Greek and Cyrillic letters, from several of Unicode's blocks, and then what's none of
+// those: other scripts' letters, digits, signs, an accent and a Roman numeral.
+const alphabets: List<Text> = ["aZéßŁạａ", "οΩώςἀϊ", "аЯёїԁꙋ", "田ひאب2-'·\u{301}Ⅳ"]
+
+test "a name is refused just when it mixes those alphabets" (seed: u64) {
+  set_time_limit(5m)
+  with_server(() => {
+    var rng = random.new(seed)
+    for at in 0..10 {
+      var name = "{at}", used = Set<Int>()
+      for _ in 0..rng.between(1, 5) {
+        alphabet = rng.below(4)
+        letters = alphabets[alphabet].char_list()
+        name.push_char(letters[rng.below(letters.size)])
+        if alphabet < 3 { used.add(alphabet) }
+      }
+
+      reply = enter_with("/join", name, "green olives")
+      expect (name, reply.status()) == (name, if used.size > 1 { 400 } else { 201 })
+      if used.size > 1 {
+        expect reply.text_at("error") == "bad_name"
+        expect log_in_with(name, "green olives").status() == 401
+      }
+    }
+  })
+}
+
 test "a manager appoints and dismisses operators, and only the owner dismisses a manager" {
   with_server(() => {
     (mill, ann) = (open_mill(), joined("ann"))
