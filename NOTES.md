@@ -97,4 +97,6 @@
 - An owner outranks every owner who was added earlier, though all show as `owner`. Those who were
   added before that rule are each other's equals. No request can make anyone an owner.
 - Starting with an `OWNER_NAME` that was used before, or that a member has, changes nothing.
+- Only letters count toward a name's mix of alphabets, and only on joining. That `bad_name` comes
+  before `taken` and `bad_password`. An `OWNER_NAME` isn't checked for it.
 - Accounts can't be deleted.

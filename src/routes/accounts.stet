@@ -33,9 +33,22 @@ fn reply_for(member: Member) -> MemberReply {
   MemberReply { id: member.id, name: member.name, role: roles.with_rank(member.role) }
 }
 
+// These have letters that look the same, so a name that mixes them can pass for someone else's.
+const similar_alphabets: List<unicode.Script> = [:latin, :greek, :cyrillic]
+
+fn mixes_alphabets(name: Str) -> Bool {
+  scripts = name.char_list().filter(c => unicode.is_letter(c)).map(c => unicode.script(c))
+  similar_alphabets.count(alphabet => scripts.has(alphabet)) > 1
+}
+
 // server/members limits the rate of these two itself, and adds the token to their replies.
 fn join(_: Anyone<NoLimit>, request: Request) -> Response {
-  members.sign_up_and_log_in(request, members.login_in(request, "name"), database, (_, member) => {
+  login = members.login_in(request, "name")
+  if mixes_alphabets(login.name) {
+    fail error.bad_request("a name can't mix Latin, Greek and Cyrillic letters", code: "bad_name")
+  }
+
+  members.sign_up_and_log_in(request, login, database, (_, member) => {
     http.json_of(201, reply_for(member.to_member()))
   })
 }
