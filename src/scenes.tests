@@ -124,8 +124,10 @@ pub fn Person.void(self, slip: Str) -> Reply {
   @client.post("/draws/{slip}/void", `{"reason":"a typing mistake"}`)
 }
 
-pub fn Person.void_collection(self, slip: Str) -> Reply {
-  @client.post("/collections/{slip}/void", `{"reason":"a typing mistake"}`)
+// A `keep_closed` of "" is left out.
+pub fn Person.void_collection(self, slip: Str, keep_closed: Str = "") -> Reply {
+  keep = if keep_closed == "" { "" } else { ",\"keep_closed\":{keep_closed}" }
+  @client.post("/collections/{slip}/void", "\{\"reason\":\"a typing mistake\"{keep}}")
 }
 
 // `changes` is JSON for the members that follow the reason.

@@ -1,6 +1,7 @@
+import json
 import tasks
 import server/scenarios { Reply, day, kill, start, wait }
-import /src/scenes { Harvest, Person, harvest, is_conflict, with_server }
+import /src/scenes { Harvest, Mill, Person, harvest, is_conflict, joined, open_mill, with_server }
 
 with scenarios
 
@@ -205,6 +206,101 @@ test "a collection that's sent again under its idempotency key doesn't pass for 
     expect (first.status(), again.status()) == (201, 200) and again.body == first.body
     expect mill.manager.void_collection("s1").status() == 200
     expect is_conflict(otto.collect("s1", ann, "200"), "voided")
+  })
+}
+
+// ## Voiding what's in open batches
+
+// Settles two batches of Cy's own, which owe him 18 and 160 liters.
+fn Mill.two_batches_for(self, cy: Person) -> (Text, Text) {
+  (@settled([@accept(cy, "100", "own")], "20"), @settled([@accept(cy, "1000", "own")], "180"))
+}
+
+fn voided_parts(reply: Reply) -> List<Bool> {
+  List.filled_by(reply.int_at("parts.size"), at => {
+    json.decode<Bool>(reply.json_at("parts.{at}.voided"))
+  })
+}
+
+fn Person.liters(self, path: Str, kinds: [Str]) -> List<Text> {
+  reply = @client.get(path)
+  kinds.map(kind => reply.json_at("{kind}_liters"))
+}
+
+test "a void with keep_closed puts an open batch right, and leaves a closed one as it was" {
+  with_server(() => {
+    (mill, cy) = (open_mill(), joined("cy"))
+    ((first, second), otto, marta) = (mill.two_batches_for(cy), mill.operator, mill.manager)
+    recorded = otto.collect("s1", cy, "150")
+    expect parts_of(recorded) == [(first, "18.000"), (second, "132.000")]
+    expect marta.close(first).status() == 200
+    closed_paths = ["/batches/{first}", "/batches/{first}/draws"]
+    closed = closed_paths.map(path => otto.client.get(path).body)
+    expect is_conflict(marta.void_collection("s1"), "closed")
+    expect otto.void_collection("s1", "true").status() == 403
+
+    voided = marta.void_collection("s1", "true")
+    expect voided.status() == 200 and voided.text_at("voided.reason") == "a typing mistake"
+    expect parts_of(voided) == parts_of(recorded) and voided_parts(voided) == [false, true]
+    expect voided_parts(recorded) == [false, false]
+    expect cy.client.get("/collections/s1").body == voided.body
+    expect cy.liters("/account", ["drawn", "owed"]) == ["18.000", "160.000"]
+    draws = cy.client.get("/draws")
+    expect draws.json_at("items.0.voided") == "null"
+    expect draws.json_at("items.1.liters") == "132.000"
+    expect draws.json_at("items.1.voided") == voided.json_at("voided")
+    expect otto.liters("/stock", ["yield", "fee", "drawn", "owed"])
+      == ["200.000", "22.000", "18.000", "160.000"]
+    expect closed_paths.map(path => otto.client.get(path).body) == closed
+
+    for keep in ["", "true"] {
+      expect is_conflict(marta.void_collection("s1", keep), "voided")
+    }
+
+    for liters in ["150", "15"] { expect is_conflict(otto.collect("s1", cy, liters), "voided") }
+    expect is_conflict(otto.draw(second, "s1", cy, "15"), "voided")
+    expect otto.collect("s2", cy, "160").status() == 201 and marta.close(second).status() == 200
+  })
+}
+
+test "keep_closed voids the parts on both sides of a closed batch, or all if none is closed" {
+  with_server(() => {
+    (mill, cy, bob) = (open_mill(), joined("cy"), joined("bob"))
+    pool = mill.settled([mill.accept(cy, "100"), mill.accept(bob, "100")], "40")
+    (small, large) = mill.two_batches_for(cy)
+    expect parts_of(mill.operator.collect("s1", cy, "50"))
+      == [(pool, "18.000"), (small, "18.000"), (large, "14.000")]
+    is_closed = each(true, false)
+    if is_closed { expect mill.manager.close(small).status() == 200 }
+    expect voided_parts(mill.manager.void_collection("s1", "true")) == [true, not is_closed, true]
+    for _ in 0..2 {
+      expect cy.liters("/account", ["drawn", "owed"])
+        == if is_closed { ["18.000", "178.000"] } else { ["0.000", "196.000"] }
+      expect mill.operator.liters("/stock", ["owed"])
+        == [if is_closed { "196.000" } else { "214.000" }]
+      kill()
+      start([])
+    }
+
+    // A part that was voided stays so when its batch closes.
+    expect mill.operator.draw(large, "d1", cy, "160").status() == 201
+    expect mill.manager.close(large).status() == 200
+    expect voided_parts(cy.client.get("/collections/s1")) == [true, not is_closed, true]
+  })
+}
+
+test "a collection isn't voided if a batch is closed and keep_closed is false, or if all are" {
+  with_server(() => {
+    (mill, cy) = (open_mill(), joined("cy"))
+    ((first, second), marta) = (mill.two_batches_for(cy), mill.manager)
+    recorded = mill.operator.collect("s1", cy, "178")
+    expect marta.close(first).status() == 200
+    expect is_conflict(marta.void_collection("s1", "false"), "closed")
+    for keep in ["null", "1", `"true"`] { expect marta.void_collection("s1", keep).status() == 400 }
+    expect marta.close(second).status() == 200
+    expect is_conflict(marta.void_collection("s1", "true"), "closed")
+    again = mill.operator.collect("s1", cy, "178")
+    expect again.status() == 200 and again.body == recorded.body
   })
 }
 
