@@ -39,7 +39,7 @@ pub data Batch {
 
 pub data Voiding { reason: Text }
 pub data Draw is Json { slip: Text, batch: Text, grower: Text, liters: Amount, voided: Voiding? }
-pub data Part { batch: Text, liters: Amount }
+pub data Part { batch: Text, liters: Amount, voided: Bool }
 
 // A step's has no parts yet.
 pub data Collection is Json {
@@ -74,7 +74,7 @@ pub type Step =
   | draw(Draw)
   | void(slip: Text)
   | collect(Collection)
-  | void_collection(slip: Text)
+  | void_collection(slip: Text, keep_closed: Bool)
   | correct(batch: Text, correction: Correction)
   | close(batch: Text)
 
@@ -253,7 +253,7 @@ fn Ledger.attempt(edit self, step: Step, new_id: Str) -> Int {
     :draw(draw) => @draw(draw)
     :void(slip) => @void(slip)
     :collect(asked) => @collect(asked)
-    :void_collection(slip) => @void_collection(slip)
+    :void_collection(slip, keep_closed) => @void_collection(slip, keep_closed)
     :correct(id, correction) => @correct(id, correction)
     :close(id) => {
       if not @is_open(id) { return 409 }
@@ -311,7 +311,7 @@ fn Ledger.collect(edit self, asked: Collection) -> Int {
   for batch in @batches_of(pressing) {
     part = min(@owed(batch, grower), liters - parts.sum(earlier => earlier.liters))
     if part == 0 { continue }
-    parts.push(Part { batch: batch.id, liters: part })
+    parts.push(Part { batch: batch.id, liters: part, voided: false })
     @draws.push(Draw { slip, batch: batch.id, grower, liters: part, voided: none })
   }
 
@@ -319,16 +319,20 @@ fn Ledger.collect(edit self, asked: Collection) -> Int {
   201
 }
 
-fn Ledger.void_collection(edit self, slip: Str) -> Int {
+fn Ledger.void_collection(edit self, slip: Str, keep_closed: Bool) -> Int {
   was = @collection(slip) else return 404
-  if was.voided is not none or was.parts.any(part => @batch(part.batch).is_closed) { return 409 }
+  open = was.parts.map(part => part.batch).filter(batch => not @batch(batch).is_closed)
+  if was.voided is not none or open.is_empty() { return 409 }
+  if open.size < was.parts.size and not keep_closed { return 409 }
   voiding = Voiding { reason: "a typing mistake" }
   for edit collection in @collections {
-    if collection.slip == slip { collection.voided = voiding }
+    if collection.slip != slip { continue }
+    collection.voided = voiding
+    for edit part in collection.parts { part.voided = open.has(part.batch) }
   }
 
   for edit draw in @draws {
-    if draw.slip == slip { draw.voided = voiding }
+    if draw.slip == slip and open.has(draw.batch) { draw.voided = voiding }
   }
 
   200

@@ -27,7 +27,7 @@ type Action =
   | draw_the_rest(SlipNumber, Grower)
   | void(SlipNumber)
   | collect(SlipNumber, Grower, Milliliters)
-  | void_collection(SlipNumber)
+  | void_collection(SlipNumber, keep_closed: Bool)
   | correct_yield(Milliliters)
   | close
   | crash
@@ -76,7 +76,7 @@ test "the server agrees with the ledger about one batch" (
         :void(slip) => _ = playing.play(:void("{slip}"))
         :collect(slip, who, amount) =>
           _ = playing.play(collection_of("{slip}", growers[who], Amount.units(amount), none))
-        :void_collection(slip) => _ = playing.play(:void_collection("{slip}"))
+        :void_collection(slip, keep) => _ = playing.play(:void_collection("{slip}", keep))
         :correct_yield(amount) =>
           _ = playing.play(:correct(batch, Correction { yield_liters: Amount.units(amount) }))
         :close => _ = playing.play(:close(batch))
@@ -94,6 +94,43 @@ fn draw_of(slip: Str, batch: Str, grower: Str, liters: Amount) -> Step {
 
 fn collection_of(slip: Str, grower: Str, liters: Amount, pressing: Pressing?) -> Step {
   :collect(Collection { slip, grower, liters, pressing })
+}
+
+// ## One collection from several batches
+// A season seldom voids a collection that's partly in closed batches, so this tries just that.
+
+// Returns the batch's id.
+fn Season.settle_own(edit self, grower: Str, pressed: Amount) -> Text {
+  expect @play(:deliver(grower, :own)) == 201
+  delivery = copy @books.deliveries[@books.deliveries.size - 1].id
+  expect @play(:weigh(Weights { delivery, accepted_kg: 100, rejected_kg: 0 })) == 200
+  expect @play(:load([delivery])) == 201
+  id = copy @books.batches[@books.batches.size - 1].id
+  for step in [Step.record_yield(id, pressed), :settle(id)] { expect @play(step) == 200 }
+  id
+}
+
+test "whichever batches are closed, a void can give back all that's in the open ones" {
+  set_time_limit(5m)
+  with_server(() => {
+    var playing = season.begin()
+    ann = copy playing.growers[0].id
+    tariff = Tariff { liters_per_100_kg: 2, cap_percent: 15, minimum_liters: 0 }
+    expect playing.play(:set_tariff(tariff)) == 200
+    batches = [20, 30, 40].map(liters => playing.settle_own(ann, Amount(liters)))
+
+    // This leaves the last batch owing a liter, which is drawn under another slip.
+    expect playing.play(collection_of("1", ann, 83, none)) == 201
+    expect playing.play(draw_of("2", batches[2], ann, 1)) == 201
+    closed = batches.filter(_ => each(true, false))
+    for id in closed { expect playing.play(:close(id)) == 200 }
+    for keep_closed in [false, true, true] { _ = playing.play(:void_collection("1", keep_closed)) }
+    for draw in playing.books.draws.filter(one => one.slip == "1") {
+      expect (draw.voided is none) == closed.has(draw.batch)
+    }
+
+    playing.compare_everything()
+  })
 }
 
 // ## A season
@@ -212,7 +249,7 @@ fn some_step(edit rng: Rng, books: Ledger, growers: [Text]) -> Step? {
       :correct(batch.id, some_correction(edit rng, books, batch.id))
     }
     27..=29 => some_collection(edit rng, books, growers)
-    30 => :void_collection((try rng.choice(books.draws)).slip)
+    30 => :void_collection((try rng.choice(books.draws)).slip, rng.chance(0.5))
     else => :close((try some_batch(edit rng, books, "settled")).id)
   }
 }

@@ -19,7 +19,7 @@ pub fn Season.play(edit self, step: Step) -> Int {
   creates = reply.status() == 201 and step is :deliver(_, _) | :load(_)
   expected = @books.apply(step, if creates { reply.text_at("id") } else { "none" })
   expect (step, reply.status()) == (step, expected)
-  if expected < 300 and step is :collect(Collection { slip, .. }) | :void_collection(slip) {
+  if expected < 300 and step is :collect(Collection { slip, .. }) | :void_collection(slip, _) {
     expect json.decode<Collection>(reply.body) == @books.collection(slip)
   }
 
@@ -56,7 +56,7 @@ fn Season.send(self, step: Step) -> Reply {
       till = operator.till_for(slip, "{kind}-{grower}-{liters}")
       till.collect(slip, @grower(grower), "{liters}", kind)
     }
-    :void_collection(slip) => manager.void_collection(slip)
+    :void_collection(slip, keep_closed) => manager.void_collection(slip, "{keep_closed}")
     :correct(id, correction) =>
       manager.client.post("/batches/{id}/corrections", json.encode(correction))
     :close(id) => manager.close(id)
