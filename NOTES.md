@@ -17,7 +17,8 @@
 8. No settling or correction leaves a batch with more liters than accepted kilograms.
 9. Nobody can change the role or the password of someone else whom they don't outrank.
 10. A collection's parts add up to exactly its liters, and are recorded together and voided together,
-    or not at all.
+    or not at all. The one exception is that `keep_closed` leaves those in closed batches drawn. A
+    void leaves none of it drawn in an open batch.
 11. The mill's yield is exactly its fees, plus what's been drawn, plus what's owed, and what it owes
     is the sum of the growers' accounts.
 12. A batch whose fee by weight reaches the minimum pays nothing more for it. So a minimum of 0
@@ -70,6 +71,8 @@
   its parts where they are, but changes which of the account's two totals the rest is owed under.
 - Voiding a collection's slip as a draw gets 409 `part_of_collection`, even once it's voided. Showing
   or voiding a draw's slip as a collection gets 404.
+- A `keep_closed` that's null gets 400, and so does one that's sent with a draw's void. A collection
+  keeps its `liters` and all of its parts when it's voided.
 - Draws and collections share one series of slips. A collection that has one part still isn't the same
   request as a draw, and one that names a `pressing` isn't the same as one that doesn't.
 - A different draw or collection under a used `Idempotency-Key` gets 409 `key_reused`, before its slip

@@ -313,6 +313,19 @@ pub fn State.collection(self, viewer: Viewer, slip: Str) -> Collection {
   collection
 }
 
+// Whether a collection's part is voided, by its place among the parts.
+pub fn State.is_part_voided(self, viewer: Viewer, slip: Str, at: Int) -> Bool {
+  claim if succeeds {
+    @draws.row((slip, at)) is some(draw)
+      and (viewer.is_staff or draw.portion.grower == viewer.id)
+      and result == (draw.voided is not none)
+  }
+
+  draw = error.found(@draws.get((slip, at)))
+  if not viewer.sees(draw.portion.grower) { fail error.not_found() }
+  draw.voided is not none
+}
+
 // ## Totals
 
 pub fn State.account(self, viewer: Viewer, grower: Text?) -> Account {

@@ -11,7 +11,7 @@ pub type Collection {
   pub readonly order: Order,
   pub readonly parts: List<Part>,
   pub readonly recorded: Stamp,
-  pub readonly voided: Voiding? = none,
+  pub readonly voided: Voiding? = none,  // Each part's draw says whether that part was.
 }
   claim @parts.sum(part => part.oil.units) == @order.oil.units
 
@@ -68,7 +68,9 @@ pub fn State.collect(edit self, tx: Tx, slip: Slip, order: Order) -> DrawOutcome
 
     invariant every key: DrawKey {
       if key.0 == slip and 0 <= key.1 < at {
-        @draws.row(key) is some(saved) and collection.has_as_part(key.1, saved)
+        @draws.row(key) is some(saved)
+          and collection.has_as_part(key.1, saved)
+          and saved.voided is none
       } else {
         @draws.row(key) == (old @draws).row(key)
       }

@@ -23,13 +23,27 @@ pub fn State.void_draw(edit self, tx: Tx, slip: Str, reason: Reason) {
   @record_void((slip, 0), Voiding { reason, recorded: stamp(tx) })
 }
 
-// Cancels all of a collection's parts. It's refused if any of their batches is closed.
-pub fn State.void_collection(edit self, tx: Tx, slip: Str, reason: Reason) {
+// Cancels all of a collection's parts that are in open batches. It's refused if there are none, and
+// without `keep_closed`, if any is in a closed batch.
+pub fn State.void_collection(edit self, tx: Tx, slip: Str, reason: Reason, keep_closed: Bool) {
   claim if (old self).has_whole_collections() {
     succeeds
       == ((old @collections).row(slip) is some(was)
         and was.voided is none
-        and every part in was.parts { @batches.row(part.batch)?.stage is some(:settled(_)) })
+        and (any part in was.parts { @batches.row(part.batch)?.stage is some(:settled(_)) })
+        and every part in was.parts {
+          stage = @batches.row(part.batch)?.stage
+          stage is some(:settled(_)) or (keep_closed and stage is some(:closed(_)))
+        })
+  }
+
+  // Whatever stays drawn under its slip is in a closed batch.
+  claim if succeeds and (old self).has_whole_collections() {
+    every at: Int {
+      if @draws.row((slip, at)) is some(draw) and draw.voided is none {
+        @batches.row(draw.portion.batch)?.stage is some(:closed(_))
+      }
+    }
   }
 
   claim if succeeds { @collections.row(slip)?.voided?.reason == reason }
@@ -37,10 +51,17 @@ pub fn State.void_collection(edit self, tx: Tx, slip: Str, reason: Reason) {
 
   collection = error.found(@collections.get(slip))
   check_not_voided(collection.voided)
+  if collection.parts.all(part => @is_closed(part.batch)) {
+    fail error.conflict("All of its batches are closed.", code: "closed")
+  }
+
   voiding = Voiding { reason, recorded: stamp(tx) }
-  for at in 0..collection.parts.size {
+  for at, part in collection.parts {
     invariant every key: DrawKey {
-      if key.0 == slip and 0 <= key.1 < at {
+      if key.0 == slip
+          and 0 <= key.1 < at
+          and not (keep_closed
+            and @batches.row(collection.parts[key.1].batch)?.stage is some(:closed(_))) {
         (old @draws).row(key) is some(was)
           and was.voided is none
           and @batches.row(was.portion.batch)?.stage is some(:settled(_))
@@ -50,6 +71,7 @@ pub fn State.void_collection(edit self, tx: Tx, slip: Str, reason: Reason) {
       }
     }
 
+    if keep_closed and @is_closed(part.batch) { continue }
     @record_void((slip, at), voiding)
   }
 

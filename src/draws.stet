@@ -74,10 +74,11 @@ pub fn State.draw(edit self, tx: Tx, slip: Slip, portion: Portion) -> DrawOutcom
   :recorded
 }
 
-// A collection has at least one part, so every slip that has been used has a first draw.
+// A collection has at least one part, so every slip that has been used has a first draw. That one
+// isn't voided with its collection if its batch is closed.
 fn State.check_unused(self, slip: Str) {
   first = @draws.get((slip, 0)) else return
-  check_not_voided(first.voided)
+  check_not_voided(@collections.get(slip)?.voided else first.voided)
   fail error.conflict("That slip was for another collection.", code: "slip_reused")
 }
 

@@ -229,7 +229,7 @@ fn some_collection(edit rng: Rng, books: Ledger, growers: [Text]) -> Step? {
 fn some_step(edit rng: Rng, books: Ledger, growers: [Text]) -> Step? {
   unweighed = books.deliveries.filter(one => one.accepted_kg is none).map(one => one.id)
   delivery = pick(edit rng, unweighed, books.deliveries.map(one => one.id))
-  match rng.below(32) {
+  match rng.below(33) {
     0..=3 => :deliver(try rng.choice(growers), some_pressing(edit rng))
     4 => :withdraw(try delivery)
     5 => :choose(try delivery, some_pressing(edit rng))
@@ -249,7 +249,11 @@ fn some_step(edit rng: Rng, books: Ledger, growers: [Text]) -> Step? {
       :correct(batch.id, some_correction(edit rng, books, batch.id))
     }
     27..=29 => some_collection(edit rng, books, growers)
-    30 => :void_collection((try rng.choice(books.draws)).slip, rng.chance(0.5))
+    30..=31 => {
+      several = books.collections.filter(one => one.parts.size > 1).map(one => one.slip)
+      slip = try pick(edit rng, several, books.draws.map(draw => draw.slip))
+      :void_collection(slip, rng.chance(0.5))
+    }
     else => :close((try some_batch(edit rng, books, "settled")).id)
   }
 }

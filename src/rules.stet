@@ -209,14 +209,16 @@ fn collection_rules(before: State, after: State, edit tx: Tx) {
     tx.keeps_rule("a collection takes an unused slip, and stays on record", stays_on_record)
   proved require kept_on_record
 
-  // This can be broken from either side.
+  // This can be broken from either side. A void keeps only the parts in closed batches.
   is_whole = after.draws.all_changes(before.draws, ((slip, at), _, now) => {
     after.collections.read(slip, collection => collection.draw_at(at) == now) else (at == 0)
   })
     and after.collections.all_changes(before.collections, (slip, _, now) => {
       collection = now else return false
-      for at in 0..collection.parts.size {
-        if after.draws.get((slip, at)) != collection.draw_at(at) { return false }
+      for at, part in collection.parts {
+        (saved, draw) = (after.draws.get((slip, at)), collection.draw_for(part))
+        is_kept = before.is_closed(part.batch) and saved == Draw { ..draw, voided: none }
+        if saved != draw and not is_kept { return false }
       }
 
       true
@@ -324,15 +326,17 @@ spec fn State.is_reconciled(self) -> Bool {
 
 pub proof fn new_state_is_reconciled() { claim State {}.is_reconciled() }
 
-// The draws under a collection's slip are just its parts, each recorded and voided as it is. Any
-// other slip has at most one draw.
+// The draws under a collection's slip are just its parts, each recorded and voided as it is, except
+// that one in a closed batch may stay drawn. Any other slip has at most one draw.
 spec fn State.has_whole_collections(self) -> Bool {
   every slip: Text, at: Int {
     draw = @draws.row((slip, at))
     match @collections.row(slip) {
       none => at == 0 or draw is none
       some(collection) => if draw is some(saved) {
+        is_closed = @batches.row(saved.portion.batch)?.stage is some(:closed(_))
         collection.has_as_part(at, saved)
+          and (saved.voided == collection.voided or (saved.voided is none and is_closed))
       } else {
         not (0 <= at < collection.parts.size)
       }
@@ -346,7 +350,6 @@ spec fn Collection.has_as_part(self, at: Int, draw: Draw) -> Bool {
     and draw.portion.oil == @parts[at].oil
     and draw.portion.grower == @order.grower
     and draw.recorded == @recorded
-    and draw.voided == @voided
 }
 
 pub proof fn new_state_has_whole_collections() { claim State {}.has_whole_collections() }

@@ -398,6 +398,25 @@ test "a collection's parts are voided together, and it gains no more" {
   }
 }
 
+test "a void leaves a part drawn only if its batch is closed" {
+  var before = pools_with_collection()
+  before.drawn.put(("b", "ann"), 96)
+  before.drawn.put(("b", "bo"), 64)
+  before.set_stage(:closed(divided(180)))
+  voided = Collection {
+    ..anns_collection(90, 4),
+    voided: Voiding { reason: "why", recorded: stamped },
+  }
+
+  expect broken_rule(before, "marta", :manager, state => state.collections.put("s1", voided))
+    == together
+  expect broken_rule(before, "marta", :manager, state => state.force_parts(voided, [1])) == together
+  expect broken_rule(before, "marta", :manager, state => {
+    state.collections.put("s1", voided)
+    state.force_parts(voided, [1])
+  }) is none
+}
+
 test "a collection takes an unused slip, and stays on record" {
   (before, rule) =
     (pools_with_collection(), "a collection takes an unused slip, and stays on record")

@@ -4,8 +4,8 @@ import server/http { Request, Response }
 import server/verbs { Verbs }
 import /src/roles { Operator }
 import /src/state {
-  check_not_voided, Collection, database, Order, Pressing, Slip, Stamp, viewer_for, Voiding,
-  writer_for,
+  check_not_voided, database, Order, Part, Pressing, Slip, Stamp, State, Viewer, viewer_for,
+  Voiding,
 }
 import /src/units { Liters, Oil }
 import ./grower { Grower }
@@ -15,7 +15,7 @@ pub fn add_routes(edit router: http.Router<Text>) {
   router.read("GET /collections/:slip", show)
 }
 
-pub data PartReply { batch: Text, liters: Oil }
+pub data PartReply { batch: Text, liters: Oil, voided: Bool }
 
 pub data CollectionReply {
   slip: Text,
@@ -29,7 +29,8 @@ pub data CollectionReply {
 
 pub CollectionReply is Json { writes_null = true }
 
-pub fn reply_for(slip: Str, collection: Collection) -> CollectionReply {
+pub fn reply_for(state: State, viewer: Viewer, slip: Str) -> CollectionReply {
+  collection = state.collection(viewer, slip)
   Order { grower, oil, pressing } = collection.order
   CollectionReply {
     slip,
@@ -38,7 +39,10 @@ pub fn reply_for(slip: Str, collection: Collection) -> CollectionReply {
     pressing,
     recorded: collection.recorded,
     voided: collection.voided,
-    parts: collection.parts.map(part => PartReply { batch: part.batch, liters: part.oil }),
+    parts: List.filled_by(collection.parts.size, at => {
+      Part { batch, oil: liters } = collection.parts[at]
+      PartReply { batch, liters, voided: state.is_part_voided(viewer, slip, at) }
+    }),
   }
 }
 
@@ -55,13 +59,13 @@ fn record(operator: Operator, request: Request, new: NewCollection) -> Response 
   // The reply comes from the books. One that an idempotency key had stored would call the
   // collection new and know nothing of a later void, and one of over 1 MiB isn't stored at all.
   database.read(request, state => {
-    collection = state.collection(viewer_for(operator.caller), new.slip)
-    if response.is_repeat { check_not_voided(collection.voided) }
+    reply = reply_for(state, viewer_for(operator.caller), new.slip)
+    if response.is_repeat { check_not_voided(reply.voided) }
     status = if response.is_repeat { 200 } else { response.status }
-    http.json_of(status, reply_for(new.slip, collection))
+    http.json_of(status, reply)
   })
 }
 
 fn show(by: Grower, request: Request, slip: Str) -> CollectionReply {
-  database.read(request, state => reply_for(slip, state.collection(viewer_for(by.caller), slip)))
+  database.read(request, state => reply_for(state, viewer_for(by.caller), slip))
 }

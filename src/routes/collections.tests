@@ -348,3 +348,35 @@ test "whatever fails, a collection is voided whole or not at all" {
     expect ann.debts() == ["96.000", "80.000", "45.450"]
   })
 }
+
+test "a void with keep_closed and a close at once leave nothing drawn in an open batch" {
+  with_server(() => {
+    Harvest { mill, ann, b, .. } = harvest()
+    expect mill.operator.collect("s1", ann, "200").status() == 201
+    replies = simulate(only: [], () => tasks.map_index(3, i => match i {
+      0 => mill.owner.close(b)
+      else => mill.manager.void_collection("s1", "true")
+    }))
+
+    is_closed = replies[0].status() == 200
+    expect replies[1..].map(reply => reply.status()).sorted() == [200, 409]
+    expect voided_parts(ann.client.get("/collections/s1")) == [true, not is_closed, true]
+    expect ann.debts() == ["96.000", if is_closed { "0.000" } else { "80.000" }, "45.450"]
+  })
+}
+
+test "whatever fails, the parts in open batches are voided together or not at all" {
+  set_time_limit(5m)
+  with_server(() => {
+    Harvest { mill, ann, b, .. } = harvest()
+    expect mill.operator.collect("s1", ann, "200").status() == 201
+    expect mill.manager.close(b).status() == 200
+    reply = simulate(() => mill.manager.void_collection("s1", "true"))
+    shown = ann.client.get("/collections/s1")
+    is_voided = shown.json_at("voided") != "null"
+    expect is_voided or reply.end is not :status(200)
+    expect voided_parts(shown) == [is_voided, false, is_voided]
+    expect mill.manager.void_collection("s1", "true").status() == if is_voided { 409 } else { 200 }
+    expect ann.debts() == ["96.000", "0.000", "45.450"]
+  })
+}

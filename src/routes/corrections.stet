@@ -36,10 +36,17 @@ fn void(manager: Manager, request: Request, slip: Str, new: NewVoiding) -> Respo
   })
 }
 
-fn void_collection(manager: Manager, request: Request, slip: Str, new: NewVoiding) -> Response {
+data NewCollectionVoiding is Json { reason: Reason, keep_closed: Bool = false }
+
+fn void_collection(
+  manager: Manager,
+  request: Request,
+  slip: Str,
+  new: NewCollectionVoiding,
+) -> Response {
   database.write(request, manager, (state, tx) => {
-    state.void_collection(tx, slip, new.reason)
-    http.json_of(200, collections.reply_for(slip, state.collection(writer_for(tx), slip)))
+    state.void_collection(tx, slip, new.reason, new.keep_closed)
+    http.json_of(200, collections.reply_for(state, writer_for(tx), slip))
   })
 }
 
