@@ -86,6 +86,21 @@ test "a manager settles a batch once it has a yield and the fee is set" {
   })
 }
 
+test "a settling that's sent with a tariff is refused, and settles nothing" {
+  with_server(() => {
+    (mill, ann) = (open_mill(), joined("ann"))
+    id = mill.pressed([mill.accept(ann, "1000", "own")], "180")
+    expect mill.manager.set_tariff("2", "15").status() == 200
+    for body in [`{"tariff": {"liters_per_100_kg": 1, "cap_percent": 15}}`, "junk"] {
+      expect mill.manager.client.post("/batches/{id}/settle", body).status() == 400
+      expect mill.operator.client.get("/batches/{id}").text_at("status") == "pressed"
+    }
+
+    settled = mill.manager.client.post("/batches/{id}/settle", `{}`)
+    expect settled.status() == 200 and settled.json_at("settlement.fee_liters") == "20.000"
+  })
+}
+
 test "a settled batch keeps its weights, its yield and its fee" {
   with_server(() => {
     mill = open_mill()
