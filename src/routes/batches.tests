@@ -1,5 +1,5 @@
 import tasks
-import server/scenarios
+import server/scenarios { BodyType }
 import /src/scenes { is_conflict, joined, open_mill, settled_pool, with_server }
 
 with scenarios
@@ -98,6 +98,35 @@ test "a settling that's sent with a tariff is refused, and settles nothing" {
 
     settled = mill.manager.client.post("/batches/{id}/settle", `{}`)
     expect settled.status() == 200 and settled.json_at("settlement.fee_liters") == "20.000"
+  })
+}
+
+// What a generated JSON value is put between.
+table BodyForm | before: Str  | after: Str {
+  alone        | ""           | ""
+  as_tariff    | `{"tariff":` | `}`
+  as_unnamed   | `{"":`       | `}`
+  after_empty  | `{}`         | ""
+  in_form      | "tariff="    | ""
+}
+
+test "a batch is settled only by a request that says nothing more" (
+  sample: json.Sample,
+  form: BodyForm,
+  is_json: Bool,
+) {
+  value = json.encode_deep(sample.tree())
+  body = form.before + value + form.after
+  with_server(() => {
+    mill = open_mill()
+    id = mill.pressed([mill.accept(mill.operator, "1000", "own")], "180")
+    expect mill.manager.set_tariff("2", "15").status() == 200
+    (path, kind) = ("/batches/{id}/settle", if is_json { BodyType.json } else { BodyType.form })
+    is_empty = form == :alone and value == `{}`
+    expect mill.manager.client.post(path, body, kind).status() == if is_empty { 200 } else { 400 }
+    if not is_empty {
+      expect mill.manager.client.post(path, each("", `{}`, "\{ }\n"), kind).status() == 200
+    }
   })
 }
 
