@@ -83,7 +83,12 @@
   it gets 409 `voided`.
 - The reason for a void is shown to that draw's grower, so it shouldn't name another's figures.
 - Staff who give no `grower` get everyone's deliveries, but only their own balances, draws and
-  account. An id that's nobody's gets an empty list or an account of zeros, and is owed nothing.
+  account. An empty `grower` is an id that's nobody's, so a grower gets 403 for it. An unknown query
+  name's 400 `unknown_name` comes before that 403, and before staff's 404. Other routes skip such
+  names.
+- In a draw or a collection, an id that's nobody's is owed nothing.
+- A settling's `{}` may have whitespace in or around it. Any other body gets 400 before the batch is
+  looked at.
 - A manager can change the role or the password of a grower or an operator, and an owner those of a
   manager too. Nobody outranks themselves, so your own password takes `POST /password`.
 - A new password that's the member's name, in any case, gets 400 `bad_password`. One that was set

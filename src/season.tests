@@ -125,6 +125,7 @@ pub fn Season.compare_balances(self) {
 }
 
 data Account is Json {
+  grower: Text,
   accepted_kg: Amount,
   entitled_liters: Amount,
   drawn_liters: Amount,
@@ -147,6 +148,7 @@ fn Season.compare_totals(self) {
   for grower in @growers {
     balances = balances_of(@books, grower.id)
     expect json.decode<Account>(grower.client.get("/account").body) == Account {
+      grower: grower.id,
       accepted_kg: balances.sum(balance => balance.accepted_kg),
       entitled_liters: balances.sum(balance => balance.entitled_liters),
       drawn_liters: balances.sum(balance => balance.drawn_liters),

@@ -3,6 +3,7 @@
 part of state
 
 pub data Account {
+  grower: Text,
   accepted: Kg,
   entitled: Liters,
   drawn: Liters,
@@ -18,6 +19,7 @@ fn State.account_of(self, grower: Str) -> Account {
   balances = @balances(grower)
   proof sums_of_account(self, grower, balances)
   Account {
+    grower,
     accepted: balances.sum(one => Kg(one.share.weight)),
     entitled: balances.sum(one => Liters(one.share.oil)),
     drawn: balances.sum(one => Liters(one.drawn)),
@@ -29,7 +31,9 @@ fn State.account_of(self, grower: Str) -> Account {
 // Each total is found by looking at every batch.
 spec fn State.is_account_of(self, account: Account, grower: Str) -> Bool {
   ids = @batch_ids()
-  account.accepted.units == ids.sum(id => @batches.row(id)?.share_of(grower)?.weight.units else 0)
+  account.grower == grower
+    and account.accepted.units
+      == ids.sum(id => @batches.row(id)?.share_of(grower)?.weight.units else 0)
     and account.entitled.units
       == ids.sum(id => @batches.row(id)?.share_of(grower)?.oil.units else 0)
     and account.drawn.units == account.entitled.units - @owed_to(grower)

@@ -7,6 +7,7 @@ import /src/state { Balance, BatchStatus, database, Paging, Pressing, viewer_for
 import /src/units { BatchKg, Oil }
 import ./grower { Grower }
 import ./paging { Page, PageSize }
+import ./queries
 
 pub fn add_routes(edit router: http.Router<Text>) { router.read("GET /balances", list) }
 
@@ -39,12 +40,14 @@ fn reply_for(balance: Balance) -> BalanceReply {
   }
 }
 
-data Wanted is http.Query { grower: Text?, from: Text = "", limit: PageSize = 50 }
+data Wanted is http.Query { grower: Text??, from: Text = "", limit: PageSize = 50 }
 
 fn list(by: Grower, request: Request, wanted: Wanted) -> Page<BalanceReply> {
+  queries.check_names<Wanted>(request)
+  grower = queries.grower_in(wanted.grower, by)
   database.read(request, state => {
     paging = Paging { from: wanted.from, limit: wanted.limit }
-    page = state.list_balances(viewer_for(by.caller), wanted.grower, paging)
+    page = state.list_balances(viewer_for(by.caller), grower, paging)
     Page { items: page.items.map(reply_for), next: page.next }
   })
 }

@@ -131,8 +131,19 @@ fn record_yield(operator: Operator, request: Request, id: Str, new: NewYield) ->
   })
 }
 
-fn settle(manager: Manager, request: Request, id: Str) -> Response {
+data NoFields is Json {}
+
+fn check_says_nothing(body: [u8]) {
+  if body.is_empty() { return }
+  _ = json.decode_strict<NoFields>(body) catch _ {
+    fail error.bad_request("A settling takes no fields, and uses the mill's tariff.")
+  }
+}
+
+fn settle(manager: Manager, request: Request, id: Str, body: http.Body) -> Response {
   database.write(request, manager, (state, tx) => {
+    // This is inside the write, so a repeat of one that an older program took gets its first reply.
+    check_says_nothing(body.bytes)
     state.settle(id)
     http.json_of(200, reply_for(state, writer_for(tx), id))
   })

@@ -10,6 +10,7 @@ import /src/state {
 import /src/units { LoadKg }
 import ./grower { Grower }
 import ./paging { Page, PageSize }
+import ./queries
 
 pub fn add_routes(edit router: http.Router<Text>) {
   router.write("POST /deliveries", deliver)
@@ -61,16 +62,18 @@ fn deliver(by: Grower, request: Request, new: NewDelivery) -> Response {
 }
 
 data Wanted is http.Query {
-  grower: Text?,
+  grower: Text??,
   status: DeliveryStatus?,
   from: Text = "",
   limit: PageSize = 50,
 }
 
 fn list(by: Grower, request: Request, wanted: Wanted) -> Page<DeliveryReply> {
+  queries.check_names<Wanted>(request)
+  grower = queries.grower_in(wanted.grower, by)
   database.read(request, state => {
     paging = Paging { from: wanted.from, limit: wanted.limit }
-    page = state.list_deliveries(viewer_for(by.caller), wanted.grower, wanted.status, paging)
+    page = state.list_deliveries(viewer_for(by.caller), grower, wanted.status, paging)
     Page { items: page.items.map(((id, delivery)) => reply_for(id, delivery)), next: page.next }
   })
 }

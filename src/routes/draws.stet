@@ -9,6 +9,7 @@ import /src/state {
 import /src/units { Oil }
 import ./grower { Grower }
 import ./paging { Page, PageSize }
+import ./queries
 
 pub fn add_routes(edit router: http.Router<Text>) {
   router.write("POST /batches/:id/draws", record)
@@ -67,12 +68,14 @@ fn list_for_batch(
   })
 }
 
-data Wanted is http.Query { grower: Text?, from: Text = "", limit: PageSize = 50 }
+data Wanted is http.Query { grower: Text??, from: Text = "", limit: PageSize = 50 }
 
 fn list_for_grower(by: Grower, request: Request, wanted: Wanted) -> Page<DrawReply> {
+  queries.check_names<Wanted>(request)
+  grower = queries.grower_in(wanted.grower, by)
   database.read(request, state => {
     paging = Paging { from: wanted.from, limit: wanted.limit }
-    page = state.list_draws(viewer_for(by.caller), wanted.grower, paging)
+    page = state.list_draws(viewer_for(by.caller), grower, paging)
     Page { items: page.items.map(((key, draw)) => reply_for(key.0, draw)), next: page.next }
   })
 }

@@ -7,6 +7,7 @@ import /src/state { database, viewer_for }
 import /src/units { Kg, Liters }
 import ./grower { Grower }
 import ./paging { Page, PageSize }
+import ./queries
 
 pub fn add_routes(edit router: http.Router<Text>) {
   router.read("GET /account", show_account)
@@ -15,6 +16,7 @@ pub fn add_routes(edit router: http.Router<Text>) {
 }
 
 data AccountReply is Json {
+  grower: Text,
   accepted_kg: Kg,
   entitled_liters: Liters,
   drawn_liters: Liters,
@@ -23,11 +25,14 @@ data AccountReply is Json {
   owed_pooled_liters: Liters,
 }
 
-data WantedAccount is http.Query { grower: Text? }
+data WantedAccount is http.Query { grower: Text?? }
 
 fn show_account(by: Grower, request: Request, wanted: WantedAccount) -> AccountReply {
-  account = database.read(request, state => state.account(viewer_for(by.caller), wanted.grower))
+  queries.check_names<WantedAccount>(request)
+  grower = queries.grower_in(wanted.grower, by)
+  account = database.read(request, state => state.account(viewer_for(by.caller), grower))
   AccountReply {
+    grower: account.grower,
     accepted_kg: account.accepted,
     entitled_liters: account.entitled,
     drawn_liters: account.drawn,

@@ -64,7 +64,8 @@ test "growers see only their own account, and someone with no batches gets zeros
 
     zeros = List.filled(6, Liters(0))
     expect joined("cy").account() == zeros
-    expect mill.operator.account() == zeros and mill.operator.account("?grower=nobody") == zeros
+    expect mill.operator.account() == zeros
+    expect mill.operator.client.get("/account?grower=nobody").status() == 404
   })
 }
 
