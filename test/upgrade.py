@@ -13,6 +13,11 @@ and 106.05 from the pools, and his own pressing of 30 liters isn't settled.
 store_without_a_minimum/ is from before minimum fees. Ann has two batches of her own, each of 200 kg
 with a yield of 40. The first was settled with 41 liters and corrected, and she has drawn all 36 of
 her share. The second isn't settled.
+
+store_with_a_locked_collection/ is from before keep_closed, and has the manager Mia in place of Marta
+and Otto. Cy's two batches owed him 18 and 160 liters. His collection s0, of 20, was voided. Then s1
+took 150, and the first batch was closed. Mia gave Bob his password, Giuseppina's is her name, and
+one member is ann with a Cyrillic a.
 """
 import http.client
 import json
@@ -39,9 +44,9 @@ def old_mill(folder, store="old_store", **settings):
 
 
 class Person:
-    def __init__(self, name):
+    def __init__(self, name, password=None):
         self.headers = {"content-type": "application/json"}
-        session = self.send("POST", "/login", name=name, password=f"{name} password")[1]
+        session = self.send("POST", "/login", name=name, password=password or f"{name} password")[1]
         self.id = session["id"]
         self.headers["authorization"] = f"Bearer {session['token']}"
 
@@ -155,6 +160,29 @@ def an_old_settlement_keeps_its_fee_when_a_minimum_is_set():
     assert refusal == (409, "overdraw") and ann.items("/balances") == balances
 
 
+def an_old_collection_can_be_voided_in_its_open_batch():
+    mia, cy = map(Person, ["mia", "cy"])
+
+    def parts(slip):
+        shown = cy.send("GET", f"/collections/{slip}")[1]
+        return [(part["liters"], part["voided"]) for part in shown["parts"]]
+
+    assert parts("s0") == [(18, True), (2, True)]
+    assert parts("s1") == [(18, False), (132, False)]
+    assert cy.send("GET", "/account")[1]["owed_liters"] == 28
+    assert mia.outcome("POST", "/collections/s1/void", reason="a typo") == (409, "closed")
+    assert mia.outcome("POST", "/collections/s1/void", reason="a typo", keep_closed=True) == 200
+    assert parts("s1") == [(18, False), (132, True)]
+    assert cy.send("GET", "/account")[1]["owed_liters"] == 160
+
+
+def old_names_and_passwords_still_work():
+    olga, mia = map(Person, ["olga", "mia"])
+    assert olga.send("PUT", f"/members/{mia.id}/role", role="grower")[1]["ended_passwords"] == []
+    for login in [("bob", "given by mia"), ("giuseppina", "giuseppina"), ("\u0430nn", None)]:
+        assert Person(*login).outcome("GET", "/account") == 200
+
+
 with old_mill("corrected"):
     a_correction_has_to_bring_a_batch_within_the_limit()
 with old_mill("closed"):
@@ -166,3 +194,6 @@ with old_mill("drawn", "store_with_a_draw"):
     an_old_draw_keeps_its_slip_and_counts_in_the_totals()
 with old_mill("minimum", "store_without_a_minimum"):
     an_old_settlement_keeps_its_fee_when_a_minimum_is_set()
+with old_mill("locked", "store_with_a_locked_collection"):
+    an_old_collection_can_be_voided_in_its_open_batch()
+    old_names_and_passwords_still_work()

@@ -1,0 +1,1 @@
+7Χ3ΎΓ©p¨λªª z<l1ΈηvΏίχÿ=})0Κ²©
