@@ -2,7 +2,8 @@
 """Takes the largest batch through the built server: 1,000 growers with 100 tonnes each.
 
 They're settled, corrected, drawn with every request sent twice at once, and closed. The server is
-killed along the way, and gets new owners. Then one grower collects from 1,000 batches under one slip.
+killed along the way, and gets new owners. Then one grower collects from 1,000 batches under one slip,
+which is voided with half of them closed, and a manager who gave 1,000 passwords is dismissed.
 """
 import http.client
 import json
@@ -130,7 +131,7 @@ def collect_from_many(owner):
     grower = call("POST", "/join", body=dict(OWNER, name="cy"))
     call("PUT", "/tariff", owner, {"liters_per_100_kg": 0, "cap_percent": 0})
     batches = [settle_own(owner, grower) for _ in range(BATCHES)]
-    parts = [{"batch": batch, "liters": Decimal("199999.999")} for batch in batches]
+    parts = [{"batch": batch, "liters": Decimal("199999.999"), "voided": False} for batch in batches]
 
     # This is twice what one batch can hold.
     order = {"slip": "first", "grower": grower["id"], "liters": 199999999}
@@ -148,6 +149,26 @@ def collect_from_many(owner):
     check_owed(owner, [grower])
     assert call("POST", "/collections", owner, dict(order, slip="second"))["parts"] == parts
     assert call("GET", "/account", grower["token"])["drawn_liters"] == order["liters"]
+
+    for batch in batches[::2]:
+        call("POST", f"/batches/{batch}/close", owner)
+    void = {"reason": "\N{OLIVE}" * 500, "keep_closed": True}
+    voided = call("POST", "/collections/second/void", owner, void)["parts"]
+    assert voided == [dict(part, voided=at % 2 == 1) for at, part in enumerate(parts)]
+    assert call("GET", "/account", grower["token"])["owed_liters"] == Decimal("99999999.5")
+
+
+def dismiss_giver(owner, growers):
+    mia = call("POST", "/join", body=dict(OWNER, name="mia"))
+    call("PUT", f"/members/{mia['id']}/role", owner, {"role": "manager"})
+    ids, given = [grower["id"] for grower in growers], {"password": "given by mia"}
+    with ThreadPoolExecutor(4) as pool:
+        list(pool.map(lambda id: call("PUT", f"/members/{id}/password", mia["token"], given), ids))
+    login = dict(given, name=growers[-1]["name"])
+    token = call("POST", "/login", body=login)["token"]
+    dismissed = call("PUT", f"/members/{mia['id']}/role", owner, {"role": "grower"})
+    assert dismissed["ended_passwords"] == sorted(ids)
+    assert send("GET", "/account", token)[0] == 401 and send("POST", "/login", body=login)[0] == 401
 
 
 def main():
@@ -178,6 +199,7 @@ def main():
         call("PUT", f"/members/{oscar['id']}/password", otilia["token"], longest)
         call("POST", "/login", body=dict(longest, name="oscar"))
         collect_from_many(owner)
+        dismiss_giver(owner, [grower for grower, _ in brought])
     finally:
         server.kill()
         server.wait()
