@@ -1,9 +1,11 @@
 # Notes
 
 ## Open questions
-- **May the minimum fee go over the cap?** The ticket doesn't mention the cap, and SPEC.md says that
-  the fee never exceeds it, so it's taken as no. With a minimum of 5 liters and a cap of 15%, a batch
-  that yields 20 liters pays 3, and one that yields nothing pays nothing.
+- **Should a dismissal also reach what the manager did while signed in as someone else?** It ends
+  just the passwords that they gave and that are still in use, as the ticket says. If Mia, signed in
+  as Opal, first chooses another password for Opal, that counts as Opal's own, and Mia keeps her way
+  back. And a password that she gave in Opal's name lasts until Opal's role is lowered. Should every
+  member to whom she ever gave one need a new password?
 
 ## Rules that must always hold
 1. No oil is lost or made up: the growers' shares plus the fee are exactly what was pressed.
@@ -25,15 +27,15 @@
     changes no fee and no share.
 13. No route sets a password that joining would refuse for that name.
 14. Once someone's role is lowered, no password that they gave opens an account, unless it was given
-    before givers were recorded.
+    before givers were recorded, or has since been replaced and then set again.
 
 ## Other rules
 - The mill's fee isn't drawn, so a batch closes once every grower has collected their share. There's
   no write-off: oil that's never collected stays owed.
 - The mill has one tariff. A batch keeps the one that was in force when it was settled, with its
   minimum. Tariffs from before there was a minimum have one of 0.
-- A batch pays the minimum in place of a lower fee by weight, as far as the cap allows. A pool pays it
-  once.
+- A batch pays the minimum in place of a lower fee by weight, as far as the cap allows, and
+  nothing else limits it. A pool pays it once.
 - A tariff is always given whole. One without `minimum_liters` has a minimum of 0, and doesn't keep
   the mill's or the batch's. A null there gets 400.
 - Growers don't see a pool's totals. They may see that it has closed, or that their share has changed.
@@ -77,6 +79,8 @@
   request as a draw, and one that names a `pressing` isn't the same as one that doesn't.
 - A different draw or collection under a used `Idempotency-Key` gets 409 `key_reused`, before its slip
   is looked at.
+- A repeat under an `Idempotency-Key` from before an upgrade gets its first reply, without any newer
+  fields. A draw or a collection is instead shown as it now is.
 - Totals leave out voided draws and replaced settlements. `/stock/owed` includes staff who are owed.
 - A slip is 1 to 64 ASCII letters, digits, hyphens or underscores, and its case matters. A refused
   draw or collection doesn't use up its slip. A voided one does, and anything that's then sent under

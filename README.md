@@ -13,6 +13,14 @@ It listens on `HOST` and `PORT` (127.0.0.1:8080), and keeps its records in the f
 The two `OWNER_` settings make the first account, which can then appoint the staff. Behind a proxy,
 set `STET_BEHIND_PROXY` and `HOSTS`, or the limits for one address apply to everyone together.
 
+An ordinary restart with the same `OWNER_NAME` also logs the warning "no working admin has the admin's
+name". It doesn't mean that the owner is gone, so check by signing in.
+
+Anyone can join, and newcomers' writes are limited only for each address. So strangers at many
+addresses can fill the memory, after which draws and other writes get 507. And one stranger can use up
+an address's limit, which stops the other newcomers there. There's no limit for the whole mill, since
+a stranger could use that up to shut out every new grower.
+
 This takes one delivery all the way through, with the owner doing the staff's part:
 
 ```sh
@@ -33,7 +41,7 @@ api $olga POST /batches/$batch/draws '{"slip":"2027-001","grower":"'$grower'","l
 
 # A collection names no batch. It takes from each one that owes her, oldest first.
 api $olga POST /collections '{"slip":"2027-002","grower":"'$grower'","liters":60}'
-# {"slip":"2027-002", …, "liters":60.000, …, "parts":[{"batch":"…","liters":60.000}]}
+# {"slip":"2027-002", …, "liters":60.000, …, "parts":[{"batch":"…","liters":60.000,"voided":false}]}
 api $ann GET /account                    # She has drawn 85, and is owed 0.
 api $olga GET /stock                     # The yield of 100 is 15 in fees and 85 drawn.
 api $olga POST /batches/$batch/close
@@ -51,7 +59,8 @@ A newer owner outranks every older one, so whoever can start the server can take
 2. Log in with those, and find the old owner's id in `GET /members`.
 3. Give the old owner a new password, with `PUT /members/:id/password`. That ends all of their
    tokens, a thief's too. They're still an owner, below the new one.
-4. To dismiss them as well, use `PUT /members/:id/role`. That account can't be an owner again.
+4. To dismiss them as well, use `PUT /members/:id/role`. That ends the passwords that they gave, and
+   that account can't be an owner again.
 5. After a theft, check the tariff, the recent records and everyone's role, and give a new password
    to anyone whose password the thief may have set. The server's log shows who sent each change.
 
@@ -81,7 +90,7 @@ may. Send the token from `/join` or `/login` as a bearer token. A `?` marks an o
 | `GET /batches/:id` | operator | |
 | `DELETE /batches/:id` | operator, until it's settled | |
 | `PUT /batches/:id/yield` | operator, until it's settled | `liters` |
-| `POST /batches/:id/settle` | manager | |
+| `POST /batches/:id/settle` | manager | nothing, or `{}` |
 | `GET /balances` | grower | `grower?` |
 | `POST /batches/:id/draws` | operator | `slip`, `grower`, `liters` |
 | `GET /batches/:id/draws` | operator | |
@@ -89,7 +98,7 @@ may. Send the token from `/join` or `/login` as a bearer token. A `?` marks an o
 | `POST /draws/:slip/void` | manager, until it's closed | `reason` |
 | `POST /collections` | operator | `slip`, `grower`, `liters`, `pressing?`: own or pooled |
 | `GET /collections/:slip` | grower | |
-| `POST /collections/:slip/void` | manager, until any of its batches is closed | `reason` |
+| `POST /collections/:slip/void` | manager, until all of its batches are closed | `reason`, `keep_closed?` |
 | `GET /account` | grower | `grower?` |
 | `GET /stock` | operator | |
 | `GET /stock/owed` | operator | |
@@ -102,9 +111,25 @@ Growers get only their own records, and staff can ask for anyone's with `?grower
 `{items, next}`. It takes `limit` (up to 200), and `from` with the last page's `next`. A refusal is
 `{error, message}`, where `error` is a code such as `overdraw`.
 
+On `/account`, `/balances`, `/draws` and `/deliveries`, staff get 404 for a `grower` that's nobody's
+id, and a query name that the route doesn't take gets 400. A settling whose body is neither
+empty nor `{}` gets 400 too, and settles nothing.
+
+**Names.** Joining gets 400 `bad_name` if the name has letters from more than one of the Latin, Greek
+and Cyrillic alphabets. Members who already have such a name still sign in. Names can still look
+alike, as an all-Cyrillic `сора` and the Latin `copa` do, so staff should confirm the id.
+
 **Accounts.** To change someone's role or password you have to outrank them, or you get 403. A new
 password ends their old one and all of their tokens, and they keep their id, role and records.
-Whoever gave it can sign in as them, so they should then choose their own with `POST /password`.
+Whoever gave it can sign in as them, so they should then choose their own with `POST /password`. No
+password can be set to its member's name.
+
+Lowering someone's role also ends each password that they gave and that's still in use, with those
+members' tokens. Every role change's reply lists their ids in `ended_passwords`. They keep their roles
+and records, and need to be given a new password. Two kinds of password aren't touched, so replace
+them by hand if you don't trust whoever was dismissed:
+- One that was given before the version that added `ended_passwords`, since its giver wasn't recorded.
+- One that has since been replaced, even if the giver did that while signed in as the member.
 
 **The fee.** A batch's fee by weight is the rate times its accepted weight. If that's less than
 `minimum_liters`, the minimum is charged in its place, once for the whole batch, own or pooled. Either
@@ -131,13 +156,19 @@ correction that would leave it with more gets 409 `impossible_yield`, and change
 **Collections.** A draw is from one batch. A collection takes from a grower's settled batches in the
 order that they were made, and empties each before the next. With `pressing`, it uses only batches of
 that kind. If they owe less, it gets 409 `overdraw`. Each of its `parts` is listed and counted as a
-draw under the collection's slip, but they can only be voided together.
+draw under the collection's slip, and shows whether it's `voided`.
 
-**Totals.** These cover all settled and closed batches. `/account` has a grower's `accepted_kg`,
-`entitled_liters`, `drawn_liters` and `owed_liters`, and divides the last into `owed_own_liters` and
-`owed_pooled_liters`. `/stock` has the mill's `yield_liters`, `fee_liters`, `drawn_liters` and
-`owed_liters`, and apart from those, the `unsettled_liters` of batches that are only pressed.
-`/stock/owed` lists `{grower, name, owed_liters}` for all who are owed, in the order that they joined.
+The parts are voided together, so a void gets 409 `closed` if any of their batches is closed. The one
+exception is a void with `keep_closed` true, which voids all the parts in open batches and leaves the
+others drawn. That gets 409 `closed` only if every batch is closed. After either kind of void, the
+collection shows its `voided`, and its slip gets 409 `voided`.
+
+**Totals.** These cover all settled and closed batches. `/account` has the `grower`'s id, and their
+`accepted_kg`, `entitled_liters`, `drawn_liters` and `owed_liters`. It divides the last into
+`owed_own_liters` and `owed_pooled_liters`. `/stock` has the mill's `yield_liters`, `fee_liters`,
+`drawn_liters` and `owed_liters`, and apart from those, the `unsettled_liters` of batches that are only
+pressed. `/stock/owed` lists `{grower, name, owed_liters}` for all who are owed, in the order that they
+joined.
 
 **Repeats.** Each draw or collection has a `slip`, a reference that's unique in the whole mill.
 Sending the same one again gets 200 in place of 201 and changes nothing, however much later. Anything
@@ -164,8 +195,9 @@ Proved of every route, including any that's added later:
   has drawn exactly their share. What they've drawn changes by just the draws that are recorded or
   voided, and a slip that has been used stays used.
 - A collection's parts add up to exactly its liters. The draws under its slip are just those parts,
-  recorded together and voided together. It never takes a draw's slip, and a void is the only change
-  that's ever made to it.
+  recorded together. None is voided unless the collection is, and then the only ones that can stay
+  drawn are in closed batches. It never takes a draw's slip, and a void is the only change that's ever
+  made to it.
 - A closed batch never changes, and nor do its deliveries, draws or corrections.
 - Fruit goes in the kind of pressing that its grower chose, and only they can change that choice.
   Fruit that's in one batch isn't taken for another, though staff can free it first, by removing or
@@ -201,7 +233,7 @@ Proved of the functions that today's routes call:
   succeeds, as a repeat, exactly when it's the same collection and hasn't been voided.
 - Voiding a draw succeeds exactly when it exists, isn't voided or part of a collection, and its batch
   is settled and not closed. Voiding a collection succeeds exactly when it exists, isn't voided, and
-  all of its batches are settled and not closed.
+  all of its batches are settled and not closed. With `keep_closed`, all but one of them may be closed.
 - An account and the stock add up every settled and closed batch, and no other, and the stock's
   unsettled liters are those of the pressed ones. The stock's yield is exactly its fees, plus what's
   drawn, plus what's owed, and what it owes is the sum of all the growers' accounts.
@@ -210,8 +242,9 @@ Proved of the functions that today's routes call:
   the pressing was their own. Only staff are given batches and the stock, and a batch's lists have
   only its own draws and corrections.
 - A grower learns nothing of someone else's delivery by asking to see, withdraw or change one, or of
-  someone else's collection by asking to see one. When a list or an account is refused, the refusal
-  gives away nothing that's stored.
+  someone else's collection by asking to see one. When a list or an account is refused for being
+  someone else's, the refusal gives away nothing that's stored. The routes first check that the id is
+  a member's, and that this is done only for staff is only tested.
 
 All of these proofs stop short of HTTP. They don't show that a request's figures, such as a new
 tariff's, are passed on as they were sent, or that a reply shows the figures that were worked out.
@@ -226,6 +259,8 @@ Checked at run time, before any change is saved:
   deliveries once the batch is settled.
 - Whoever changes someone else's role or password outranks them. Stet's library for accounts checks
   that, and package.stet keeps any route from opting out.
+- A role isn't lowered while a password is on record as given by them, and only its own member can
+  take a working password off that record. Putting each one on record is only tested.
 
 Only tested:
 - Who gets the spare milliliters, that a valid batch or correction is accepted, that lists are
@@ -238,8 +273,12 @@ Only tested:
   or when a correction of their pool leaves their own figures as they were. How long a reply takes
   isn't tested.
 - Sign-in, appointing staff, that a newer owner outranks the older ones, and that a new password
-  follows the rules for joining and ends the old tokens.
+  follows the rules for joining and ends the old tokens. Which passwords and tokens a lowered role
+  ends is compared with a plain model, over generated steps.
+- The refusals of a mixed name, an unknown `grower` or query name, and a settling's body.
 - The limit on newcomers, which refusal comes first, simultaneous requests, and crashes and disk
-  faults during draws, collections and their voids, corrections and the giving of a password.
-- The largest batch, of 1,000 growers, a collection from 1,000 batches, and stores from before yields
-  were limited, before collections and before minimum fees, all through the built server.
+  faults during draws, collections and their voids, corrections, the giving of a password and the
+  lowering of a role.
+- The largest batch, of 1,000 growers, a collection from 1,000 batches, ending 1,000 given passwords,
+  and stores from before yields were limited, before collections, before minimum fees and before
+  `keep_closed`, all through the built server.

@@ -1,5 +1,8 @@
 # Reviews
 
+The owner has answered every case in the two reviews of 2027-01-06 and 2027-01-07, and their one bug is
+fixed. README.md and NOTES.md say what holds now.
+
 ## 2027-01-06, at e3e446a (minimum fees)
 
 **No bug found.** All of this was tried through the built server:
