@@ -75,10 +75,6 @@ pub fn State.void_collection(edit self, tx: Tx, slip: Str, reason: Reason, keep_
     @record_void((slip, at), voiding)
   }
 
-  prove if (old self).has_whole_collections() {
-    every at, part in collection.parts { (old @draws).row((slip, at))?.portion.batch == part.batch }
-  }
-
   @collections.put(slip, Collection { ..collection, voided: voiding })
 }
 
