@@ -1,12 +1,5 @@
 # Notes
 
-## Open questions
-- **Should a dismissal also reach what the manager did while signed in as someone else?** It ends
-  just the passwords that they gave and that are still in use, as the ticket says. If Mia, signed in
-  as Opal, first chooses another password for Opal, that counts as Opal's own, and Mia keeps her way
-  back. And a password that she gave in Opal's name lasts until Opal's role is lowered. Should every
-  member to whom she ever gave one need a new password?
-
 ## Rules that must always hold
 1. No oil is lost or made up: the growers' shares plus the fee are exactly what was pressed.
 2. My share of a pool follows my accepted weight, and is rounded the same way every time.
@@ -106,6 +99,8 @@
 - A `POST /password` whose new password is the old one doesn't replace it, so a given one still ends
   with its giver's role. Once it has been replaced, it's the password of whoever next chooses or
   gives it, even if it's the same text.
+- What someone does while signed in as a member counts as that member's own act. So a password that
+  they choose or give in that member's name doesn't end with their own role.
 - An owner outranks every owner who was added earlier, though all show as `owner`. Those who were
   added before that rule are each other's equals. No request can make anyone an owner.
 - Starting with an `OWNER_NAME` that was used before, or that a member has, changes nothing.
