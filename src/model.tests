@@ -1,18 +1,13 @@
 // Plays generated seasons on the real server and on the plain ledger.
 import random { Rng }
-import server/scenarios { kill, start }
+import server/scenarios
 import ./ledger {
   Amount, Batch, Collection, Correction, Draw, Ledger, Percent, Pressing, Step, Tariff, Weights,
 }
-import ./scenes { with_server }
+import ./scenes { crash, with_server }
 import ./season { Season }
 
 with scenarios
-
-fn crash() {
-  kill()
-  start([])
-}
 
 // ## One batch
 // The amounts are tiny, so that steps often round, reach a limit or reuse a slip.

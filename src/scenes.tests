@@ -1,21 +1,46 @@
 // Steps for the tests that run the real server on a simulated network, disk and clock.
 import json
-import server/scenarios { Reply, TestClient, anonymous, as_user }
+import server/scenarios { Reply, TestClient, anonymous, as_user, kill, start }
 import ./main
 
 pub fn with_server(scene: fn()) {
   scenarios.run(main.main, settings: ["OWNER_NAME=olga", "OWNER_PASSWORD=olga password"], scene)
 }
 
-pub data Person { id: Text, client: TestClient }
-
-fn enter(path: Str, name: Str) -> Person {
-  reply = anonymous().post(path, "name={name}&password={name}+password", :form)
-  Person { id: reply.text_at("id"), client: as_user(name).with_login(reply) }
+// Kills the server, and starts it again on the same data.
+pub fn crash() {
+  kill()
+  start([])
 }
 
-pub fn joined(name: Str) -> Person { enter("/join", name) }
-pub fn logged_in(name: Str) -> Person { enter("/login", name) }
+pub data Person { id: Text, client: TestClient }
+
+// The same person, sending each request under this idempotency key.
+pub fn Person.with_key(self, key: Str) -> Person {
+  Person { ..self, client: @client.with_header("idempotency-key", key) }
+}
+
+// This sends a form. If main.tests' set-up signs in by JSON, the access test's own requests give
+// its grower a new password, which ends the spare session before that can be tried.
+fn enter(path: Str, name: Str, password: Str) -> Reply {
+  anonymous().post(path, "name={name.percent_encode()}&password={password.percent_encode()}", :form)
+}
+
+pub fn try_joining(name: Str, password: Str) -> Reply { enter("/join", name, password) }
+pub fn try_logging_in(name: Str, password: Str) -> Reply { enter("/login", name, password) }
+
+fn person_in(session: Reply) -> Person {
+  Person { id: session.text_at("id"), client: as_user(session.text_at("name")).with_login(session) }
+}
+
+// Unless a test gives another, Ann's password is "ann password".
+pub fn joined(name: Str, password: Text? = none) -> Person {
+  person_in(try_joining(name, password else "{name} password"))
+}
+
+pub fn logged_in(name: Str, password: Text? = none) -> Person {
+  person_in(try_logging_in(name, password else "{name} password"))
+}
 
 pub fn Person.appoint(self, member: Person, role: Str) -> Reply {
   @client.put("/members/{member.id}/role", json.object().put("role", role).finish())

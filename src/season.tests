@@ -66,8 +66,7 @@ fn Season.send(self, step: Step) -> Reply {
 // About half of the slips are sent under an idempotency key, which should make no difference.
 fn Person.till_for(self, slip: Str, details: Str) -> Person {
   if slip[slip.size - 1] % 2 == 0 { return self }
-  key = "{slip}-{details}"
-  Person { ..self, client: @client.with_header("idempotency-key", key) }
+  @with_key("{slip}-{details}")
 }
 
 fn choice(pressing: Pressing) -> Text { json.object().put("pressing", pressing.name).finish() }

@@ -1,8 +1,11 @@
 import json
 import random { Rng }
 import tasks
-import server/scenarios { Reply, anonymous, kill, start }
-import /src/scenes { Person, joined, logged_in, open_mill, settled_pool, with_server }
+import server/scenarios { Reply, anonymous, start }
+import /src/scenes {
+  Person, crash, joined, try_joining, try_logging_in, logged_in, open_mill, settled_pool,
+  with_server,
+}
 
 with scenarios
 
@@ -14,17 +17,32 @@ test "whoever joins is a grower, whatever they ask for" {
   })
 }
 
+test "joining and signing in take JSON as well as a form" {
+  with_server(() => {
+    login = `{"name":"José","password":"green\u0000olives"}`
+    id = anonymous().post("/join", login).text_at("id")
+    expect anonymous().post("/login", login).text_at("id") == id
+    expect logged_in("José", "green\u{0}olives").id == id
+    for (body, code) in [
+      (`{"name":"\u0430nn","password":"green olives"}`, "bad_name"),
+      (`{"name":"Éléonore","password":"ÉLÉONORE"}`, "bad_password"),
+    ] {
+      expect anonymous().post("/join", body).text_at("error") == code
+    }
+  })
+}
+
 test "a name can't have letters from more than one of Latin, Greek and Cyrillic" {
   with_server(() => {
     olga = logged_in("olga")
     for name in ["\u{430}nn", "\u{3bf}lga"] {
-      refusal = enter_with("/join", name, "green olives")
+      refusal = try_joining(name, "green olives")
       expect refusal.status() == 400 and refusal.text_at("error") == "bad_name"
     }
 
     expect olga.client.get("/members").int_at("items.size") == 1
     for name in ["José", "Γιώργος", "Иван", "田中ひろし", "o'neil-2"] {
-      expect enter_with("/join", name, "green olives").status() == 201
+      expect try_joining(name, "green olives").status() == 201
     }
   })
 }
@@ -46,11 +64,11 @@ test "a name is refused just when it mixes those alphabets" (seed: u64) {
         if alphabet < 3 { used.add(alphabet) }
       }
 
-      reply = enter_with("/join", name, "green olives")
+      reply = try_joining(name, "green olives")
       expect (name, reply.status()) == (name, if used.size > 1 { 400 } else { 201 })
       if used.size > 1 {
         expect reply.text_at("error") == "bad_name"
-        expect log_in_with(name, "green olives").status() == 401
+        expect try_logging_in(name, "green olives").status() == 401
       }
     }
   })
@@ -83,15 +101,9 @@ test "a new password ends the old sessions" {
     changed = ann.post("/password", `{"old_password":"ann password","password":"green olives"}`)
     expect ann.post("/logout", "").status() == 401
     expect ann.with_login(changed).post("/logout", "").status() == 204
-    expect anonymous().post("/login", `{"name":"ann","password":"green olives"}`).status() == 200
+    expect try_logging_in("ann", "green olives").status() == 200
   })
 }
-
-fn enter_with(path: Str, name: Str, password: Str) -> Reply {
-  anonymous().post(path, json.object().put("name", name).put("password", password).finish())
-}
-
-fn log_in_with(name: Str, password: Str) -> Reply { enter_with("/login", name, password) }
 
 fn is_signed_in(person: Person) -> Bool { person.client.get("/balances").status() != 401 }
 
@@ -107,12 +119,11 @@ test "a manager gives a grower a new password, which ends the old one and all of
     for _ in 0..2 {
       expect not is_signed_in(ann) and not is_signed_in(other_phone)
       expect is_signed_in(bo) and is_signed_in(mill.manager)
-      expect log_in_with("ann", "ann password").status() == 401
-      session = log_in_with("ann", "ripe black olives")
+      expect try_logging_in("ann", "ann password").status() == 401
+      session = try_logging_in("ann", "ripe black olives")
       expect session.text_at("id") == ann.id
       expect ann.client.with_login(session).get("/balances").body == balances
-      kill()
-      start([])
+      crash()
     }
   })
 }
@@ -143,10 +154,10 @@ test "a password that's refused on joining can't be given either" {
     (mill, name) = (open_mill(), "Éléonore")
     refused = ["", "7 chars", "iloveyou", "olives ".repeat(600), name, " ÉLÉONORE "]
     for password in refused {
-      expect enter_with("/join", name, password).text_at("error") == "bad_password"
+      expect try_joining(name, password).text_at("error") == "bad_password"
     }
 
-    member = joined_with(name, "green olives")
+    member = joined(name, "green olives")
     for password in refused {
       reply = mill.manager.give_password(member, password)
       expect reply.status() == 400 and reply.text_at("error") == "bad_password"
@@ -154,13 +165,8 @@ test "a password that's refused on joining can't be given either" {
 
     missing = mill.manager.client.put("/members/{member.id}/password", `{}`)
     expect missing.status() == 400 and missing.text_at("error") == "bad_password"
-    expect is_signed_in(member) and log_in_with(name, "green olives").status() == 200
+    expect is_signed_in(member) and try_logging_in(name, "green olives").status() == 200
   })
-}
-
-fn joined_with(name: Str, password: Str) -> Person {
-  session = enter_with("/join", name, password)
-  Person { id: session.text_at("id"), client: anonymous().with_login(session) }
 }
 
 fn Person.choose_password(self, current: Str, password: Str) -> Reply {
@@ -178,8 +184,8 @@ test "nobody can choose their own name as their password" {
     ] {
       refusal = member.choose_password("{name} password", password)
       expect refusal.status() == 400 and refusal.text_at("error") == "bad_password"
-      expect is_signed_in(member) and log_in_with(name, "{name} password").status() == 200
-      expect log_in_with(name, password).status() == 401
+      expect is_signed_in(member) and try_logging_in(name, "{name} password").status() == 200
+      expect try_logging_in(name, password).status() == 401
       expect member.choose_password("{name} password", "ripe black olives").status() == 200
     }
   })
@@ -187,17 +193,17 @@ test "nobody can choose their own name as their password" {
 
 test "a password that its member chooses can have a NUL, as on joining" {
   with_server(() => {
-    member = joined_with("giuseppina", "green\u{0}olives")
+    member = joined("giuseppina", "green\u{0}olives")
     expect member.choose_password("green\u{0}olives", "giuseppina").status() == 400
     expect member.choose_password("green\u{0}olives", "black\u{0}olives").status() == 200
-    expect log_in_with("giuseppina", "black\u{0}olives").status() == 200
+    expect try_logging_in("giuseppina", "black\u{0}olives").status() == 200
   })
 }
 
 test "a Turkish name in capitals can't be given as its member's password" {
   with_server(() => {
-    expect enter_with("/join", "ipek-ışık", "İPEK-IŞIK").text_at("error") == "bad_password"
-    refusal = logged_in("olga").give_password(joined_with("ipek-ışık", "green olives"), "İPEK-IŞIK")
+    expect try_joining("ipek-ışık", "İPEK-IŞIK").text_at("error") == "bad_password"
+    refusal = logged_in("olga").give_password(joined("ipek-ışık", "green olives"), "İPEK-IŞIK")
     expect refusal.status() == 400 and refusal.text_at("error") == "bad_password"
   })
 }
@@ -227,18 +233,18 @@ test "no route sets a password that joining refuses for that name" (seed: u64) {
       letters = List.filled_by(rng.between(1, 3), _ => spellings[rng.below(spellings.size)])
       name = "{respelled(edit rng, letters)}-grower{at}"
       password = "{paddings[rng.below(paddings.size)]}{respelled(edit rng, letters)}-Grower{at}"
-      joining = enter_with("/join", name, password)
+      joining = try_joining(name, password)
       if joining.status() == 201 { continue }
       expect joining.text_at("error") == "bad_password"
 
-      member = joined_with(name, "green olives")
+      member = joined(name, "green olives")
       chosen = member.choose_password("green olives", password)
       for reply in [chosen, olga.give_password(member, password)] {
         expect (name, password, reply.status()) == (name, password, 400)
         expect reply.text_at("error") == "bad_password"
       }
 
-      expect is_signed_in(member) and log_in_with(name, "green olives").status() == 200
+      expect is_signed_in(member) and try_logging_in(name, "green olives").status() == 200
     }
   })
 }
@@ -248,7 +254,7 @@ test "a thief who logs in or changes the password at the same time keeps no way 
     (mill, ann) = (open_mill(), joined("ann"))
     replies = simulate(only: [], () => tasks.map_index(3, i => match i {
       0 => mill.manager.give_password(ann, "ripe black olives")
-      1 => log_in_with("ann", "ann password")
+      1 => try_logging_in("ann", "ann password")
       else =>
         ann.client.post("/password", `{"old_password":"ann password","password":"stolen olives"}`)
     }))
@@ -258,7 +264,7 @@ test "a thief who logs in or changes the password at the same time keeps no way 
       expect anonymous().with_login(session).get("/balances").status() == 401
     }
 
-    expect log_in_with("ann", "ripe black olives").status() == 200
+    expect try_logging_in("ann", "ripe black olives").status() == 200
   })
 }
 
@@ -267,10 +273,10 @@ test "whatever fails, a password is replaced along with its tokens or not at all
   with_server(() => {
     (mill, ann) = (open_mill(), joined("ann"))
     reply = simulate(() => mill.manager.give_password(ann, "ripe black olives"))
-    is_replaced = log_in_with("ann", "ripe black olives").status() == 200
+    is_replaced = try_logging_in("ann", "ripe black olives").status() == 200
     expect is_replaced or reply.end is not :status(200)
     expect is_signed_in(ann) == not is_replaced
-    expect log_in_with("ann", "ann password").status() == if is_replaced { 401 } else { 200 }
+    expect try_logging_in("ann", "ann password").status() == if is_replaced { 401 } else { 200 }
   })
 }
 
@@ -294,13 +300,13 @@ test "a newer owner can dismiss an older one, who can do nothing to them and doe
     expect oscar.appoint(olga, "owner").status() == 400
 
     expect started_by("olga").set_tariff("2", "100").status() == 403
-    expect log_in_with("olga", "olga password").text_at("role") == "grower"
+    expect try_logging_in("olga", "olga password").text_at("role") == "grower"
 
     otilia = started_by("otilia")
     expect oscar.give_password(otilia, "ripe black olives").status() == 403
     expect otilia.give_password(oscar, "ripe black olives").status() == 200
     expect not is_signed_in(oscar)
-    expect log_in_with("oscar", "ripe black olives").text_at("role") == "owner"
+    expect try_logging_in("oscar", "ripe black olives").text_at("role") == "owner"
   })
 }
 
@@ -360,7 +366,7 @@ fn ended_by(reply: Reply) -> List<Text> {
 // Gives them a password, and returns whoever then signs in with it.
 fn Person.let_in(self, member: Person, name: Str, password: Str) -> Person {
   expect @give_password(member, password).status() == 200
-  Person { ..member, client: anonymous().with_login(log_in_with(name, password)) }
+  logged_in(name, password)
 }
 
 test "lowering a role ends the passwords that they gave and that are still in use" {
@@ -377,23 +383,21 @@ test "lowering a role ends the passwords that they gave and that are still in us
     (promoted, kept) = (olga.appoint(opal, "manager"), olga.appoint(mia, "manager"))
     expect is_signed_in(opal)
 
-    kill()
-    start([])
+    crash()
     dismissed = olga.appoint(mia, "grower")
     for _ in 0..2 {
       expect opal.appoint(mia, "manager").status() == 401
-      expect log_in_with("opal", "mia's for opal").status() == 401
+      expect try_logging_in("opal", "mia's for opal").status() == 401
       expect [ann, bob, mia].all(person => is_signed_in(person))
-      expect log_in_with("ann", "ann's own olives").status() == 200
-      expect log_in_with("bob", "olga's for bob").status() == 200
-      expect log_in_with("mia", "mia password").text_at("role") == "grower"
-      kill()
-      start([])
+      expect try_logging_in("ann", "ann's own olives").status() == 200
+      expect try_logging_in("bob", "olga's for bob").status() == 200
+      expect try_logging_in("mia", "mia password").text_at("role") == "grower"
+      crash()
     }
 
     expect ended_by(promoted) == [] and ended_by(kept) == [] and ended_by(dismissed) == [opal.id]
     expect olga.give_password(opal, "olga's for opal").status() == 200
-    expect log_in_with("opal", "olga's for opal").text_at("role") == "manager"
+    expect try_logging_in("opal", "olga's for opal").text_at("role") == "manager"
   })
 }
 
@@ -411,7 +415,7 @@ test "a member whose password has ended keeps their name, their role and their r
     (olga, mia, opal) = mia_and_opal()
     delivery = opal.deliver("own")
     expect ended_by(olga.appoint(mia, "operator")) == [opal.id]
-    expect enter_with("/join", "opal", "a stranger's olives").status() == 409
+    expect try_joining("opal", "a stranger's olives").status() == 409
     listed = olga.client.get("/members")
     expect listed.text_at("items.2.id") == opal.id and listed.text_at("items.2.role") == "manager"
     expect ended_by(olga.appoint(mia, "grower")) == []
@@ -426,7 +430,7 @@ test "choosing the password that was given doesn't replace it" {
     same = each("mia's clé for opal", "mia's cle\u{301} for opal")
     expect opal.choose_password("mia's clé for opal", same).status() == 200
     expect ended_by(olga.appoint(mia, "grower")) == [opal.id]
-    expect log_in_with("opal", same).status() == 401
+    expect try_logging_in("opal", same).status() == 401
   })
 }
 
@@ -436,19 +440,19 @@ test "a manager who gives and uses passwords while being dismissed keeps none of
     replies = simulate(only: [], () => tasks.map_index(4, i => match i {
       0 => olga.appoint(mia, "grower")
       1 => mia.give_password(ann, "mia's for ann")
-      2 => log_in_with("opal", "mia's clé for opal")
+      2 => try_logging_in("opal", "mia's clé for opal")
       else => opal.appoint(mia, "manager")
     }))
 
     is_given = replies[1].status() == 200
     expect ended_by(replies[0]) == if is_given { [opal.id, ann.id] } else { [opal.id] }
-    expect log_in_with("ann", "mia's for ann").status() == 401
+    expect try_logging_in("ann", "mia's for ann").status() == 401
     expect is_signed_in(ann) == not is_given
     if replies[2].status() == 200 {
       expect anonymous().with_login(replies[2]).get("/balances").status() == 401
     }
 
-    expect log_in_with("mia", "mia password").text_at("role") == "grower"
+    expect try_logging_in("mia", "mia password").text_at("role") == "grower"
   })
 }
 
@@ -457,11 +461,11 @@ test "whatever fails, a role is lowered along with the passwords that they gave 
   with_server(() => {
     (olga, mia, opal) = mia_and_opal()
     reply = simulate(() => olga.appoint(mia, "grower"))
-    is_lowered = log_in_with("mia", "mia password").text_at("role") == "grower"
+    is_lowered = try_logging_in("mia", "mia password").text_at("role") == "grower"
     expect is_lowered or reply.end is not :status(200)
     expect is_signed_in(opal) == not is_lowered
     expect ended_by(olga.appoint(mia, "grower")).size == if is_lowered { 0 } else { 1 }
-    expect log_in_with("opal", "mia's clé for opal").status() == 401
+    expect try_logging_in("opal", "mia's clé for opal").status() == 401
   })
 }
 
@@ -477,7 +481,7 @@ data Login {
 }
 
 fn Login.sign_in_with(edit self, password: Str) {
-  @person.client = anonymous().with_login(log_in_with(@name, password))
+  @person = logged_in(@name, password)
   @password = password
   @is_ended = false
 }
@@ -540,7 +544,7 @@ fn take_some_step(edit rng: Rng, edit logins: List<Login>, new_password: Str) {
 
       for login in logins {
         expect (login.name, is_signed_in(login.person)) == (login.name, not login.is_ended)
-        expect log_in_with(login.name, login.password).status()
+        expect try_logging_in(login.name, login.password).status()
           == if login.is_ended { 401 } else { 200 }
       }
 

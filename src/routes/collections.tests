@@ -1,7 +1,9 @@
 import json
 import tasks
-import server/scenarios { Reply, day, kill, start, wait }
-import /src/scenes { Harvest, Mill, Person, harvest, is_conflict, joined, open_mill, with_server }
+import server/scenarios { Reply, day, wait }
+import /src/scenes {
+  Harvest, Mill, Person, crash, harvest, is_conflict, joined, open_mill, with_server,
+}
 
 with scenarios
 
@@ -84,8 +86,7 @@ test "a collection that's sent again keeps its parts, whatever has happened sinc
     expect mill.manager.close(a).status() == 200
     expect otto.collect("s1", ann, "200").body == first.body
     expect mill.manager.correct(c, `"yield_liters":271.5`).status() == 201
-    kill()
-    start([])
+    crash()
     wait(day * 3)
     again = mill.manager.collect("s1", ann, "200")
     expect again.status() == 200 and again.body == first.body
@@ -197,11 +198,7 @@ test "a draw can't be voided as a collection" {
 test "a collection that's sent again under its idempotency key doesn't pass for a new one" {
   with_server(() => {
     Harvest { mill, ann, .. } = harvest()
-    otto = Person {
-      ..mill.operator,
-      client: mill.operator.client.with_header("idempotency-key", "k"),
-    }
-
+    otto = mill.operator.with_key("k")
     (first, again) = (otto.collect("s1", ann, "200"), otto.collect("s1", ann, "200"))
     expect (first.status(), again.status()) == (201, 200) and again.body == first.body
     expect mill.manager.void_collection("s1").status() == 200
@@ -278,8 +275,7 @@ test "keep_closed voids the parts on both sides of a closed batch, or all if non
         == if is_closed { ["18.000", "178.000"] } else { ["0.000", "196.000"] }
       expect mill.operator.liters("/stock", ["owed"])
         == [if is_closed { "196.000" } else { "214.000" }]
-      kill()
-      start([])
+      crash()
     }
 
     // A part that was voided stays so when its batch closes.

@@ -1,5 +1,5 @@
-import server/scenarios { anonymous, kill, start }
-import /src/scenes { is_conflict, joined, open_mill, with_server }
+import server/scenarios { anonymous }
+import /src/scenes { crash, is_conflict, joined, open_mill, with_server }
 
 with scenarios
 
@@ -18,10 +18,9 @@ test "a grower asks for a pressing of their own or a share in a pool" {
 
 test "a delivery is saved once for each idempotency key, even across a crash" {
   with_server(() => {
-    ann = joined("ann").client.with_header("idempotency-key", "k")
+    ann = joined("ann").with_key("k").client
     id = ann.post("/deliveries", `{"pressing":"own"}`).text_at("id")
-    kill()
-    start([])
+    crash()
     expect ann.post("/deliveries", `{"pressing":"own"}`).text_at("id") == id
   })
 }

@@ -1,6 +1,6 @@
 import tasks
-import server/scenarios { day, kill, start, wait }
-import /src/scenes { Person, is_conflict, joined, settled_pool, with_server }
+import server/scenarios { day, wait }
+import /src/scenes { crash, is_conflict, joined, settled_pool, with_server }
 
 with scenarios
 
@@ -36,8 +36,7 @@ test "a slip counts once, whoever sends it again and however much later" {
   with_server(() => {
     (mill, ann, bo, id) = settled_pool()
     first = mill.operator.draw(id, "s1", ann, "10")
-    kill()
-    start([])
+    crash()
     wait(day * 3)
     again = mill.manager.draw(id, "s1", ann, "10")
     expect again.status() == 200 and again.body == first.body
@@ -116,8 +115,7 @@ test "a batch lists only its own draws, and each batch has its own balance" {
 test "a draw that's sent again under its idempotency key doesn't pass for a new one" {
   with_server(() => {
     (mill, ann, _, id) = settled_pool()
-    client = mill.operator.client.with_header("idempotency-key", "k")
-    otto = Person { ..mill.operator, client }
+    otto = mill.operator.with_key("k")
     first = otto.draw(id, "s1", ann, "10")
     again = otto.draw(id, "s1", ann, "10")
     expect (first.status(), again.status()) == (201, 200) and again.body == first.body

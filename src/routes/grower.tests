@@ -19,10 +19,6 @@ fn Person.at(self, address: Str) -> Person {
   Person { ..self, client: @client.with_header("x-forwarded-for", address) }
 }
 
-fn Person.with_key(self, key: Str) -> Person {
-  Person { ..self, client: @client.with_header("idempotency-key", key) }
-}
-
 const own = `{"pressing":"own"}`
 
 // Makes 5,000 writes, which all have to succeed. Those with a key store a reply, even though they

@@ -1,6 +1,6 @@
-import server/scenarios { Reply, kill, start }
+import server/scenarios { Reply }
 import /src/scenes {
-  Mill, Person, is_conflict, joined, open_mill, tariff_json, weights_json, with_server,
+  Mill, Person, crash, is_conflict, joined, open_mill, tariff_json, weights_json, with_server,
 }
 
 with scenarios
@@ -37,8 +37,7 @@ test "a manager sets a minimum from 0 to 1,000 liters, which outlasts a restart"
 
     expect mill.manager.set_tariff("2", "15", "5.5").status() == 200
     expect ann.client.get("/tariff").json_at("minimum_liters") == "5.500"
-    kill()
-    start([])
+    crash()
     expect ann.client.get("/tariff").json_at("minimum_liters") == "5.500"
   })
 }
