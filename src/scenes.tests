@@ -78,6 +78,13 @@ pub fn Person.set_tariff(self, rate: Str, cap: Str, minimum: Str = "") -> Reply 
   @client.put("/tariff", tariff_json(rate, cap, minimum))
 }
 
+// Its fee is 2 liters for each 100 kg, with a cap of 15%. `open_mill` sets none.
+pub fn mill_with_tariff(minimum: Str = "") -> Mill {
+  mill = open_mill()
+  expect mill.manager.set_tariff("2", "15", minimum).status() == 200
+  mill
+}
+
 // Has the grower deliver fruit and the operator weigh it, and returns the delivery's id.
 pub fn Mill.accept(self, grower: Person, kg: Str, pressing: Str = "pooled") -> Text {
   id = grower.deliver(pressing)
@@ -102,18 +109,16 @@ pub fn Mill.pressed(self, deliveries: [Text], liters: Str) -> Text {
   id
 }
 
-// Presses these deliveries and settles them at 2 liters for each 100 kg, with a cap of 15%. Returns
-// the batch's id.
+// Presses these deliveries and settles them under the tariff in force. Returns the batch's id.
 pub fn Mill.settled(self, deliveries: [Text], liters: Str) -> Text {
   id = @pressed(deliveries, liters)
-  expect @manager.set_tariff("2", "15").status() == 200
   expect @manager.settle(id).status() == 200
   id
 }
 
 // Returns the mill, Ann, Bo and a settled batch, in which Ann is owed 96 liters and Bo 64.
 pub fn settled_pool() -> (Mill, Person, Person, Text) {
-  (mill, ann, bo) = (open_mill(), joined("ann"), joined("bo"))
+  (mill, ann, bo) = (mill_with_tariff(), joined("ann"), joined("bo"))
   id = mill.settled([mill.accept(ann, "600"), mill.accept(bo, "400")], "180")
   (mill, ann, bo, id)
 }
@@ -123,12 +128,11 @@ pub fn settled_pool() -> (Mill, Person, Person, Text) {
 pub data Harvest { mill: Mill, ann: Person, bob: Person, a: Text, b: Text, c: Text, d: Text }
 
 pub fn harvest() -> Harvest {
-  (mill, ann, bob) = (open_mill(), joined("ann"), joined("bob"))
+  (mill, ann, bob) = (mill_with_tariff(), joined("ann"), joined("bob"))
   a = mill.pressed([mill.accept(ann, "600"), mill.accept(bob, "400")], "180")
   b = mill.pressed([mill.accept(ann, "500", "own")], "90")
   c = mill.pressed([mill.accept(ann, "300"), mill.accept(bob, "700")], "171.5")
   d = mill.pressed([mill.accept(bob, "200", "own")], "30")
-  expect mill.manager.set_tariff("2", "15").status() == 200
   for id in [c, b, a] { expect mill.manager.settle(id).status() == 200 }
   Harvest { mill, ann, bob, a, b, c, d }
 }
@@ -168,8 +172,22 @@ pub fn weights_json(weights: [(Text, Int)]) -> Text {
 
 pub fn Person.close(self, batch: Str) -> Reply { @client.post("/batches/{batch}/close", "") }
 
+// The figures at these places in the reply to a GET, as they're written there.
+pub fn Person.figures(self, path: Str, places: [Text]) -> List<Text> {
+  reply = @client.get(path)
+  places.map(place => reply.json_at(place))
+}
+
+// The same figure from each item of one of a reply's lists.
+pub fn column(reply: Reply, list: Str, place: Str) -> List<Text> {
+  List.filled_by(reply.int_at("{list}.size"), at => reply.json_at("{list}.{at}.{place}"))
+}
+
+// What they're owed from each of their batches.
+pub fn Person.debts(self) -> List<Text> { column(@client.get("/balances"), "items", "owed_liters") }
+
 // What they're owed from their first batch.
-pub fn Person.owed(self) -> Text { @client.get("/balances").json_at("items.0.owed_liters") }
+pub fn Person.owed(self) -> Text { @debts()[0] }
 
 // Whether the request was refused with 409 and this code.
 pub fn is_conflict(reply: Reply, code: Str) -> Bool {

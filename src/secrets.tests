@@ -2,7 +2,7 @@
 // stranger is then sent anything different, by any route.
 import server/scenarios { Reply, anonymous }
 import server/two_worlds
-import ./scenes { Mill, Person, joined, open_mill, weights_json, with_server }
+import ./scenes { Mill, Person, joined, mill_with_tariff, weights_json, with_server }
 
 with scenarios
 
@@ -22,7 +22,7 @@ data Scene {
 }
 
 fn set_scene() -> Scene {
-  (mill, ann, bo, cy) = (open_mill(), joined("ann"), joined("bo"), joined("cy"))
+  (mill, ann, bo, cy) = (mill_with_tariff(), joined("ann"), joined("bo"), joined("cy"))
   (anns_in_pool, cys_in_pool) = (mill.accept(ann, "500"), mill.accept(cy, "100"))
   shared_pool = mill.settled([anns_in_pool, mill.accept(bo, "400"), cys_in_pool], "180")
   other_pool = mill.settled([mill.accept(ann, "70"), mill.accept(cy, "30")], "22")

@@ -1,11 +1,11 @@
 import server/scenarios
-import /src/scenes { joined, open_mill, with_server }
+import /src/scenes { joined, mill_with_tariff, with_server }
 
 with scenarios
 
 test "growers see only their own share of a pool" {
   with_server(() => {
-    (mill, ann, bo, cy) = (open_mill(), joined("ann"), joined("bo"), joined("cy"))
+    (mill, ann, bo, cy) = (mill_with_tariff(), joined("ann"), joined("bo"), joined("cy"))
     id = mill.settled([mill.accept(ann, "600"), mill.accept(bo, "400")], "180")
     anns = ann.client.get("/balances")
     expect anns.int_at("items.size") == 1 and anns.text_at("items.0.batch") == id
@@ -22,7 +22,7 @@ test "growers see only their own share of a pool" {
 
 test "a pressing of one's own also shows its yield and its fee" {
   with_server(() => {
-    (mill, ann) = (open_mill(), joined("ann"))
+    (mill, ann) = (mill_with_tariff(), joined("ann"))
     _ = mill.settled([mill.accept(ann, "1000", "own")], "100")
     balances = ann.client.get("/balances")
     expect balances.json_at("items.0.yield_liters") == "100.000"

@@ -1,6 +1,6 @@
 import tasks
 import server/scenarios { BodyType }
-import /src/scenes { is_conflict, joined, open_mill, settled_pool, with_server }
+import /src/scenes { is_conflict, joined, mill_with_tariff, open_mill, settled_pool, with_server }
 
 with scenarios
 
@@ -132,7 +132,7 @@ test "a batch is settled only by a request that says nothing more" (
 
 test "a settled batch keeps its weights, its yield and its fee" {
   with_server(() => {
-    mill = open_mill()
+    mill = mill_with_tariff()
     (otto, fruit) = (mill.operator, mill.accept(joined("ann"), "1000", "own"))
     id = mill.settled([fruit], "100")
     expect is_conflict(otto.weigh(fruit, "900"), "already_settled")
@@ -146,7 +146,7 @@ test "a settled batch keeps its weights, its yield and its fee" {
 
 test "a tie goes to whoever delivered first, in whatever order the batch lists them" {
   with_server(() => {
-    (mill, ann, bo) = (open_mill(), joined("ann"), joined("bo"))
+    (mill, ann, bo) = (mill_with_tariff(), joined("ann"), joined("bo"))
     (first, second) = (mill.accept(bo, "1"), mill.accept(ann, "1"))
     _ = mill.settled(each([first, second], [second, first]), "0.001")
     expect bo.client.get("/balances").json_at("items.0.entitled_liters") == "0.001"
@@ -176,7 +176,7 @@ test "a batch closes only when every grower has drawn all of their share" {
 
 test "a batch that gave no oil closes with no draws, but only once it's settled" {
   with_server(() => {
-    (mill, ann) = (open_mill(), joined("ann"))
+    (mill, ann) = (mill_with_tariff(), joined("ann"))
     unsettled = mill.operator.batch([mill.accept(ann, "5")]).text_at("id")
     expect is_conflict(mill.manager.close(unsettled), "not_settled")
     expect mill.manager.close(mill.settled([mill.accept(ann, "5")], "0")).status() == 200

@@ -2,7 +2,7 @@ import json
 import tasks
 import server/scenarios { Reply, day, wait }
 import /src/scenes {
-  Harvest, Mill, Person, crash, harvest, is_conflict, joined, open_mill, with_server,
+  Harvest, Mill, Person, column, crash, harvest, is_conflict, joined, mill_with_tariff, with_server,
 }
 
 with scenarios
@@ -11,12 +11,6 @@ fn parts_of(reply: Reply) -> List<(Text, Text)> {
   List.filled_by(reply.int_at("parts.size"), at => {
     (reply.text_at("parts.{at}.batch"), reply.json_at("parts.{at}.liters"))
   })
-}
-
-// What they're owed from each of their batches.
-fn Person.debts(self) -> List<Text> {
-  balances = @client.get("/balances")
-  List.filled_by(balances.int_at("items.size"), at => balances.json_at("items.{at}.owed_liters"))
 }
 
 test "a collection empties the batches in the order that they were made" {
@@ -214,19 +208,12 @@ fn Mill.two_batches_for(self, cy: Person) -> (Text, Text) {
 }
 
 fn voided_parts(reply: Reply) -> List<Bool> {
-  List.filled_by(reply.int_at("parts.size"), at => {
-    json.decode<Bool>(reply.json_at("parts.{at}.voided"))
-  })
-}
-
-fn Person.liters(self, path: Str, kinds: [Str]) -> List<Text> {
-  reply = @client.get(path)
-  kinds.map(kind => reply.json_at("{kind}_liters"))
+  column(reply, "parts", "voided").map(voided => json.decode<Bool>(voided))
 }
 
 test "a void with keep_closed puts an open batch right, and leaves a closed one as it was" {
   with_server(() => {
-    (mill, cy) = (open_mill(), joined("cy"))
+    (mill, cy) = (mill_with_tariff(), joined("cy"))
     ((first, second), otto, marta) = (mill.two_batches_for(cy), mill.operator, mill.manager)
     recorded = otto.collect("s1", cy, "150")
     expect parts_of(recorded) == [(first, "18.000"), (second, "132.000")]
@@ -241,12 +228,12 @@ test "a void with keep_closed puts an open batch right, and leaves a closed one 
     expect parts_of(voided) == parts_of(recorded) and voided_parts(voided) == [false, true]
     expect voided_parts(recorded) == [false, false]
     expect cy.client.get("/collections/s1").body == voided.body
-    expect cy.liters("/account", ["drawn", "owed"]) == ["18.000", "160.000"]
+    expect cy.figures("/account", ["drawn_liters", "owed_liters"]) == ["18.000", "160.000"]
     draws = cy.client.get("/draws")
     expect draws.json_at("items.0.voided") == "null"
     expect draws.json_at("items.1.liters") == "132.000"
     expect draws.json_at("items.1.voided") == voided.json_at("voided")
-    expect otto.liters("/stock", ["yield", "fee", "drawn", "owed"])
+    expect otto.figures("/stock", ["yield_liters", "fee_liters", "drawn_liters", "owed_liters"])
       == ["200.000", "22.000", "18.000", "160.000"]
     expect closed_paths.map(path => otto.client.get(path).body) == closed
 
@@ -262,7 +249,7 @@ test "a void with keep_closed puts an open batch right, and leaves a closed one 
 
 test "keep_closed voids the parts on both sides of a closed batch, or all if none is closed" {
   with_server(() => {
-    (mill, cy, bob) = (open_mill(), joined("cy"), joined("bob"))
+    (mill, cy, bob) = (mill_with_tariff(), joined("cy"), joined("bob"))
     pool = mill.settled([mill.accept(cy, "100"), mill.accept(bob, "100")], "40")
     (small, large) = mill.two_batches_for(cy)
     expect parts_of(mill.operator.collect("s1", cy, "50"))
@@ -271,9 +258,9 @@ test "keep_closed voids the parts on both sides of a closed batch, or all if non
     if is_closed { expect mill.manager.close(small).status() == 200 }
     expect voided_parts(mill.manager.void_collection("s1", "true")) == [true, not is_closed, true]
     for _ in 0..2 {
-      expect cy.liters("/account", ["drawn", "owed"])
+      expect cy.figures("/account", ["drawn_liters", "owed_liters"])
         == if is_closed { ["18.000", "178.000"] } else { ["0.000", "196.000"] }
-      expect mill.operator.liters("/stock", ["owed"])
+      expect mill.operator.figures("/stock", ["owed_liters"])
         == [if is_closed { "196.000" } else { "214.000" }]
       crash()
     }
@@ -287,7 +274,7 @@ test "keep_closed voids the parts on both sides of a closed batch, or all if non
 
 test "a collection isn't voided if a batch is closed and keep_closed is false, or if all are" {
   with_server(() => {
-    (mill, cy) = (open_mill(), joined("cy"))
+    (mill, cy) = (mill_with_tariff(), joined("cy"))
     ((first, second), marta) = (mill.two_batches_for(cy), mill.manager)
     recorded = mill.operator.collect("s1", cy, "178")
     expect marta.close(first).status() == 200

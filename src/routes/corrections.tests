@@ -1,6 +1,8 @@
 import tasks
 import server/scenarios
-import /src/scenes { is_conflict, joined, open_mill, settled_pool, weights_json, with_server }
+import /src/scenes {
+  column, is_conflict, joined, mill_with_tariff, settled_pool, weights_json, with_server,
+}
 
 with scenarios
 
@@ -77,7 +79,7 @@ test "a corrected tariff is for that batch alone" {
 
 test "a correction replaces both of a delivery's weights" {
   with_server(() => {
-    (mill, ann) = (open_mill(), joined("ann"))
+    (mill, ann) = (mill_with_tariff(), joined("ann"))
     fruit = mill.accept(ann, "600")
     (id, path) = (mill.settled([fruit], "100"), "/deliveries/{fruit}")
     both = "\"weights\":[\{\"delivery\":\"{fruit}\",\"accepted_kg\":550,\"rejected_kg\":50}]"
@@ -94,7 +96,7 @@ test "a correction replaces both of a delivery's weights" {
 
 test "weights that were swapped are put right together" {
   with_server(() => {
-    (mill, ann, bo) = (open_mill(), joined("ann"), joined("bo"))
+    (mill, ann, bo) = (mill_with_tariff(), joined("ann"), joined("bo"))
     (anns, bos, loose) = (mill.accept(ann, "600"), mill.accept(bo, "400"), mill.accept(bo, "1"))
     (marta, id) = (mill.manager, mill.settled([anns, bos], "180"))
     expect is_conflict(marta.correct(id, weights_json([(anns, 1), (loose, 2)])), "not_in_batch")
@@ -112,7 +114,7 @@ fn deliveries_json(ids: [Text]) -> Text { "\"deliveries\":{json.encode(copy ids)
 
 test "the wrong delivery can be replaced, unless its grower has drawn on it" {
   with_server(() => {
-    (mill, ann, bo, cy) = (open_mill(), joined("ann"), joined("bo"), joined("cy"))
+    (mill, ann, bo, cy) = (mill_with_tariff(), joined("ann"), joined("bo"), joined("cy"))
     (anns, bos, cys) = (mill.accept(ann, "600"), mill.accept(bo, "400"), mill.accept(cy, "400"))
     id = mill.settled([anns, bos], "180")
     replacement = deliveries_json([anns, cys])
@@ -127,7 +129,7 @@ test "the wrong delivery can be replaced, unless its grower has drawn on it" {
 
 test "a batch takes the kind of pressing that its new deliveries asked for" {
   with_server(() => {
-    (mill, ann, bo) = (open_mill(), joined("ann"), joined("bo"))
+    (mill, ann, bo) = (mill_with_tariff(), joined("ann"), joined("bo"))
     pool = [mill.accept(ann, "600"), mill.accept(bo, "400")]
     (anns, bos) = (mill.accept(ann, "500", "own"), mill.accept(bo, "250", "own"))
     (marta, id) = (mill.manager, mill.settled(pool, "180"))
@@ -145,7 +147,7 @@ test "a batch takes the kind of pressing that its new deliveries asked for" {
 
 test "a correction can't leave more liters than accepted kilograms, once all of it is made" {
   with_server(() => {
-    (mill, ann, bo) = (open_mill(), joined("ann"), joined("bo"))
+    (mill, ann, bo) = (mill_with_tariff(), joined("ann"), joined("bo"))
     (anns, bos, little) = (mill.accept(ann, "600"), mill.accept(bo, "400"), mill.accept(bo, "179"))
     (marta, id) = (mill.manager, mill.settled([anns, bos], "180"))
     (lighter, before) = (weights_json([(anns, 60), (bos, 40)]), marta.client.get("/batches/{id}"))
@@ -169,7 +171,7 @@ test "a correction can't leave more liters than accepted kilograms, once all of 
 
 test "a correction that's both an overdraw and impossible is refused as an overdraw" {
   with_server(() => {
-    (mill, ann, bo) = (open_mill(), joined("ann"), joined("bo"))
+    (mill, ann, bo) = (mill_with_tariff(), joined("ann"), joined("bo"))
     (anns, bos) = (mill.accept(ann, "600"), mill.accept(bo, "400"))
     id = mill.settled([anns, bos], "180")
     expect mill.operator.draw(id, "s1", ann, "96").status() == 201
@@ -187,11 +189,7 @@ test "a batch lists only its own corrections, oldest first" {
 
     for (batch, replaced) in [(id, "180.000 170.000"), (other, "9.000")] {
       history = mill.operator.client.get("/batches/{batch}/corrections")
-      yields = List.filled_by(history.int_at("items.size"), at => {
-        history.json_at("items.{at}.replaced.yield_liters")
-      })
-
-      expect yields.join(" ") == replaced
+      expect column(history, "items", "replaced.yield_liters").join(" ") == replaced
     }
 
     expect mill.operator.client.get("/batches/nothing/corrections").status() == 404
@@ -213,7 +211,7 @@ test "of a draw and a correction that would leave it uncovered, only one goes th
 test "whatever fails, a correction is saved whole or not at all" {
   set_time_limit(5m)
   with_server(() => {
-    (mill, ann, bo) = (open_mill(), joined("ann"), joined("bo"))
+    (mill, ann, bo) = (mill_with_tariff(), joined("ann"), joined("bo"))
     (anns, bos) = (mill.accept(ann, "600"), mill.accept(bo, "400"))
     id = mill.settled([anns, bos], "180")
     reply = simulate(() => mill.manager.correct(id, weights_json([(anns, 400), (bos, 600)])))

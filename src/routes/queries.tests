@@ -1,6 +1,6 @@
 // Tests of the four routes that take ?grower=.
 import server/scenarios
-import /src/scenes { joined, open_mill, with_server }
+import /src/scenes { joined, mill_with_tariff, with_server }
 
 with scenarios
 
@@ -8,7 +8,7 @@ const paths: List<Text> = ["/account", "/balances", "/draws", "/deliveries"]
 
 test "a mistyped grower is refused, and doesn't pass for someone who has nothing" {
   with_server(() => {
-    (mill, ann, bob) = (open_mill(), joined("ann"), joined("bob"))
+    (mill, ann, bob) = (mill_with_tariff(), joined("ann"), joined("bob"))
     _ = mill.settled([mill.accept(ann, "1000", "own")], "180")
     otto = mill.operator.client
     for path in paths {
@@ -58,7 +58,7 @@ table Extra    | text: Str    | paths: Str {
 
 test "a query is answered only if every name in it is known, and its grower is a member" {
   with_server(() => {
-    (mill, ann, bob) = (open_mill(), joined("ann"), joined("bob"))
+    (mill, ann, bob) = (mill_with_tariff(), joined("ann"), joined("bob"))
     batch = mill.settled([mill.accept(ann, "1000", "own")], "180")
     expect mill.operator.draw(batch, "d1", ann, "1").status() == 201
     (at, is_staff) = (each(0..paths.size), each(true, false))

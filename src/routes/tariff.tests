@@ -1,6 +1,7 @@
 import server/scenarios { Reply }
 import /src/scenes {
-  Mill, Person, crash, is_conflict, joined, open_mill, tariff_json, weights_json, with_server,
+  Person, crash, is_conflict, joined, mill_with_tariff, open_mill, tariff_json, weights_json,
+  with_server,
 }
 
 with scenarios
@@ -44,26 +45,10 @@ test "a manager sets a minimum from 0 to 1,000 liters, which outlasts a restart"
 
 // ## Settling and correcting under a minimum
 
-// Returns the mill and Ann. The fee is 2 liters for each 100 kg, at least 5, and capped at 15%.
-fn mill_with_minimum() -> (Mill, Person) {
-  mill = open_mill()
-  expect mill.manager.set_tariff("2", "15", "5").status() == 200
-  (mill, joined("ann"))
-}
-
-// Presses these deliveries and settles them under the tariff in force. Returns the batch's id.
-fn Mill.settled_as_set(self, deliveries: [Text], liters: Str) -> Text {
-  id = @pressed(deliveries, liters)
-  expect @manager.settle(id).status() == 200
-  id
-}
-
 // The minimum, the fee and the grower's share, in one of their own batches.
 fn Person.charged(self, at: Int = 0) -> List<Text> {
-  balances = @client.get("/balances")
-  ["tariff.minimum_liters", "fee_liters", "entitled_liters"].map(field => {
-    balances.json_at("items.{at}.{field}")
-  })
+  fields = ["tariff.minimum_liters", "fee_liters", "entitled_liters"]
+  @figures("/balances", fields.map(field => "items.{at}.{field}"))
 }
 
 fn Person.correct_tariff(self, batch: Str, minimum: Str) -> Reply {
@@ -72,9 +57,9 @@ fn Person.correct_tariff(self, batch: Str, minimum: Str) -> Reply {
 
 test "a small batch pays the minimum, which the stock and a collection go by" {
   with_server(() => {
-    (mill, ann) = mill_with_minimum()
+    (mill, ann) = (mill_with_tariff(minimum: "5"), joined("ann"))
     ids = [("200", "40"), ("250", "45"), ("251", "45"), ("1000", "180")].map(((kg, liters)) => {
-      mill.settled_as_set([mill.accept(ann, kg, "own")], liters)
+      mill.settled([mill.accept(ann, kg, "own")], liters)
     })
 
     expect ann.charged(0) == ["5.000", "5.000", "35.000"]
@@ -96,9 +81,10 @@ test "a small batch pays the minimum, which the stock and a collection go by" {
 
 test "a pool pays the minimum once" {
   with_server(() => {
-    ((mill, ann), bob, cy) = (mill_with_minimum(), joined("bob"), joined("cy"))
+    (mill, ann, bob, cy) =
+      (mill_with_tariff(minimum: "5"), joined("ann"), joined("bob"), joined("cy"))
     brought = [(ann, "30"), (bob, "70"), (cy, "70"), (ann, "40")]
-    id = mill.settled_as_set(brought.map(((grower, kg)) => mill.accept(grower, kg)), "42")
+    id = mill.settled(brought.map(((grower, kg)) => mill.accept(grower, kg)), "42")
     shown = mill.operator.client.get("/batches/{id}")
     expect shown.json_at("settlement.fee_liters") == "5.000"
     expect shown.json_at("settlement.tariff.minimum_liters") == "5.000"
@@ -108,9 +94,9 @@ test "a pool pays the minimum once" {
 
 test "a correction keeps the batch's minimum, unless it gives another tariff" {
   with_server(() => {
-    (mill, ann) = mill_with_minimum()
+    (mill, ann) = (mill_with_tariff(minimum: "5"), joined("ann"))
     (marta, fruit) = (mill.manager, mill.accept(ann, "200", "own"))
-    id = mill.settled_as_set([fruit], "40")
+    id = mill.settled([fruit], "40")
     expect marta.set_tariff("2", "15").status() == 200
     expect ann.client.get("/tariff").json_at("minimum_liters") == "0.000"
 
@@ -132,8 +118,8 @@ test "a correction keeps the batch's minimum, unless it gives another tariff" {
 
 test "a correction's minimum has the same limits, and is for that batch alone" {
   with_server(() => {
-    (mill, ann) = mill_with_minimum()
-    id = mill.settled_as_set([mill.accept(ann, "200", "own")], "40")
+    (mill, ann) = (mill_with_tariff(minimum: "5"), joined("ann"))
+    id = mill.settled([mill.accept(ann, "200", "own")], "40")
     for minimum in ["-1", "1000.001", "5.0001", "null"] {
       expect mill.manager.correct_tariff(id, minimum).status() == 400
     }
@@ -153,8 +139,8 @@ test "a correction's minimum has the same limits, and is for that batch alone" {
 
 test "a poor yield pays only the cap, when it's settled and when it's corrected" {
   with_server(() => {
-    (mill, ann) = mill_with_minimum()
-    id = mill.settled_as_set([mill.accept(ann, "100", "own")], "20")
+    (mill, ann) = (mill_with_tariff(minimum: "5"), joined("ann"))
+    id = mill.settled([mill.accept(ann, "100", "own")], "20")
     expect ann.charged() == ["5.000", "3.000", "17.000"]
     expect mill.manager.correct_tariff(id, "1000").status() == 201
     expect ann.charged() == ["1000.000", "3.000", "17.000"]
