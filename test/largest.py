@@ -5,44 +5,19 @@ They're settled, corrected, drawn with every request sent twice at once, and clo
 killed along the way, and gets new owners. Then one grower collects from 1,000 batches under one slip,
 which is voided with half of them closed, and a manager who gave 1,000 passwords is dismissed.
 """
-import http.client
-import json
-import os
-import subprocess
-import time
 from collections import Counter
 from concurrent.futures import ThreadPoolExecutor
 from decimal import Decimal
 
+from mill import running, send, slowest
+
 GROWERS = 1000
 BATCHES = 1000
 OWNER = {"name": "olga", "password": "a long password"}
-slowest = Counter()
 
 
-def start(owner_name=OWNER["name"]):
-    env = dict(os.environ, OWNER_NAME=owner_name, OWNER_PASSWORD=OWNER["password"])
-    server = subprocess.Popen([os.environ["PROGRAM"]], env=env, stdout=subprocess.PIPE)
-    assert server.stdout.readline(), "the server didn't start"
-    return server
-
-
-def send(method, path, token=None, body=None, source="127.0.0.1", key=None):
-    port = int(os.environ["PORT"])
-    connection = http.client.HTTPConnection("127.0.0.1", port, 60, (source, 0))
-    headers = {"content-type": "application/json"}
-    if token:
-        headers["authorization"] = f"Bearer {token}"
-    if key:
-        headers["idempotency-key"] = key
-    began = time.monotonic()
-    connection.request(method, path, None if body is None else json.dumps(body), headers)
-    reply = connection.getresponse()
-    text = reply.read()
-    connection.close()
-    route = method + " " + "/".join(part for part in path.split("/") if len(part) < 24)
-    slowest[route] = max(slowest[route], time.monotonic() - began)
-    return reply.status, json.loads(text, parse_float=Decimal)
+def owned_by(name):
+    return running(OWNER_NAME=name, OWNER_PASSWORD=OWNER["password"])
 
 
 def call(*args, **options):
@@ -172,37 +147,28 @@ def dismiss_giver(owner, growers):
 
 
 def main():
-    server = start()
-    try:
-        with ThreadPoolExecutor(4) as pool:
-            owner = call("POST", "/login", body=OWNER)["token"]
-            brought = list(pool.map(lambda number: bring_fruit(number, owner), range(GROWERS)))
-            batch, shares = settle(owner, [delivery for _, delivery in brought])
-            check_owed(owner, [grower for grower, _ in brought])
-            draw_everything(pool, owner, batch, shares)
+    with owned_by(OWNER["name"]), ThreadPoolExecutor(4) as pool:
+        owner = call("POST", "/login", body=OWNER)["token"]
+        brought = list(pool.map(lambda number: bring_fruit(number, owner), range(GROWERS)))
+        batch, shares = settle(owner, [delivery for _, delivery in brought])
+        check_owed(owner, [grower for grower, _ in brought])
+        draw_everything(pool, owner, batch, shares)
 
-        server.kill()
-        server.wait()
-        server = start("oscar")
+    with owned_by("oscar"):
         for path in ["/deliveries", "/members", f"{batch}/draws"]:
             assert len(call("GET", f"{path}?limit=200", owner)["items"]) == 200
         assert call("POST", f"{batch}/close", owner)["status"] == "closed"
         [balance] = call("GET", "/balances", brought[0][0]["token"])["items"]
         assert balance["drawn_liters"] > 0 and balance["owed_liters"] == 0
 
-        # Oscar joined after all the growers, so his rank isn't on the first page of members.
-        server.kill()
-        server.wait()
-        server = start("otilia")
+    # Oscar joined after all the growers, so his rank isn't on the first page of members.
+    with owned_by("otilia"):
         oscar, otilia = (call("POST", "/login", body=dict(OWNER, name=n)) for n in ["oscar", "otilia"])
         longest = {"password": "olives, " * 512}
         call("PUT", f"/members/{oscar['id']}/password", otilia["token"], longest)
         call("POST", "/login", body=dict(longest, name="oscar"))
         collect_from_many(owner)
         dismiss_giver(owner, [grower for grower, _ in brought])
-    finally:
-        server.kill()
-        server.wait()
 
     for route, seconds in slowest.most_common(14):
         print(f"{seconds * 1000:5.0f} ms at most for {route}")

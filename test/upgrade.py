@@ -2,9 +2,9 @@
 """Starts the built server on stores that earlier versions wrote. These aren't scenes, since the
 stores have real password hashes. In each, Marta is a manager and Otto an operator.
 
-old_store/ is from before yields were limited or owners ranked. Olga and then Oona were added as
-owners. A pool of 600 kg from Ann and 400 kg from Bo was settled with 1,800 liters. Cy's 100 kg has
-a yield of 180, and isn't settled.
+store_with_impossible_yields/ is from before yields were limited or owners ranked. Olga and then Oona
+were added as owners. A pool of 600 kg from Ann and 400 kg from Bo was settled with 1,800 liters. Cy's
+100 kg has a yield of 180, and isn't settled.
 
 store_with_a_draw/ is from before collections. Ann has 96 liters from a pool, 80 from her own
 pressing and 45.45 from another pool, and has drawn 90 from the first under the slip d1. Bob has 64
@@ -19,44 +19,29 @@ and Otto. Cy's two batches owed him 18 and 160 liters. His collection s0, of 20,
 took 150, and the first batch was closed. Mia gave Bob his password, Giuseppina's is her name, and
 one member is ann with a Cyrillic a.
 """
-import http.client
-import json
-import os
 import shutil
-import subprocess
-from contextlib import contextmanager
+from decimal import Decimal
 from pathlib import Path
 
+import mill
+
 IMPOSSIBLE = (409, "impossible_yield")
+NEW_OWNER = {"OWNER_NAME": "oscar", "OWNER_PASSWORD": "oscar password"}
 
 
-@contextmanager
-def old_mill(folder, store="old_store", **settings):
+def old_mill(folder, store, **settings):
     shutil.copytree(Path(__file__).parent / store, folder)
-    env = dict(os.environ, DATA=folder, **settings)
-    server = subprocess.Popen([os.environ["PROGRAM"]], env=env, stdout=subprocess.PIPE)
-    try:
-        assert server.stdout.readline(), "the server didn't start"
-        yield
-    finally:
-        server.kill()
-        server.wait()
+    return mill.running(DATA=folder, **settings)
 
 
 class Person:
     def __init__(self, name, password=None):
-        self.headers = {"content-type": "application/json"}
-        session = self.send("POST", "/login", name=name, password=password or f"{name} password")[1]
-        self.id = session["id"]
-        self.headers["authorization"] = f"Bearer {session['token']}"
+        login = {"name": name, "password": password or f"{name} password"}
+        session = mill.send("POST", "/login", body=login)[1]
+        self.id, self.token = session["id"], session["token"]
 
     def send(self, method, path, **body):
-        connection = http.client.HTTPConnection("127.0.0.1", int(os.environ["PORT"]), 60)
-        connection.request(method, path, json.dumps(body) if body else None, self.headers)
-        reply = connection.getresponse()
-        answer = reply.status, json.loads(reply.read())
-        connection.close()
-        return answer
+        return mill.send(method, path, self.token, body or None)
 
     def outcome(self, method, path, **body):
         """Returns the status, along with the code if it's a refusal."""
@@ -129,14 +114,14 @@ def an_old_draw_keeps_its_slip_and_counts_in_the_totals():
     assert marta.outcome("POST", "/collections", **collection) == (409, "slip_reused")
     assert marta.send("GET", "/collections/d1")[0] == 404
     assert ann.owed() == 6
-    assert ann.send("GET", "/account")[1]["owed_liters"] == 131.45
+    assert ann.send("GET", "/account")[1]["owed_liters"] == Decimal("131.45")
     stock = marta.send("GET", "/stock")[1]
-    assert (stock["drawn_liters"], stock["owed_liters"]) == (90, 301.5)
+    assert (stock["drawn_liters"], stock["owed_liters"]) == (90, Decimal("301.5"))
     owed = [(one["name"], one["owed_liters"]) for one in marta.items("/stock/owed")]
-    assert owed == [("ann", 131.45), ("bob", 170.05)]
+    assert owed == [("ann", Decimal("131.45")), ("bob", Decimal("170.05"))]
     assert marta.outcome("POST", "/draws/d1/void", reason="a typo") == 200
     assert ann.owed() == 96
-    assert ann.send("GET", "/account")[1]["owed_liters"] == 221.45
+    assert ann.send("GET", "/account")[1]["owed_liters"] == Decimal("221.45")
 
 
 def an_old_settlement_keeps_its_fee_when_a_minimum_is_set():
@@ -183,12 +168,12 @@ def old_names_and_passwords_still_work():
         assert Person(*login).outcome("GET", "/account") == 200
 
 
-with old_mill("corrected"):
+with old_mill("corrected", "store_with_impossible_yields"):
     a_correction_has_to_bring_a_batch_within_the_limit()
-with old_mill("closed"):
+with old_mill("closed", "store_with_impossible_yields"):
     a_batch_over_the_limit_can_be_drawn_from_and_closed()
     a_yield_over_the_limit_has_to_be_entered_again()
-with old_mill("recovered", OWNER_NAME="oscar", OWNER_PASSWORD="oscar password"):
+with old_mill("recovered", "store_with_impossible_yields", **NEW_OWNER):
     a_new_owner_outranks_the_old_ones()
 with old_mill("drawn", "store_with_a_draw"):
     an_old_draw_keeps_its_slip_and_counts_in_the_totals()
