@@ -123,6 +123,11 @@ pub fn settled_pool() -> (Mill, Person, Person, Text) {
   (mill, ann, bo, id)
 }
 
+// Settles two batches of Cy's own, which owe him 18 and 160 liters.
+pub fn Mill.two_batches_for(self, cy: Person) -> (Text, Text) {
+  (@settled([@accept(cy, "100", "own")], "20"), @settled([@accept(cy, "1000", "own")], "180"))
+}
+
 // Four batches, made in this order. Ann is owed 96 liters from A, 80 from B and 45.45 from C, and
 // Bob 64 from A and 106.05 from C. B is Ann's own pressing. D is Bob's, and isn't settled.
 pub data Harvest { mill: Mill, ann: Person, bob: Person, a: Text, b: Text, c: Text, d: Text }

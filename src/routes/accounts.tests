@@ -3,8 +3,8 @@ import random { Rng }
 import tasks
 import server/scenarios { Reply, anonymous, start }
 import /src/scenes {
-  Person, crash, joined, try_joining, try_logging_in, logged_in, open_mill, settled_pool,
-  with_server,
+  Person, crash, is_conflict, joined, logged_in, open_mill, settled_pool, try_joining,
+  try_logging_in, with_server,
 }
 
 with scenarios
@@ -188,6 +188,18 @@ test "nobody can choose their own name as their password" {
       expect try_logging_in(name, password).status() == 401
       expect member.choose_password("{name} password", "ripe black olives").status() == 200
     }
+  })
+}
+
+test "a bad name, a wrong old password or too low a rank is refused before a bad password" {
+  with_server(() => {
+    mixed = try_joining("\u{430}nn", "abc")
+    expect mixed.status() == 400 and mixed.text_at("error") == "bad_name"
+    expect joined("giuseppina").choose_password("a wrong guess", "giuseppina").status() == 403
+
+    (olga, mia, marta) = (logged_in("olga"), joined("mia"), joined("marta-rossi"))
+    for member in [mia, marta] { expect olga.appoint(member, "manager").status() == 200 }
+    expect mia.give_password(marta, "marta-rossi").status() == 403
   })
 }
 
@@ -421,6 +433,25 @@ test "a member whose password has ended keeps their name, their role and their r
     expect ended_by(olga.appoint(mia, "grower")) == []
     back = olga.let_in(opal, "opal", "olga's for opal")
     expect back.client.get("/deliveries/{delivery}").text_at("grower") == opal.id
+  })
+}
+
+test "a password that's refused isn't on record as given, and one that's given isn't given twice" {
+  with_server(() => {
+    (olga, mia, giuseppina) = (logged_in("olga"), joined("mia"), joined("giuseppina"))
+    expect olga.appoint(mia, "manager").status() == 200
+    for password in ["green\u{0}olives", "Giuseppina"] {
+      expect mia.give_password(giuseppina, password).status() == 400
+      expect is_signed_in(giuseppina)
+    }
+
+    expect ended_by(olga.appoint(mia, "operator")) == []
+    expect try_logging_in("giuseppina", "giuseppina password").status() == 200
+
+    keyed = olga.with_key("k")
+    back = keyed.let_in(giuseppina, "giuseppina", "ripe black olives")
+    expect is_conflict(keyed.give_password(giuseppina, "ripe black olives"), "already_done")
+    expect is_signed_in(back)
   })
 }
 

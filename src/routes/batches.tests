@@ -101,6 +101,15 @@ test "a settling that's sent with a tariff is refused, and settles nothing" {
   })
 }
 
+test "a settling is refused for its sender's role, then for its body, and then for its batch" {
+  with_server(() => {
+    (marta, path) = (mill_with_tariff().manager.client, "/batches/nothing/settle")
+    expect joined("ann").client.post(path, "junk").status() == 403
+    expect marta.post(path, "junk").status() == 400
+    expect marta.post(path, `{}`).status() == 404
+  })
+}
+
 // What a generated JSON value is put between.
 table BodyForm | before: Str  | after: Str {
   alone        | ""           | ""

@@ -2,7 +2,7 @@ import json
 import tasks
 import server/scenarios { Reply, day, wait }
 import /src/scenes {
-  Harvest, Mill, Person, column, crash, harvest, is_conflict, joined, mill_with_tariff, with_server,
+  Harvest, Person, column, crash, harvest, is_conflict, joined, mill_with_tariff, with_server,
 }
 
 with scenarios
@@ -85,6 +85,23 @@ test "a collection that's sent again keeps its parts, whatever has happened sinc
     again = mill.manager.collect("s1", ann, "200")
     expect again.status() == 200 and again.body == first.body
     expect ann.debts() == ["0.000", "0.000", "51.450"]
+  })
+}
+
+test "a collection stays as it was when a correction changes its batch's kind of pressing" {
+  with_server(() => {
+    (mill, ann) = (mill_with_tariff(), joined("ann"))
+    (otto, pool) = (mill.operator, mill.settled([mill.accept(ann, "1000")], "180"))
+    recorded = otto.collect("s1", ann, "60", "pooled")
+    expect recorded.status() == 201
+    own = mill.accept(ann, "1000", "own")
+    expect mill.manager.correct(pool, "\"deliveries\":[\"{own}\"]").status() == 201
+    expect ann.figures("/account", ["owed_own_liters", "owed_pooled_liters"])
+      == ["100.000", "0.000"]
+    expect ann.client.get("/collections/s1").body == recorded.body
+    again = otto.collect("s1", ann, "60", "pooled")
+    expect again.status() == 200 and again.body == recorded.body
+    expect is_conflict(otto.collect("s2", ann, "1", "pooled"), "overdraw")
   })
 }
 
@@ -201,11 +218,6 @@ test "a collection that's sent again under its idempotency key doesn't pass for 
 }
 
 // ## Voiding what's in open batches
-
-// Settles two batches of Cy's own, which owe him 18 and 160 liters.
-fn Mill.two_batches_for(self, cy: Person) -> (Text, Text) {
-  (@settled([@accept(cy, "100", "own")], "20"), @settled([@accept(cy, "1000", "own")], "180"))
-}
 
 fn voided_parts(reply: Reply) -> List<Bool> {
   column(reply, "parts", "voided").map(voided => json.decode<Bool>(voided))
