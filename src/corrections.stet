@@ -1,91 +1,5 @@
-// How a manager puts a mistake right after a batch is settled. What was wrong stays on record.
+// How a manager corrects a batch after it's settled. The settlement that was wrong stays on record.
 part of state
-
-pub type Reason = Text
-  where not it.is_blank() and it.char_count() <= 500, "must be 1 to 500 characters"
-
-pub data Voiding { reason: Reason, recorded: Stamp }
-
-// Cancels a draw, so that its oil is owed again. Its slip stays used.
-pub fn State.void_draw(edit self, tx: Tx, slip: Str, reason: Reason) {
-  claim succeeds
-    == ((old @draws).row((slip, 0)) is some(was)
-      and not @collections.has(slip)
-      and was.voided is none
-      and @batches.row(was.portion.batch)?.stage is some(:settled(_)))
-  claim if succeeds { @draws.row((slip, 0))?.voided?.reason == reason }
-  claim @draws.differs_only_at(old @draws, (slip, 0))
-
-  if @collections.has(slip) {
-    fail error.conflict("Void the whole collection.", code: "part_of_collection")
-  }
-
-  @record_void((slip, 0), Voiding { reason, recorded: stamp(tx) })
-}
-
-// Cancels all of a collection's parts that are in open batches. It's refused if there are none, and
-// without `keep_closed`, if any is in a closed batch.
-pub fn State.void_collection(edit self, tx: Tx, slip: Str, reason: Reason, keep_closed: Bool) {
-  claim if (old self).has_whole_collections() {
-    succeeds
-      == ((old @collections).row(slip) is some(was)
-        and was.voided is none
-        and (any part in was.parts { @batches.row(part.batch)?.stage is some(:settled(_)) })
-        and every part in was.parts {
-          stage = @batches.row(part.batch)?.stage
-          stage is some(:settled(_)) or (keep_closed and stage is some(:closed(_)))
-        })
-  }
-
-  // Whatever stays drawn under its slip is in a closed batch.
-  claim if succeeds and (old self).has_whole_collections() {
-    every at: Int {
-      if @draws.row((slip, at)) is some(draw) and draw.voided is none {
-        @batches.row(draw.portion.batch)?.stage is some(:closed(_))
-      }
-    }
-  }
-
-  claim if succeeds { @collections.row(slip)?.voided?.reason == reason }
-  claim @collections.differs_only_at(old @collections, slip)
-
-  collection = error.found(@collections.get(slip))
-  check_not_voided(collection.voided)
-  if collection.parts.all(part => @is_closed(part.batch)) {
-    fail error.conflict("All of its batches are closed.", code: "closed")
-  }
-
-  voiding = Voiding { reason, recorded: stamp(tx) }
-  for at, part in collection.parts {
-    invariant every key: DrawKey {
-      if key.0 == slip
-          and 0 <= key.1 < at
-          and not (keep_closed
-            and @batches.row(collection.parts[key.1].batch)?.stage is some(:closed(_))) {
-        (old @draws).row(key) is some(was)
-          and was.voided is none
-          and @batches.row(was.portion.batch)?.stage is some(:settled(_))
-          and @draws.row(key) == Draw { ..was, voided: voiding }
-      } else {
-        @draws.row(key) == (old @draws).row(key)
-      }
-    }
-
-    if keep_closed and @is_closed(part.batch) { continue }
-    @record_void((slip, at), voiding)
-  }
-
-  @collections.put(slip, Collection { ..collection, voided: voiding })
-}
-
-fn State.record_void(edit self, key: DrawKey, voiding: Voiding) {
-  draw = error.found(@draws.get(key))
-  check_not_voided(draw.voided)
-  Portion { batch, grower, oil } = draw.portion
-  _ = @open_settlement(batch)
-  @draws.put(key, Draw { ..draw, voided: voiding })
-  @drawn.put((batch, grower), @drawn_by(batch, grower) - oil)
-}
 
 // What to change in a settled batch. Whatever is left out stays as it was.
 pub data Changes {

@@ -1,26 +1,10 @@
 // The oil that growers collect.
 part of state
 
-const slip_characters = ascii_set_where(c => c is 'a'..='z' | 'A'..='Z' | '0'..='9' | '-' | '_')
-
-// The reference that an operator gives a draw or a collection, such as the number on its paper
-// slip. It's in each draw's key, so a request that's sent again can't count twice, however much
-// later it comes.
-pub type Slip = Text
-  where 1 <= it.size <= 64 and it.skip(0, slip_characters) == it.size,
-    "must be 1 to 64 letters, digits, - or _"
-
-// A slip, and the draw's place among those under that slip, from 0. Only a collection has several.
-pub type DrawKey = (Text, Int)
-
 // Some of a grower's share of one batch.
 pub data Portion { batch: Text, grower: Text, oil: Oil } where oil > 0
 pub data Draw { portion: Portion, recorded: Stamp, voided: Voiding? = none }
 pub Draw is store.Row { portion as "collection" }
-
-pub fn check_not_voided(voided: Voiding?) {
-  if voided is not none { fail error.conflict("That draw was voided.", code: "voided") }
-}
 
 data DrawIndexes { grower: store.Index<(Text, Moment)>, batch: store.Index<(Text, Moment)> }
 
@@ -36,8 +20,6 @@ fn State.drawn_by(self, batch: Str, grower: Str) -> Oil {
 
   @drawn.get((batch, grower)) else 0
 }
-
-pub type DrawOutcome = recorded | repeated
 
 pub fn State.draw(edit self, tx: Tx, slip: Slip, portion: Portion) -> DrawOutcome {
   // A slip that has been used changes nothing.
@@ -74,14 +56,6 @@ pub fn State.draw(edit self, tx: Tx, slip: Slip, portion: Portion) -> DrawOutcom
   :recorded
 }
 
-// A collection has at least one part, so every slip that has been used has a first draw. That one
-// isn't voided with its collection if its batch is closed.
-fn State.check_unused(self, slip: Str) {
-  first = @draws.get((slip, 0)) else return
-  check_not_voided(@collections.get(slip)?.voided else first.voided)
-  fail error.conflict("That slip was for another collection.", code: "slip_reused")
-}
-
 fn State.record_draw(edit self, key: DrawKey, draw: Draw) {
   Portion { batch, grower, oil } = draw.portion
   settled = @open_settlement(batch)
@@ -93,4 +67,30 @@ fn State.record_draw(edit self, key: DrawKey, draw: Draw) {
 
   @draws.insert(key, draw)
   @drawn.put((batch, grower), drawn + oil)
+}
+
+// Cancels a draw, so that its oil is owed again. Its slip stays used.
+pub fn State.void_draw(edit self, tx: Tx, slip: Str, reason: Reason) {
+  claim succeeds
+    == ((old @draws).row((slip, 0)) is some(was)
+      and not @collections.has(slip)
+      and was.voided is none
+      and @batches.row(was.portion.batch)?.stage is some(:settled(_)))
+  claim if succeeds { @draws.row((slip, 0))?.voided?.reason == reason }
+  claim @draws.differs_only_at(old @draws, (slip, 0))
+
+  if @collections.has(slip) {
+    fail error.conflict("Void the whole collection.", code: "part_of_collection")
+  }
+
+  @record_void((slip, 0), Voiding { reason, recorded: stamp(tx) })
+}
+
+fn State.record_void(edit self, key: DrawKey, voiding: Voiding) {
+  draw = error.found(@draws.get(key))
+  check_not_voided(draw.voided)
+  Portion { batch, grower, oil } = draw.portion
+  _ = @open_settlement(batch)
+  @draws.put(key, Draw { ..draw, voided: voiding })
+  @drawn.put((batch, grower), @drawn_by(batch, grower) - oil)
 }

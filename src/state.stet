@@ -1,6 +1,16 @@
 // The stored data. Its tables are private, so handlers can only reach them through the methods in
 // this module's parts.
-part access, batches, collections, corrections, deliveries, draws, passwords, privacy, rules, totals
+part access
+part batches
+part collections
+part corrections
+part deliveries
+part draws
+part passwords
+part privacy
+part rules
+part slips
+part totals
 
 import error
 import server/http
@@ -14,6 +24,10 @@ import ./units { Kg, Liters, LoadKg, Oil, max_loads }
 pub data Stamp { by: Text, at: Moment }
 
 fn stamp(tx: Tx) -> Stamp { Stamp { by: tx.user_id, at: tx.now } }
+
+// Why a manager voided or corrected something.
+pub type Reason = Text
+  where not it.is_blank() and it.char_count() <= 500, "must be 1 to 500 characters"
 
 pub type State {
   pub tariff: Tariff? = none,  // for the batches that are settled from now on

@@ -2,10 +2,10 @@
 import json { Json }
 import server/http { Request, Response }
 import server/verbs { Verbs }
-import /src/roles { Operator }
+import /src/roles { Manager, Operator }
 import /src/state {
-  check_not_voided, database, Order, Part, Pressing, Slip, Stamp, State, Viewer, viewer_for,
-  Voiding,
+  Order, Part, Pressing, Reason, Slip, Stamp, State, Viewer, Voiding, check_not_voided, database,
+  viewer_for, writer_for,
 }
 import /src/units { Liters, Oil }
 import ./grower { Grower }
@@ -13,11 +13,12 @@ import ./grower { Grower }
 pub fn add_routes(edit router: http.Router<Text>) {
   router.write("POST /collections", record)
   router.read("GET /collections/:slip", show)
+  router.write("POST /collections/:slip/void", void)
 }
 
-pub data PartReply { batch: Text, liters: Oil, voided: Bool }
+data PartReply { batch: Text, liters: Oil, voided: Bool }
 
-pub data CollectionReply {
+data CollectionReply {
   slip: Text,
   grower: Text,
   liters: Liters,
@@ -27,9 +28,9 @@ pub data CollectionReply {
   parts: List<PartReply>,
 }
 
-pub CollectionReply is Json { writes_null = true }
+CollectionReply is Json { writes_null = true }
 
-pub fn reply_for(state: State, viewer: Viewer, slip: Str) -> CollectionReply {
+fn reply_for(state: State, viewer: Viewer, slip: Str) -> CollectionReply {
   collection = state.collection(viewer, slip)
   Order { grower, oil, pressing } = collection.order
   CollectionReply {
@@ -68,4 +69,13 @@ fn record(operator: Operator, request: Request, new: NewCollection) -> Response 
 
 fn show(by: Grower, request: Request, slip: Str) -> CollectionReply {
   database.read(request, state => reply_for(state, viewer_for(by.caller), slip))
+}
+
+data NewVoiding is Json { reason: Reason, keep_closed: Bool = false }
+
+fn void(manager: Manager, request: Request, slip: Str, new: NewVoiding) -> Response {
+  database.write(request, manager, (state, tx) => {
+    state.void_collection(tx, slip, new.reason, new.keep_closed)
+    http.json_of(200, reply_for(state, writer_for(tx), slip))
+  })
 }

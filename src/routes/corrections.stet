@@ -11,42 +11,15 @@ import /src/state {
 }
 import /src/units { LoadKg, Oil, max_loads }
 import ./batches { SettlementReply }
-import ./collections
-import ./draws
 import ./paging { Page, PageSize }
 
 pub fn add_routes(edit router: http.Router<Text>) {
-  router.write("POST /draws/:slip/void", void)
-  router.write("POST /collections/:slip/void", void_collection)
   router.read("GET /batches/:id/corrections", list)
 
   // This has room for a new weight for each delivery of the largest batch.
   router.with(http.Options { max_body: 512 << 10 }, group => {
     // allow(mass-assignment): a manager sets all of a tariff's fields.
     group.write("POST /batches/:id/corrections", correct)
-  })
-}
-
-data NewVoiding is Json { reason: Reason }
-
-fn void(manager: Manager, request: Request, slip: Str, new: NewVoiding) -> Response {
-  database.write(request, manager, (state, tx) => {
-    state.void_draw(tx, slip, new.reason)
-    http.json_of(200, draws.reply_for(slip, state.find_draw(writer_for(tx), slip)))
-  })
-}
-
-data NewCollectionVoiding is Json { reason: Reason, keep_closed: Bool = false }
-
-fn void_collection(
-  manager: Manager,
-  request: Request,
-  slip: Str,
-  new: NewCollectionVoiding,
-) -> Response {
-  database.write(request, manager, (state, tx) => {
-    state.void_collection(tx, slip, new.reason, new.keep_closed)
-    http.json_of(200, collections.reply_for(state, writer_for(tx), slip))
   })
 }
 

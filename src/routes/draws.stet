@@ -2,9 +2,10 @@
 import json { Json }
 import server/http { Request, Response }
 import server/verbs { Verbs }
-import /src/roles { Operator }
+import /src/roles { Manager, Operator }
 import /src/state {
-  check_not_voided, Portion, database, Draw, Paging, Slip, Stamp, viewer_for, Voiding, writer_for,
+  Draw, Paging, Portion, Reason, Slip, Stamp, Voiding, check_not_voided, database, viewer_for,
+  writer_for,
 }
 import /src/units { Oil }
 import ./grower { Grower }
@@ -15,9 +16,10 @@ pub fn add_routes(edit router: http.Router<Text>) {
   router.write("POST /batches/:id/draws", record)
   router.read("GET /batches/:id/draws", list_for_batch)
   router.read("GET /draws", list_for_grower)
+  router.write("POST /draws/:slip/void", void)
 }
 
-pub data DrawReply {
+data DrawReply {
   slip: Text,
   batch: Text,
   grower: Text,
@@ -26,9 +28,9 @@ pub data DrawReply {
   voided: Voiding?,
 }
 
-pub DrawReply is Json { writes_null = true }
+DrawReply is Json { writes_null = true }
 
-pub fn reply_for(slip: Str, draw: Draw) -> DrawReply {
+fn reply_for(slip: Str, draw: Draw) -> DrawReply {
   Portion { batch, grower, oil } = draw.portion
   DrawReply { slip, batch, grower, liters: oil, recorded: draw.recorded, voided: draw.voided }
 }
@@ -50,6 +52,15 @@ fn record(operator: Operator, request: Request, id: Str, new: NewDraw) -> Respon
     draw = state.find_draw(viewer_for(operator.caller), new.slip)
     check_not_voided(draw.voided)
     http.json_of(200, reply_for(new.slip, draw))
+  })
+}
+
+data NewVoiding is Json { reason: Reason }
+
+fn void(manager: Manager, request: Request, slip: Str, new: NewVoiding) -> Response {
+  database.write(request, manager, (state, tx) => {
+    state.void_draw(tx, slip, new.reason)
+    http.json_of(200, reply_for(slip, state.find_draw(writer_for(tx), slip)))
   })
 }
 
