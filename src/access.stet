@@ -246,7 +246,7 @@ spec fn State.is_balance_of(self, balance: Balance, whose: Str) -> Bool {
 
 // ## Draws
 
-// How much of a batch a grower has collected.
+// How much of a batch a grower has drawn.
 pub fn State.drawn_from(self, viewer: Viewer, batch: Str, grower: Str) -> Oil {
   claim if succeeds { viewer.is_staff }
 
@@ -258,7 +258,15 @@ pub fn State.find_draw(self, viewer: Viewer, slip: Str) -> Draw {
   claim if succeeds { viewer.is_staff }
 
   viewer.check_staff()
-  error.found(@draws.get((slip, 0)))
+  error.found(@draws.get(first_key(slip)))
+}
+
+// The void of the draw or the collection that has this slip, if it's been voided.
+pub fn State.find_voiding(self, viewer: Viewer, slip: Str) -> Voiding? {
+  claim if succeeds { viewer.is_staff }
+
+  viewer.check_staff()
+  @voiding_under(slip)
 }
 
 pub fn State.list_batch_draws(

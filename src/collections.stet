@@ -23,9 +23,9 @@ fn Collection.draw_for(self, part: Part) -> Draw {
   Draw { portion, recorded: @recorded, voided: @voided }
 }
 
-pub fn State.collect(edit self, tx: Tx, slip: Slip, order: Order) -> DrawOutcome {
+pub fn State.collect(edit self, tx: Tx, slip: Slip, order: Order) -> SlipOutcome {
   // A slip that has been used changes nothing, and succeeds only as a repeat of its collection.
-  claim if (old @draws).has((slip, 0)) {
+  claim if (old self).is_used(slip) {
     identical(self, old self)
       and succeeds
         == ((old @collections).row(slip) is some(was) and was.order == order and was.voided is none)
@@ -34,7 +34,7 @@ pub fn State.collect(edit self, tx: Tx, slip: Slip, order: Order) -> DrawOutcome
   claim if succeeds { (result == :repeated) == (old @collections).has(slip) }
 
   // Under a new slip, a grower can collect anything up to what those batches owe, and no more.
-  claim if not (old @draws).has((slip, 0)) and not (old @collections).has(slip) {
+  claim if not (old self).is_used(slip) and not (old @collections).has(slip) {
     succeeds == (order.oil.units <= (old self).all_on_offer(order))
   }
 

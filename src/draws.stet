@@ -1,9 +1,12 @@
-// The oil that growers collect.
+// Oil that a grower draws from one batch. collections.stet takes from several at once.
 part of state
 
 // Some of a grower's share of one batch.
 pub data Portion { batch: Text, grower: Text, oil: Oil } where oil > 0
 pub data Draw { portion: Portion, recorded: Stamp, voided: Voiding? = none }
+
+// `portion` was saved as "collection" before that word meant several draws, and the stored rows
+// still have that name.
 pub Draw is store.Row { portion as "collection" }
 
 data DrawIndexes { grower: store.Index<(Text, Moment)>, batch: store.Index<(Text, Moment)> }
@@ -21,20 +24,20 @@ fn State.drawn_by(self, batch: Str, grower: Str) -> Oil {
   @drawn.get((batch, grower)) else 0
 }
 
-pub fn State.draw(edit self, tx: Tx, slip: Slip, portion: Portion) -> DrawOutcome {
+pub fn State.draw(edit self, tx: Tx, slip: Slip, portion: Portion) -> SlipOutcome {
   // A slip that has been used changes nothing.
-  claim if (old @draws).has((slip, 0)) { identical(self, old self) }
+  claim if (old self).is_used(slip) { identical(self, old self) }
 
   // Sending the same draw again succeeds unless it's been voided, and is never called a new one. A
   // collection's part isn't the same draw.
-  claim if (old @draws).row((slip, 0)) is some(was) {
+  claim if (old self).first_draw(slip) is some(was) {
     succeeds == (was.portion == portion and was.voided is none and not @collections.has(slip))
   }
 
-  claim if succeeds { (result == :repeated) == (old @draws).has((slip, 0)) }
+  claim if succeeds { (result == :repeated) == (old self).is_used(slip) }
 
-  // Under a new slip, a grower can collect anything up to what they're owed, and no more.
-  claim if not (old @draws).has((slip, 0)) {
+  // Under a new slip, a grower can draw anything up to what they're owed, and no more.
+  claim if not (old self).is_used(slip) {
     succeeds
       == ((old @batches).row(portion.batch)?.stage is some(:settled(settled))
         and (old self).drawn_by(portion.batch, portion.grower) + portion.oil
@@ -43,16 +46,16 @@ pub fn State.draw(edit self, tx: Tx, slip: Slip, portion: Portion) -> DrawOutcom
 
   // What's saved is what was asked for.
   claim if succeeds {
-    @draws.row((slip, 0)) is some(saved) and saved.portion == portion and saved.voided is none
+    @first_draw(slip) is some(saved) and saved.portion == portion and saved.voided is none
   }
 
-  if @draws.get((slip, 0)) is some(earlier) and not @collections.has(slip) {
+  if @draws.get(first_key(slip)) is some(earlier) and not @collections.has(slip) {
     check_not_voided(earlier.voided)
     if earlier.portion == portion { return :repeated }
   }
 
   @check_unused(slip)
-  @record_draw((slip, 0), Draw { portion, recorded: stamp(tx) })
+  @record_draw(first_key(slip), Draw { portion, recorded: stamp(tx) })
   :recorded
 }
 
@@ -72,18 +75,18 @@ fn State.record_draw(edit self, key: DrawKey, draw: Draw) {
 // Cancels a draw, so that its oil is owed again. Its slip stays used.
 pub fn State.void_draw(edit self, tx: Tx, slip: Str, reason: Reason) {
   claim succeeds
-    == ((old @draws).row((slip, 0)) is some(was)
+    == ((old self).first_draw(slip) is some(was)
       and not @collections.has(slip)
       and was.voided is none
       and @batches.row(was.portion.batch)?.stage is some(:settled(_)))
-  claim if succeeds { @draws.row((slip, 0))?.voided?.reason == reason }
-  claim @draws.differs_only_at(old @draws, (slip, 0))
+  claim if succeeds { @first_draw(slip)?.voided?.reason == reason }
+  claim @draws.differs_only_at(old @draws, first_key(slip))
 
   if @collections.has(slip) {
     fail error.conflict("Void the whole collection.", code: "part_of_collection")
   }
 
-  @record_void((slip, 0), Voiding { reason, recorded: stamp(tx) })
+  @record_void(first_key(slip), Voiding { reason, recorded: stamp(tx) })
 }
 
 fn State.record_void(edit self, key: DrawKey, voiding: Voiding) {

@@ -201,7 +201,7 @@ fn State.entitled(self, batch: Str, grower: Str) -> Oil {
 // A collection's type says that its parts add up, and these tie each part to its draw.
 fn collection_rules(before: State, after: State, edit tx: Tx) {
   stays_on_record = after.collections.all_changes(before.collections, (slip, was, now) => {
-    earlier = was else return not before.draws.has((slip, 0))
+    earlier = was else return not before.has_used(slip)
     now is some(collection) and Collection { ..collection, voided: none } == earlier
   })
 
@@ -227,16 +227,19 @@ fn collection_rules(before: State, after: State, edit tx: Tx) {
   tx.guard_rule("a collection's parts are recorded and voided together", is_whole)
 }
 
+// This doesn't call slips.stet, or a mistake there would change the rule along with the code.
+fn State.has_used(self, slip: Text) -> Bool { @draws.has((slip, 0)) }
+
 fn Collection.draw_at(self, at: Int) -> Draw? { @draw_for(try @parts.get(at)) }
 
 fn closing_rules(before: State, after: State, edit tx: Tx) {
-  closes_when_collected = after.batches.all_changes(before.batches, (id, _, now) => {
+  closes_when_drawn = after.batches.all_changes(before.batches, (id, _, now) => {
     some(:closed(settled)) = now?.stage else return true
     tx.role >= Role.manager.rank
       and settled.shares.all((grower, share) => after.drawn_by(id, grower) == share.oil)
   })
 
-  tx.guard_rule("a manager closes a batch, once every share has been drawn", closes_when_collected)
+  tx.guard_rule("a manager closes a batch, once every share has been drawn", closes_when_drawn)
 
   is_final = after.batches.all_changes(before.batches, (id, _, _) => not before.is_closed(id))
     and after.deliveries.all_changes(before.deliveries, (_, was, now) => {

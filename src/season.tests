@@ -226,7 +226,7 @@ fn Season.compare_grower(self, grower: Person) {
 
 data Summary is Json { id: Text, pressing: Pressing, status: Text, yield_liters: Amount? }
 data Details is Json { deliveries: List<Text>, settlement: Settlement? }
-data Collected is Json { grower: Text, drawn_liters: Amount }
+data Drawn is Json { grower: Text, drawn_liters: Amount }
 data Corrected is Json { replaced: Settlement }
 
 fn Season.compare_batches(self) {
@@ -247,7 +247,7 @@ fn Season.compare_batches(self) {
     }
 
     if batch.tariff is not none {
-      for share in json.decode<List<Collected>>(shown.json_at("settlement.shares")) {
+      for share in json.decode<List<Drawn>>(shown.json_at("settlement.shares")) {
         expect share.drawn_liters == @books.drawn(batch.id, share.grower)
       }
     }

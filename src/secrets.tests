@@ -111,7 +111,7 @@ test "nobody can tell that a batch which they aren't in was corrected" {
   )
 }
 
-test "nobody else in a pool can tell that Ann has collected" {
+test "nobody else in a pool can tell that Ann has drawn" {
   set_time_limit(5m)
   expect_hidden(scene => scene.mill.operator.draw(scene.shared_pool, "anns-2", scene.ann, "10"))
 }

@@ -45,7 +45,8 @@ pub type State {
 
 pub State is store.Tables { draws as store.key_version(2, by: first_under) }
 
-// A draw's key used to be just its slip.
+// A draw's key used to be just its slip. This says how old stores are read, so it has to stay as it
+// is even if `first_key` changes.
 fn first_under(slip: Text) -> DrawKey? { (slip, 0) }
 
 pub const database = saved_state.Database<State>.new()

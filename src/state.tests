@@ -226,7 +226,7 @@ test "nobody draws more than their share" {
   ) == rule
 }
 
-fn collected_pool(stage: Stage) -> State {
+fn fully_drawn_pool(stage: Stage) -> State {
   var state = pool_at(stage)
   state.drawn.put(("b", "ann"), 96)
   state.drawn.put(("b", "bo"), 64)
@@ -235,7 +235,7 @@ fn collected_pool(stage: Stage) -> State {
 
 test "a manager closes a batch, once every share has been drawn" {
   rule = "a manager closes a batch, once every share has been drawn"
-  (before, closed) = (collected_pool(:settled(divided(180))), Stage.closed(divided(180)))
+  (before, closed) = (fully_drawn_pool(:settled(divided(180))), Stage.closed(divided(180)))
   expect broken_rule(before, "marta", :manager, state => state.set_stage(closed)) is none
   expect broken_rule(before, "otto", :operator, state => state.set_stage(closed)) == rule
   expect broken_rule(pool_with_draw(96), "marta", :manager, state => state.set_stage(closed))
@@ -243,7 +243,7 @@ test "a manager closes a batch, once every share has been drawn" {
 }
 
 test "a closed batch never changes" {
-  (before, rule) = (collected_pool(:closed(divided(180))), "a closed batch never changes")
+  (before, rule) = (fully_drawn_pool(:closed(divided(180))), "a closed batch never changes")
   annotated = Delivery { ..weighed_fruit_of("ann", 600), batch: "b", note: "late" }
   expect broken_rule(before, "marta", :manager, state => state.set_stage(:settled(divided(180))))
     == rule

@@ -4,11 +4,12 @@ import server/http { Request, Response }
 import server/verbs { Verbs }
 import /src/roles { Manager, Operator }
 import /src/state {
-  Order, Part, Pressing, Reason, Slip, Stamp, State, Viewer, Voiding, check_not_voided, database,
-  viewer_for, writer_for,
+  Order, Part, Pressing, Reason, Slip, Stamp, State, Viewer, Voiding, database, viewer_for,
+  writer_for,
 }
 import /src/units { Liters, Oil }
 import ./grower { Grower }
+import ./slips
 
 pub fn add_routes(edit router: http.Router<Text>) {
   router.write("POST /collections", record)
@@ -53,18 +54,18 @@ data NewCollection is Json { slip: Slip, grower: Text, liters: SomeLiters, press
 
 fn record(operator: Operator, request: Request, new: NewCollection) -> Response {
   order = Order { grower: new.grower, oil: new.liters, pressing: new.pressing }
-  response = database.write(request, operator.caller, (state, tx) => {
-    http.empty(if state.collect(tx, new.slip, order) == :recorded { 201 } else { 200 })
+  viewer = viewer_for(operator.caller)
+  written = database.write(request, operator.caller, (state, tx) => {
+    http.empty(slips.status_for(state.collect(tx, new.slip, order)))
   })
 
-  // The reply comes from the books. One that an idempotency key had stored would call the
-  // collection new and know nothing of a later void, and one of over 1 MiB isn't stored at all.
-  database.read(request, state => {
-    reply = reply_for(state, viewer_for(operator.caller), new.slip)
-    if response.is_repeat { check_not_voided(reply.voided) }
-    status = if response.is_repeat { 200 } else { response.status }
-    http.json_of(status, reply)
-  })
+  if written.is_repeat {
+    return slips.answer_repeat(request, viewer, new.slip, reply_for)
+  }
+
+  // The write has only the status, since a key can't store a reply of over 1 MiB, and would then
+  // refuse its repeat.
+  database.read(request, state => http.json_of(written.status, reply_for(state, viewer, new.slip)))
 }
 
 fn show(by: Grower, request: Request, slip: Str) -> CollectionReply {

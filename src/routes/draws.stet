@@ -1,16 +1,17 @@
-// The routes for the oil that growers collect.
+// The routes for oil that's drawn from one batch.
 import json { Json }
 import server/http { Request, Response }
 import server/verbs { Verbs }
 import /src/roles { Manager, Operator }
 import /src/state {
-  Draw, Paging, Portion, Reason, Slip, Stamp, Voiding, check_not_voided, database, viewer_for,
+  Draw, Paging, Portion, Reason, Slip, Stamp, State, Viewer, Voiding, database, viewer_for,
   writer_for,
 }
 import /src/units { Oil }
 import ./grower { Grower }
 import ./paging { Page, PageSize }
 import ./queries
+import ./slips
 
 pub fn add_routes(edit router: http.Router<Text>) {
   router.write("POST /batches/:id/draws", record)
@@ -30,29 +31,31 @@ data DrawReply {
 
 DrawReply is Json { writes_null = true }
 
-fn reply_for(slip: Str, draw: Draw) -> DrawReply {
+fn reply_of(slip: Str, draw: Draw) -> DrawReply {
   Portion { batch, grower, oil } = draw.portion
   DrawReply { slip, batch, grower, liters: oil, recorded: draw.recorded, voided: draw.voided }
+}
+
+fn reply_for(state: State, viewer: Viewer, slip: Str) -> DrawReply {
+  reply_of(slip, state.find_draw(viewer, slip))
 }
 
 type SomeOil = Oil where it > 0, "must be more than 0"
 data NewDraw is Json { slip: Slip, grower: Text, liters: SomeOil }
 
 fn record(operator: Operator, request: Request, id: Str, new: NewDraw) -> Response {
-  response = database.write(request, operator.caller, (state, tx) => {
-    outcome = state.draw(tx, new.slip, Portion { batch: id, grower: new.grower, oil: new.liters })
-    reply = reply_for(new.slip, state.find_draw(writer_for(tx), new.slip))
-    http.json_of(if outcome == :recorded { 201 } else { 200 }, reply)
+  portion = Portion { batch: id, grower: new.grower, oil: new.liters }
+  viewer = viewer_for(operator.caller)
+  written = database.write(request, operator.caller, (state, tx) => {
+    outcome = state.draw(tx, new.slip, portion)
+    http.json_of(slips.status_for(outcome), reply_for(state, writer_for(tx), new.slip))
   })
 
-  if not response.is_repeat { return response }
+  if written.is_repeat {
+    return slips.answer_repeat(request, viewer, new.slip, reply_for)
+  }
 
-  // An idempotency key's stored reply calls the draw new, and knows nothing of a later void.
-  database.read(request, state => {
-    draw = state.find_draw(viewer_for(operator.caller), new.slip)
-    check_not_voided(draw.voided)
-    http.json_of(200, reply_for(new.slip, draw))
-  })
+  written
 }
 
 data NewVoiding is Json { reason: Reason }
@@ -60,7 +63,7 @@ data NewVoiding is Json { reason: Reason }
 fn void(manager: Manager, request: Request, slip: Str, new: NewVoiding) -> Response {
   database.write(request, manager, (state, tx) => {
     state.void_draw(tx, slip, new.reason)
-    http.json_of(200, reply_for(slip, state.find_draw(writer_for(tx), slip)))
+    http.json_of(200, reply_for(state, writer_for(tx), slip))
   })
 }
 
@@ -75,7 +78,7 @@ fn list_for_batch(
   database.read(request, state => {
     paging = Paging { from: wanted.from, limit: wanted.limit }
     page = state.list_batch_draws(viewer_for(operator.caller), id, paging)
-    Page { items: page.items.map(((key, draw)) => reply_for(key.0, draw)), next: page.next }
+    Page { items: page.items.map(((key, draw)) => reply_of(key.0, draw)), next: page.next }
   })
 }
 
@@ -87,6 +90,6 @@ fn list_for_grower(by: Grower, request: Request, wanted: Wanted) -> Page<DrawRep
   database.read(request, state => {
     paging = Paging { from: wanted.from, limit: wanted.limit }
     page = state.list_draws(viewer_for(by.caller), grower, paging)
-    Page { items: page.items.map(((key, draw)) => reply_for(key.0, draw)), next: page.next }
+    Page { items: page.items.map(((key, draw)) => reply_of(key.0, draw)), next: page.next }
   })
 }

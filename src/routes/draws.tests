@@ -4,7 +4,7 @@ import /src/scenes { crash, is_conflict, joined, settled_pool, with_server }
 
 with scenarios
 
-test "a grower collects in parts, up to their share and not a milliliter more" {
+test "a grower draws a little at a time, up to their share and not a milliliter more" {
   with_server(() => {
     (mill, ann, bo, id) = settled_pool()
     otto = mill.operator

@@ -80,7 +80,7 @@ test "the stock says where the mill's oil has gone, and only to staff" {
   })
 }
 
-test "a grower who has collected everything isn't listed as owed" {
+test "a grower who has taken all of their oil isn't listed as owed" {
   with_server(() => {
     Harvest { mill, ann, bob, a, .. } = harvest()
     expect mill.operator.draw(a, "d1", ann, "90").status() == 201
