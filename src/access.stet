@@ -31,8 +31,6 @@ spec fn Viewer.may_ask_for(self, grower: Text?) -> Bool {
   @is_staff or grower is none or grower == @id
 }
 
-pub data Paging { from: Text, limit: Int }
-
 // ## Deliveries
 
 // Another grower's delivery gets 404, as if it didn't exist.

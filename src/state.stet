@@ -16,6 +16,7 @@ import error
 import server/http
 import server/saved_state { Tx }
 import server/store
+import ./paging { Paging }
 import ./roles { Role }
 import ./settlement { Load, Settlement, Share, Tariff }
 import ./units { Kg, Liters, LoadKg, Oil, max_loads }

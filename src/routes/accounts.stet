@@ -9,9 +9,9 @@ import server/http { Anyone, NoLimit, Request, Response, SignedIn }
 import server/members { Member }
 import server/saved_state { Draft }
 import server/verbs { Verbs }
+import /src/paging { Page, Paging, page_of }
 import /src/roles { Manager, Operator, Role }
 import /src/state { database }
-import ./paging { Page, PageSize }
 
 pub fn add_routes(edit router: http.Router<Text>) {
   router.write("POST /logout", log_out)
@@ -102,11 +102,8 @@ fn turkish_key(text: Str) -> Text {
   unicode.name_key(unicode.nfc(text).replace("İ", "i").replace("ı", "i"))
 }
 
-data Wanted is http.Query { from: Text = "", limit: PageSize = 50 }
-
-fn list(_: Operator, wanted: Wanted) -> Page<MemberReply> {
-  page = database.members().list(wanted.from, wanted.limit)
-  Page { items: page.items.map(reply_for), next: page.next }
+fn list(_: Operator, paging: Paging) -> Page<MemberReply> {
+  page_of(database.members().list(paging.from, paging.limit), reply_for)
 }
 
 // The roles that can be given out. An owner can only be added by the server's settings.

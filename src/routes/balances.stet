@@ -2,12 +2,12 @@
 import json { Json }
 import server/http { Request }
 import server/verbs { Verbs }
+import /src/paging { Page, Paging, page_of }
 import /src/settlement { Tariff }
-import /src/state { Balance, BatchStatus, database, Paging, Pressing, viewer_for }
+import /src/state { Balance, BatchStatus, Pressing, database, viewer_for }
 import /src/units { BatchKg, Oil }
 import ./grower { Grower }
-import ./paging { Page, PageSize }
-import ./queries
+import ./queries { GrowerQuery }
 
 pub fn add_routes(edit router: http.Router<Text>) { router.read("GET /balances", list) }
 
@@ -40,14 +40,9 @@ fn reply_for(balance: Balance) -> BalanceReply {
   }
 }
 
-data Wanted is http.Query { grower: Text??, from: Text = "", limit: PageSize = 50 }
-
-fn list(by: Grower, request: Request, wanted: Wanted) -> Page<BalanceReply> {
-  queries.check_names<Wanted>(request)
-  grower = queries.grower_in(wanted.grower, by)
+fn list(by: Grower, request: Request, query: GrowerQuery<Paging>) -> Page<BalanceReply> {
+  (grower, paging) = query.checked(by, request)
   database.read(request, state => {
-    paging = Paging { from: wanted.from, limit: wanted.limit }
-    page = state.list_balances(viewer_for(by.caller), grower, paging)
-    Page { items: page.items.map(reply_for), next: page.next }
+    page_of(state.list_balances(viewer_for(by.caller), grower, paging), reply_for)
   })
 }

@@ -4,14 +4,13 @@ import format
 import json { Json }
 import server/http { Created, Reply, Request, Response }
 import server/verbs { Verbs }
+import /src/paging { Page, Paging, page_of }
 import /src/roles { Manager, Operator }
 import /src/settlement { Settlement, Tariff }
 import /src/state {
-  Batch, BatchStatus, database, DeliveryIds, Paging, Pressing, Stamp, State, Viewer, viewer_for,
-  writer_for,
+  Batch, BatchStatus, DeliveryIds, Pressing, Stamp, State, Viewer, database, viewer_for, writer_for,
 }
 import /src/units { BatchKg, Oil }
-import ./paging { Page, PageSize }
 
 pub fn add_routes(edit router: http.Router<Text>) {
   router.write("POST /batches", create)
@@ -101,13 +100,12 @@ fn create(operator: Operator, request: Request, new: NewBatch) -> Response {
   })
 }
 
-data Wanted is http.Query { status: BatchStatus?, from: Text = "", limit: PageSize = 50 }
+data Wanted is http.Query { status: BatchStatus?, paging: format.Flat<Paging> }
 
 fn list(operator: Operator, request: Request, wanted: Wanted) -> Page<Summary> {
   database.read(request, state => {
-    paging = Paging { from: wanted.from, limit: wanted.limit }
-    page = state.list_batches(viewer_for(operator.caller), wanted.status, paging)
-    Page { items: page.items.map(((id, batch)) => summary_of(id, batch)), next: page.next }
+    rows = state.list_batches(viewer_for(operator.caller), wanted.status, wanted.paging.value)
+    page_of(rows, ((id, batch)) => summary_of(id, batch))
   })
 }
 

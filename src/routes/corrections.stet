@@ -3,15 +3,14 @@ import error
 import json { Json }
 import server/http { Created, Reply, Request, Response }
 import server/verbs { Verbs }
+import /src/paging { Page, Paging, page_of }
 import /src/roles { Manager, Operator }
 import /src/settlement { Tariff }
 import /src/state {
-  Changes, Correction, database, DeliveryIds, Paging, Reason, Stamp, viewer_for, Weights,
-  writer_for,
+  Changes, Correction, DeliveryIds, Reason, Stamp, Weights, database, viewer_for, writer_for,
 }
 import /src/units { LoadKg, Oil, max_loads }
 import ./batches { SettlementReply }
-import ./paging { Page, PageSize }
 
 pub fn add_routes(edit router: http.Router<Text>) {
   router.read("GET /batches/:id/corrections", list)
@@ -60,12 +59,8 @@ fn reply_for(correction: Correction) -> CorrectionReply {
   CorrectionReply { reason, recorded, replaced: batches.settlement_reply(replaced, _ => none) }
 }
 
-data Wanted is http.Query { from: Text = "", limit: PageSize = 50 }
-
-fn list(operator: Operator, request: Request, id: Str, wanted: Wanted) -> Page<CorrectionReply> {
+fn list(operator: Operator, request: Request, id: Str, paging: Paging) -> Page<CorrectionReply> {
   database.read(request, state => {
-    paging = Paging { from: wanted.from, limit: wanted.limit }
-    page = state.list_corrections(viewer_for(operator.caller), id, paging)
-    Page { items: page.items.map(reply_for), next: page.next }
+    page_of(state.list_corrections(viewer_for(operator.caller), id, paging), reply_for)
   })
 }

@@ -1,16 +1,16 @@
 // The routes for deliveries of fruit.
+import format
 import json { Json }
 import server/http { Created, Reply, Request, Response }
 import server/verbs { Verbs }
+import /src/paging { Page, Paging, page_of }
 import /src/roles { Operator }
 import /src/state {
-  database, Delivery, DeliveryStatus, Note, Paging, Pressing, Stamp, Weights, viewer_for,
-  writer_for,
+  Delivery, DeliveryStatus, Note, Pressing, Stamp, Weights, database, viewer_for, writer_for,
 }
 import /src/units { LoadKg }
 import ./grower { Grower }
-import ./paging { Page, PageSize }
-import ./queries
+import ./queries { GrowerQuery }
 
 pub fn add_routes(edit router: http.Router<Text>) {
   router.write("POST /deliveries", deliver)
@@ -61,20 +61,13 @@ fn deliver(by: Grower, request: Request, new: NewDelivery) -> Response {
   })
 }
 
-data Wanted is http.Query {
-  grower: Text??,
-  status: DeliveryStatus?,
-  from: Text = "",
-  limit: PageSize = 50,
-}
+data Wanted is http.Query { status: DeliveryStatus?, paging: format.Flat<Paging> }
 
-fn list(by: Grower, request: Request, wanted: Wanted) -> Page<DeliveryReply> {
-  queries.check_names<Wanted>(request)
-  grower = queries.grower_in(wanted.grower, by)
+fn list(by: Grower, request: Request, query: GrowerQuery<Wanted>) -> Page<DeliveryReply> {
+  (grower, wanted) = query.checked(by, request)
   database.read(request, state => {
-    paging = Paging { from: wanted.from, limit: wanted.limit }
-    page = state.list_deliveries(viewer_for(by.caller), grower, wanted.status, paging)
-    Page { items: page.items.map(((id, delivery)) => reply_for(id, delivery)), next: page.next }
+    rows = state.list_deliveries(viewer_for(by.caller), grower, wanted.status, wanted.paging.value)
+    page_of(rows, ((id, delivery)) => reply_for(id, delivery))
   })
 }
 

@@ -2,15 +2,14 @@
 import json { Json }
 import server/http { Request, Response }
 import server/verbs { Verbs }
+import /src/paging { Page, Paging, page_of }
 import /src/roles { Manager, Operator }
 import /src/state {
-  Draw, Paging, Portion, Reason, Slip, Stamp, State, Viewer, Voiding, database, viewer_for,
-  writer_for,
+  Draw, Portion, Reason, Slip, Stamp, State, Viewer, Voiding, database, viewer_for, writer_for,
 }
 import /src/units { Oil }
 import ./grower { Grower }
-import ./paging { Page, PageSize }
-import ./queries
+import ./queries { GrowerQuery }
 import ./slips
 
 pub fn add_routes(edit router: http.Router<Text>) {
@@ -67,29 +66,22 @@ fn void(manager: Manager, request: Request, slip: Str, new: NewVoiding) -> Respo
   })
 }
 
-data WantedOfBatch is http.Query { from: Text = "", limit: PageSize = 50 }
-
 fn list_for_batch(
   operator: Operator,
   request: Request,
   id: Str,
-  wanted: WantedOfBatch,
+  paging: Paging,
 ) -> Page<DrawReply> {
   database.read(request, state => {
-    paging = Paging { from: wanted.from, limit: wanted.limit }
-    page = state.list_batch_draws(viewer_for(operator.caller), id, paging)
-    Page { items: page.items.map(((key, draw)) => reply_of(key.0, draw)), next: page.next }
+    rows = state.list_batch_draws(viewer_for(operator.caller), id, paging)
+    page_of(rows, ((key, draw)) => reply_of(key.0, draw))
   })
 }
 
-data Wanted is http.Query { grower: Text??, from: Text = "", limit: PageSize = 50 }
-
-fn list_for_grower(by: Grower, request: Request, wanted: Wanted) -> Page<DrawReply> {
-  queries.check_names<Wanted>(request)
-  grower = queries.grower_in(wanted.grower, by)
+fn list_for_grower(by: Grower, request: Request, query: GrowerQuery<Paging>) -> Page<DrawReply> {
+  (grower, paging) = query.checked(by, request)
   database.read(request, state => {
-    paging = Paging { from: wanted.from, limit: wanted.limit }
-    page = state.list_draws(viewer_for(by.caller), grower, paging)
-    Page { items: page.items.map(((key, draw)) => reply_of(key.0, draw)), next: page.next }
+    rows = state.list_draws(viewer_for(by.caller), grower, paging)
+    page_of(rows, ((key, draw)) => reply_of(key.0, draw))
   })
 }

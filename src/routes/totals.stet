@@ -2,12 +2,12 @@
 import json { Json }
 import server/http { Request }
 import server/verbs { Verbs }
+import /src/paging { Page, Paging }
 import /src/roles { Operator }
 import /src/state { database, viewer_for }
 import /src/units { Kg, Liters }
 import ./grower { Grower }
-import ./paging { Page, PageSize }
-import ./queries
+import ./queries { GrowerQuery }
 
 pub fn add_routes(edit router: http.Router<Text>) {
   router.read("GET /account", show_account)
@@ -25,11 +25,10 @@ data AccountReply is Json {
   owed_pooled_liters: Liters,
 }
 
-data WantedAccount is http.Query { grower: Text?? }
+data NothingMore is http.Query {}
 
-fn show_account(by: Grower, request: Request, wanted: WantedAccount) -> AccountReply {
-  queries.check_names<WantedAccount>(request)
-  grower = queries.grower_in(wanted.grower, by)
+fn show_account(by: Grower, request: Request, query: GrowerQuery<NothingMore>) -> AccountReply {
+  (grower, _) = query.checked(by, request)
   account = database.read(request, state => state.account(viewer_for(by.caller), grower))
   AccountReply {
     grower: account.grower,
@@ -62,19 +61,18 @@ fn show_stock(operator: Operator, request: Request) -> StockReply {
 }
 
 data OwedReply is Json { grower: Text, name: Text, owed_liters: Liters }
-data WantedOwed is http.Query { from: Text = "", limit: PageSize = 50 }
 
 // The members' list has no filter, so this takes them one at a time, to have a cursor for each.
-fn list_owed(operator: Operator, request: Request, wanted: WantedOwed) -> Page<OwedReply> {
+fn list_owed(operator: Operator, request: Request, paging: Paging) -> Page<OwedReply> {
   (viewer, members) = (viewer_for(operator.caller), database.members())
   database.read(request, state => {
-    var items = List<OwedReply>(), from = wanted.from
+    var items = List<OwedReply>(), from = paging.from
     loop {
       page = members.list(from, 1)
       for member in page.items {
         owed = state.account(viewer, member.id).owed()
         if owed == 0 { continue }
-        if items.size == wanted.limit { return Page { items, next: from } }
+        if items.size == paging.limit { return Page { items, next: from } }
         items.push(OwedReply { grower: member.id, name: member.name, owed_liters: owed })
       }
 

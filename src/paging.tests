@@ -1,5 +1,5 @@
 import server/scenarios
-import /src/scenes { joined, mill_with_tariff, with_server }
+import ./scenes { joined, mill_with_tariff, with_server }
 
 with scenarios
 
