@@ -10,6 +10,6 @@ limits src/main.stet
   // Without this opt-out, server/members lets a caller edit only those whom they outrank.
   nobody may use members.allowed_by_app
   // Anyone can join, so a route that's open to growers takes a `Grower`, which limits newcomers.
-  only src/routes/accounts may use http.SignedIn.admit, http.IfSignedIn.admit, http.MaybeStaff.admit
+  only src/routes/membership may use http.SignedIn.admit, http.IfSignedIn.admit, http.MaybeStaff.admit
   // A password that's set has to be compared with the name, and its giver put on record.
-  only src/routes/accounts may use members.set_password, members.new_password
+  only src/routes/membership may use members.set_password, members.new_password

@@ -50,7 +50,7 @@ fn State.unweighed_count(self, grower: Text) -> Int {
   @deliveries.count_by(it => it.filter, (grower, DeliveryStatus.unweighed.name))
 }
 
-// This limits what one account can store without staff seeing any fruit for it.
+// This limits what one member can store without staff seeing any fruit for it.
 const max_unweighed = 1_000
 
 // Records a delivery by whoever the change is for, and returns its id.

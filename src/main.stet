@@ -1,4 +1,4 @@
-// The accounts of an olive mill, as an HTTP service. routes/ has the handlers, and state.stet and
+// The books of an olive mill, as an HTTP service. routes/ has the handlers, and state.stet and
 // its parts have the stored data. NOTES.md lists the rules that must always hold.
 
 import cores
@@ -10,13 +10,13 @@ import server/http
 import server/members
 import server/saved_state
 import ./roles { Role }
-import ./routes/accounts
 import ./routes/balances
 import ./routes/batches
 import ./routes/collections
 import ./routes/corrections
 import ./routes/deliveries
 import ./routes/draws
+import ./routes/membership
 import ./routes/tariff
 import ./routes/totals
 import ./state { database }
@@ -25,7 +25,7 @@ import ./state { database }
 claim before members.set_role(_, _, rank, _, _) { rank <= 2 }
 
 fn add_routes(edit router: http.Router<Text>) {
-  accounts.add_routes(edit router)
+  membership.add_routes(edit router)
   deliveries.add_routes(edit router)
   tariff.add_routes(edit router)
   batches.add_routes(edit router)

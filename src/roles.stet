@@ -3,7 +3,7 @@ import server/http
 import server/members { Members }
 import server/verbs
 
-// Accounts are saved with their role's `rank`. An owner is a manager who comes from the server's
+// Members are saved with their role's `rank`. An owner is a manager who comes from the server's
 // settings, and who alone can dismiss a manager. Later owners have ranks above the one here.
 pub table Role | rank: Int {
   grower       | 0

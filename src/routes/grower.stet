@@ -8,8 +8,8 @@ import /src/state { database, viewer_for }
 // deliveries, or the replies that idempotency keys keep.
 pub check Grower { pub caller: SignedIn<Text> }
 
-// This goes by address, since more accounts cost a stranger nothing. It leaves room for the largest
-// batch's 1,000 growers to enter their first deliveries at the mill's own counter.
+// This goes by address, since joining again costs a stranger nothing. It leaves room for the
+// largest batch's 1,000 growers to enter their first deliveries at the mill's own counter.
 const newcomers_writes = rate.Rate { name: "newcomers_writes", n: 5_000, per: 24h }
 
 pub Grower is verbs.Caller<Text> {

@@ -1,14 +1,12 @@
-// Joining, signing in, appointing staff and giving new passwords. Accounts can't be deleted, since
+// Joining, signing in, appointing staff and giving new passwords. Members can't be deleted, since
 // the mill's records refer to them.
-import error
 import format
 import json { Json }
-import unicode
-import server/account
 import server/http { Anyone, NoLimit, Request, Response, SignedIn }
 import server/members { Member }
 import server/saved_state { Draft }
 import server/verbs { Verbs }
+import /src/login_rules
 import /src/paging { Page, Paging, page_of }
 import /src/roles { Manager, Operator, Role }
 import /src/state { database }
@@ -33,21 +31,10 @@ fn reply_for(member: Member) -> MemberReply {
   MemberReply { id: member.id, name: member.name, role: roles.with_rank(member.role) }
 }
 
-// These have letters that look the same, so a name that mixes them can pass for someone else's.
-const similar_alphabets: List<unicode.Script> = [:latin, :greek, :cyrillic]
-
-fn mixes_alphabets(name: Str) -> Bool {
-  scripts = name.char_list().filter(c => unicode.is_letter(c)).map(c => unicode.script(c))
-  similar_alphabets.count(alphabet => scripts.has(alphabet)) > 1
-}
-
 // server/members limits the rate of these two itself, and adds the token to their replies.
 fn join(_: Anyone<NoLimit>, request: Request) -> Response {
   login = members.login_in(request, "name")
-  if mixes_alphabets(login.name) {
-    fail error.bad_request("a name can't mix Latin, Greek and Cyrillic letters", code: "bad_name")
-  }
-
+  login_rules.check_new_name(login.name)
   members.sign_up_and_log_in(request, login, database, (_, member) => {
     http.json_of(201, reply_for(member.to_member()))
   })
@@ -64,42 +51,20 @@ fn log_out(caller: SignedIn<Text>, request: Request) -> Response {
 }
 
 fn change_password(caller: SignedIn<Text>, request: Request) -> Response {
-  (current, chosen) = (account.password_in(request, "old_password"), account.password_in(request))
-  (was, now) = (plain_password(request, "old_password"), plain_password(request, "password"))
+  current = login_rules.own_password_in(request, "old_password")
+  chosen = login_rules.own_password_in(request, "password")
   members.new_password(
     request,
     caller,
-    current,
-    chosen,
+    current.sealed,
+    chosen.sealed,
     database,
     (Draft { state, .. }, member) => {
-      if now is some(password) { check_not_name(password, member.name) }
-
-      // Choosing the same one again doesn't replace it, since its giver still knows it.
-      if now != was { state.forget_given_password(member.id) }
+      chosen.check_not_name(member.name)
+      if chosen.replaces(current) { state.forget_given_password(member.id) }
       http.json_of(200, reply_for(member))
     },
   )
-}
-
-// Returns a password that was sent, in the form that's hashed. That's none if it has a NUL, as no
-// name or given password does.
-fn plain_password(request: Request, field: Literal) -> Text? {
-  sent = account.text_if_sent(request, field) catch error.Error { status: 400, .. } { none }
-  unicode.nfc(try sent)
-}
-
-// server/members applies joining's other rules to every new password, but not this one.
-fn check_not_name(password: Str, name: Str) {
-  if unicode.name_key(password) == unicode.name_key(name)
-      or turkish_key(password) == turkish_key(name) {
-    fail error.bad_request("the password can't be the member's name", code: "bad_password")
-  }
-}
-
-// Joining also takes İ and ı for i, which `name_key` doesn't.
-fn turkish_key(text: Str) -> Text {
-  unicode.name_key(unicode.nfc(text).replace("İ", "i").replace("ı", "i"))
 }
 
 fn list(_: Operator, paging: Paging) -> Page<MemberReply> {
@@ -137,14 +102,16 @@ fn set_role(manager: Manager, request: Request, id: Str, new: NewRole) -> Respon
 
 // As above, the caller has to outrank the member. All of the member's sessions end.
 fn set_password(manager: Manager, request: Request, id: Str) -> Response {
-  password = account.text_if_sent(request, "password")
-    else fail error.bad_request("the password is missing", code: "bad_password")
+  password = login_rules.given_password_in(request)
   (hash, permission) = (members.hash_password(password, database), members.as_staff(manager))
   database.write(request, manager, (state, tx) => {
     members.set_password(edit tx, id, hash, permission, database)
     state.record_given_password(tx, id)
     member = tx.members.get(id) else panic("set_password has just found them")
-    check_not_name(password, member.name)
+
+    // This comes after the change so that its 404 and 403 come first. That's safe, since a write
+    // that fails saves nothing, so the old password and its sessions still work.
+    login_rules.check_not_name(password, member.name)
     http.json_of(200, reply_for(member))
   })
 }

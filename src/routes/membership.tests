@@ -500,7 +500,7 @@ test "whatever fails, a role is lowered along with the passwords that they gave 
   })
 }
 
-// A plain model of an account. `giver` is the place, in the list of them, of whoever gave its
+// A plain model of a member. `giver` is the place, in the list of them, of whoever gave its
 // password.
 data Login {
   name: Text,
