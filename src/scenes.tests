@@ -42,12 +42,30 @@ pub fn logged_in(name: Str, password: Text? = none) -> Person {
   person_in(try_logging_in(name, password else "{name} password"))
 }
 
+// Starts the server again with this `OWNER_NAME`, and signs them in.
+pub fn started_by(name: Str) -> Person {
+  start(["OWNER_NAME={name}", "OWNER_PASSWORD={name} password"])
+  logged_in(name)
+}
+
 pub fn Person.appoint(self, member: Person, role: Str) -> Reply {
   @client.put("/members/{member.id}/role", json.object().put("role", role).finish())
 }
 
+// The ids of the members whose passwords a change of role ended.
+pub fn ended_by(reply: Reply) -> List<Text> {
+  json.decode<List<Text>>(reply.json_at("ended_passwords"))
+}
+
 pub fn Person.give_password(self, member: Person, password: Str) -> Reply {
   @client.put("/members/{member.id}/password", json.object().put("password", password).finish())
+}
+
+pub fn is_signed_in(person: Person) -> Bool { person.client.get("/balances").status() != 401 }
+
+pub fn Person.choose_password(self, current: Str, password: Str) -> Reply {
+  body = json.object().put("old_password", current).put("password", password).finish()
+  @client.post("/password", body)
 }
 
 pub data Mill { owner: Person, manager: Person, operator: Person }
