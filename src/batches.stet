@@ -46,6 +46,8 @@ pub fn Batch.settlement(self) -> read Settlement? {
 
 spec fn Batch.share_of(self, grower: Str) -> Share? { @settlement()?.shares.get(grower) }
 
+spec fn State.batch_ids(self) -> [Text] { @batches.entries().map(row => row.0) }
+
 // `status` has the name of one, and "" stands for any. `grower` has each grower with a share.
 data BatchIndexes { status: store.Index<Text>, grower: store.Index<Text> }
 

@@ -1,6 +1,7 @@
 // The stored data. Its tables are private, so handlers can only reach them through the methods in
 // this module's parts.
 part access
+part balances
 part batches
 part collections
 part corrections
