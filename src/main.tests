@@ -30,6 +30,8 @@ fn set_up_grower(name: Str) -> Customer {
   // The operator's part comes first, since the access test can only try a request that works once
   // as someone whom the set-up is done with.
   fruit = [mill.accept(grower, "3"), mill.accept(grower, "2")]
+  mistake = operator.batch(fruit).text_at("id")
+  expect operator.client.delete("/batches/{mistake}").status() == 204
   batch = operator.batch(fruit).text_at("id")
   dry = operator.batch([mill.accept(grower, "1")]).text_at("id")
   expect operator.record_yield(batch, "2").status() == 200
